@@ -20,6 +20,9 @@ pub data Attempt { called: Int, arrived: Int, free: Int, started: Int, done: Int
 
 pub fn Attempt.is_fumble(self) -> Bool { @arrived < @free }
 
+// How long the wheel was free with nobody working on it.
+pub fn Attempt.lost(self) -> Int { @started - @free }
+
 pub type Stop { pub readonly crew: Crew, pub readonly attempts: Map<Task, Attempt> }
   // No task even starts until all that it depends on is done, and then it takes its full time.
   claim every task, attempt in @attempts {

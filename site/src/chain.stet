@@ -1,0 +1,61 @@
+// Finds the chain of waits that set a stop's time.
+import ./stop { Attempt, Stop }
+import ./tasks { Jack, Task }
+
+pub data Link { task: Task, attempt: Attempt }
+
+// The work in any chain adds up to this, so a stop's time is this plus what it lost.
+pub const working_time = 160
+
+// The chain runs from the car stopping to the car leaving. Each link is the work that the next one
+// was last kept waiting for. Where two finished together, it follows the first that's listed.
+pub fn critical_chain(stop: Stop) -> List<Link>? {
+  claim (result is none) == (stop.leaving_time() is none)
+  claim if result is some(chain) {
+    is_chain(stop, chain) and some(chain[chain.size - 1].attempt.done) == stop.leaving_time()
+  }
+
+  // Every hundredth of the stop is accounted for, once.
+  claim if result is some(chain) {
+    some(working_time + chain.sum(link => link.attempt.lost())) == stop.leaving_time()
+  }
+
+  time = try stop.leaving_time()
+  lower = last_done(stop, Jack.all.map(jack => Task.lower(jack)), time)
+  tighten = link_before(stop, lower)
+  swap = link_before(stop, tighten)
+  loosen = link_before(stop, swap)
+  lift = link_before(stop, loosen)
+  [lift, loosen, swap, tighten, lower]
+}
+
+spec fn is_chain(stop: Stop, chain: [Link]) -> Bool {
+  chain.size > 0
+    and chain[0].attempt.free == 0
+    and (every link in chain { stop.attempts.get(link.task) == some(link.attempt) })
+    and every i in 1..chain.size {
+      chain[i].task.needs().has(chain[i - 1].task)
+        and chain[i].attempt.free == chain[i - 1].attempt.done
+    }
+}
+
+// The work that this link's wheel was last waiting for.
+pub fn link_before(stop: Stop, link: Link) -> Link {
+  require stop.attempts.get(link.task) == some(link.attempt) and link.task is not :lift(_)
+
+  last_done(stop, link.task.needs(), link.attempt.free)
+}
+
+fn last_done(stop: Stop, tasks: [Task], time: Int) -> Link {
+  proved require any task in tasks { stop.attempts.get(task)?.done == some(time) }
+  claim tasks.has(result.task) and result.attempt.done == time
+  claim stop.attempts.get(result.task) == some(result.attempt)
+
+  for task in tasks {
+    if stop.attempts.get(task) is some(attempt) and attempt.done == time {
+      return Link { task, attempt }
+    }
+  }
+
+  panic("one of the tasks was done at that time")
+}
