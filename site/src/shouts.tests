@@ -1,0 +1,64 @@
+import ./chain { critical_chain }
+import ./crew { Team }
+import ./helpers { Gap, play, play_to_end }
+
+fn chain_losses(stop: Stop) -> List<(Int, Int, Int)> {
+  shouts = shouts_of(stop)
+  chain = critical_chain(stop) else panic("the stop wasn't finished")
+  chain.map(link => {
+    lost = losses(link, shout_for(shouts, link))
+    (lost.late, lost.held_up, lost.fumble)
+  })
+}
+
+test "a shout that nobody hears isn't counted" {
+  shouts = shouts_of(play(Team.metronome.crew(), [-16, -10, 10, 11]))
+  expect shouts.map(shout => (shout.number, shout.time, shout.heard.size))
+    == [(1, -16, 4), (2, 10, 4)]
+}
+
+test "a late shout, a hold-up and a fumble are told apart" {
+  // The guns were safe to call from 10, the tires from 57, the guns again from 132 and the jacks
+  // from 196.
+  stop = play(Team.metronome.crew(), [-16, 30, 70, 100, 200])
+  expect shouts_of(stop).map(shout => shout.spare()) == [0, 20, 13, -32, 4]
+  expect chain_losses(stop) == [(0, 3, 0), (20, 2, 0), (13, 4, 0), (0, 0, 30), (4, 3, 0)]
+}
+
+test "the caller isn't blamed for a shout that had to wait for a slow mechanic" {
+  // Nino's wheel isn't on until 123, so the other three stand idle until Gino can be called.
+  stop = play(Team.espresso.crew(), [-8, 17, 48, 117, 152])
+  expect shouts_of(stop)[3].limit == :tighten(:rear_left)
+  expect chain_losses(stop).all(((late, _, fumble)) => late == 0 and fumble == 0)
+}
+
+test "no loss is negative" (crew: Crew, gaps: List<Gap>) {
+  for (late, held_up, fumble) in chain_losses(play_to_end(crew, gaps)) {
+    expect late >= 0 and held_up >= 0 and fumble >= 0
+  }
+}
+
+test "a shout would have worked at its earliest, and no sooner" (crew: Crew, gaps: List<Gap>) {
+  var before = List<Time>()
+  for shout in shouts_of(play_to_end(crew, gaps)) {
+    expect works(play(crew, before), shout.heard, shout.earliest)
+    expect not works(play(crew, before), shout.heard, shout.earliest - 1)
+    before.push(shout.time)
+  }
+}
+
+fn works(take stop: Stop, tasks: [Task], time: Time) -> Bool {
+  stop.shout(time)
+  tasks.all(task => stop.attempts.get(task) is some(attempt) and not attempt.is_fumble())
+}
+
+test "the coach never fumbles, with any crew" (crew: Crew) {
+  stop = coach_stop(crew)
+  expect stop.leaving_time() is not none and stop.fumbles() == 0
+}
+
+// These times were worked out by a separate program.
+test "every team can beat two seconds" {
+  times = Team.all.map(team => coach_stop(team.crew()).leaving_time() else 0)
+  expect times == [172, 173, 183, 186, 184]
+}
