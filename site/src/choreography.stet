@@ -108,3 +108,9 @@ pub fn new_tire(stop: Stop, wheel: Wheel, now: F64) -> Point {
   offered = blend(carried, by(wheel, 0.0, 46.0), (part - 0.4) / 0.3)
   blend(offered, hub(wheel), (part - 0.7) / 0.3)
 }
+
+// The fresh tire is held across the chest, and turned square as it's offered up.
+pub fn new_tire_angle(stop: Stop, wheel: Wheel, now: F64) -> F64 {
+  turned = ((work_done(stop, :swap(wheel), now) - 0.4) / 0.3).clamp(0.0, 1.0)
+  -45.0 * (hub(wheel).x * hub(wheel).y).sign() * (1.0 - turned)
+}

@@ -1,0 +1,30 @@
+.pit { overflow: hidden; border: 1px solid var(--edge); border-radius: 14px; background: var(--panel); user-select: none }
+.pit.is-live { cursor: pointer; touch-action: none }
+
+.gantry { display: flex; align-items: center; justify-content: space-between; padding: 6px 16px; background: #07090c }
+.gantry p { margin: 0 }
+.clock { color: var(--signal); font: italic 800 2.2rem / 1.1 var(--racing); font-variant-numeric: tabular-nums }
+.clock::after { content: " s"; color: var(--faint); font-size: 1rem }
+
+.wheel-lights { display: flex; gap: 7px; align-items: center; color: var(--faint); font-size: 0.85rem }
+.tight-count { margin-right: 4px }
+.wheel-lights i { width: 18px; height: 18px; border-radius: 50%; background: #3b171d }
+.wheel-lights i.is-lit { background: var(--signal); box-shadow: 0 0 10px var(--signal) }
+.wheel-lights.is-clear i { background: var(--clear); box-shadow: 0 0 14px var(--clear) }
+
+.big {
+  width: 100%;
+  height: 60px;
+  border: 0;
+  border-radius: 14px;
+  background: var(--signal);
+  color: #14110a;
+  font: italic 800 1.35rem / 1 var(--racing);
+  text-transform: uppercase;
+  touch-action: manipulation;
+  user-select: none;
+}
+
+.big:focus-visible { outline: 2px solid var(--ink); outline-offset: 2px }
+.big:active { transform: translateY(2px) }
+.big.go { background: var(--ink); font-size: 2rem }

@@ -1,0 +1,32 @@
+.scene { display: block; width: 100% }
+.shadow { fill: #000; opacity: 0.4 }
+.worn { --tread: #45474d; --sidewall: #8b8f98 }
+.fresh { --tread: #0d0e11; --sidewall: #ff3b4e }
+
+.glow { fill: none }
+.mechanic[data-stage=poised] { --helmet: var(--signal) }
+.mechanic[data-stage=poised] .glow { fill: #ffd21f30; stroke: var(--signal); stroke-width: 3 }
+.mechanic[data-stage=fumbling] { --helmet: var(--fumble) }
+.mechanic[data-stage=fumbling] .glow { fill: #ff546840 }
+
+.name-tag { fill: var(--faint); font-size: 17px; font-weight: 600; text-anchor: middle }
+.name-tag[data-stage=poised] { fill: var(--signal) }
+
+.dial { fill: #07090c; stroke: #ffffff55; stroke-width: 1.5 }
+.dial-fill { fill: none; stroke: #fff; stroke-width: 7 }
+.spark { stroke: #ffc46b; stroke-width: 2.5; stroke-linecap: round }
+.nut { fill: none; stroke: #e8ecf2; stroke-width: 4 }
+
+.fumble-word {
+  fill: var(--fumble);
+  stroke: #07090c;
+  stroke-width: 6;
+  paint-order: stroke;
+  font: italic 800 22px var(--racing);
+  text-anchor: middle;
+}
+
+@media (max-width: 600px) {
+  .name-tag { font-size: 25px }
+  .fumble-word { font-size: 30px }
+}

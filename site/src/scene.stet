@@ -1,0 +1,124 @@
+// Draws a stop as it stands at one moment.
+import ./choreography { Point, station }
+import ./drawings
+import ./stages { Stage, current_task, stage }
+import ./stop { Stop }
+import ./tasks { Post, Wheel, all_posts }
+
+fn move_to(point: Point) -> Text { "translate({point.x.to_fixed(1)} {point.y.to_fixed(1)})" }
+
+pub view Scene(stop: Stop, now: F64) {
+  <svg class="scene" viewBox="-450 -290 900 580" role="img" aria-label="The pit box, from above">
+    <drawings.Ground/>
+    for index, post in all_posts key index { <Mechanic stop={stop} post={post} now={now}/> }
+    <Car stop={stop} now={now}/>
+    for wheel in Wheel.all { <Tires stop={stop} wheel={wheel} now={now}/> }
+    for index, post in all_posts key index { <Signals stop={stop} post={post} now={now}/> }
+  </svg>
+}
+
+view Car(stop: Stop, now: F64) {
+  live height = choreography.car_height(stop, now)
+
+  <g class="car" transform={move_to(Point { x: choreography.car_offset(stop, now) })}>
+    <g class="shadow" transform={move_to(Point { x: 3.0, y: 4.0 } * (1.0 + 2.5 * @height))}>
+      <drawings.CarShadow/>
+    </g>
+    <g transform="scale({1.0 + 0.03 * @height})"><drawings.Car/></g>
+  </g>
+}
+
+view Tires(stop: Stop, wheel: Wheel, now: F64) {
+  <g class="worn" transform={move_to(choreography.old_tire(stop, wheel, now))}><drawings.Tire/></g>
+  <g class="fresh" transform={move_to(choreography.new_tire(stop, wheel, now))}>
+    <g transform="rotate({choreography.new_tire_angle(stop, wheel, now)})"><drawings.Tire/></g>
+  </g>
+}
+
+table stage_name(stage: Stage) -> Literal {
+  :waiting     => "waiting"
+  :poised      => "poised"
+  :reacting(_) => "reacting"
+  :fumbling(_) => "fumbling"
+  :working(_)  => "working"
+  :finished(_) => "finished"
+}
+
+view Mechanic(stop: Stop, post: Post, now: F64) {
+  <g
+    class="mechanic"
+    data-stage={stage_name(stage(stop, current_task(stop, post, now), now))}
+    transform={move_to(choreography.position(stop, post, now))}
+  >
+    <circle class="glow" r="33"/>
+    <g transform="rotate({choreography.heading(stop, post, now).to_fixed(1)})">
+      <drawings.Figure post={post}/>
+    </g>
+  </g>
+}
+
+// What's drawn over the car for one mechanic: their name, and how their work is going.
+view Signals(stop: Stop, post: Post, now: F64) {
+  live doing = stage(stop, current_task(stop, post, now), now)
+  live position = choreography.position(stop, post, now)
+
+  <text
+    class="name-tag"
+    data-stage={stage_name(@doing)}
+    transform={move_to(tag_position(post, @position))}
+  >
+    {stop.crew.at(post).name}
+  </text>
+  <g transform={move_to(station(post).target)}>
+    match @doing {
+      :working(part) => {
+        if post is :gun(_) { <Sparks now={now}/> }
+        <Dial part={part}/>
+      }
+      :fumbling(part) => <Fumble part={part}/>
+      else => {}
+    }
+  </g>
+}
+
+// The names along the sides stay in a row, and those at the ends follow their owners.
+fn tag_position(post: Post, mechanic: Point) -> Point {
+  home = station(post).home
+  match post {
+    :jack(:front | :rear) => mechanic + Point { x: 30.0 * home.x.sign(), y: 58.0 }
+    else => Point { x: home.x, y: if home.y < 0.0 { -258.0 } else { 256.0 } }
+  }
+}
+
+// A dial fills as the work goes on, and the wheel is free when it's full.
+view Dial(part: F64) {
+  <circle class="dial" r="17"/>
+  <circle
+    class="dial-fill"
+    r="12"
+    pathLength="1"
+    stroke-dasharray="{part.to_fixed(3)} 1"
+    transform="rotate(-90)"
+  />
+}
+
+view Sparks(now: F64) {
+  for spark in 0..7 {
+    age = (now / 6.0 + F64(spark) * 0.37).floor_mod(1.0)
+    <path
+      class="spark"
+      d="M {18.0 + 26.0 * age} 0 h 9"
+      opacity={1.0 - age}
+      transform="rotate({spark * 51 + 12})"
+    />
+  }
+}
+
+view Fumble(part: F64) {
+  <path
+    class="nut"
+    d="M 8 0 L 4 7 H -4 L -8 0 L -4 -7 H 4 Z"
+    transform="translate({70.0 * part} {-90.0 * part * (1.0 - part)}) rotate({700.0 * part})"
+  />
+  <text class="fumble-word" y="7">"Fumble!"</text>
+}

@@ -1,0 +1,9 @@
+// How times are written on the page.
+
+// Writes hundredths as seconds, such as "1.72".
+pub fn seconds(hundredths: Int) -> Text {
+  sign = if hundredths < 0 { "−" } else { "" }
+  "{sign}{hundredths.abs() / 100}.{(hundredths.abs() % 100).zero_pad(2)}"
+}
+
+expect [172, 5, 0, -16, 1000].map(seconds) == ["1.72", "0.05", "0.00", "−0.16", "10.00"]
