@@ -20,6 +20,11 @@ body { background: var(--night) }
 
 .team-metronome { --livery: #2f8fff }
 
+.cause-work { --cause: var(--ink) }
+.cause-late { --cause: #ffa62b }
+.cause-held_up { --cause: #a58bff }
+.cause-fumble { --cause: var(--fumble) }
+
 main {
   max-width: 1440px;
   margin-inline: auto;

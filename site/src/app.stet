@@ -1,4 +1,5 @@
 // The Two-Second Stop, a game of calling a pit crew through a tire change.
+import ./board { Board }
 import ./game
 import ./pit
 
@@ -12,6 +13,7 @@ view Page() {
         <pit.Pit/>
         <pit.BigButton/>
       </div>
+      <Board/>
     </div>
   </main>
 }

@@ -1,5 +1,6 @@
 // The state of the page: which crew is in the box, and how far its stop has got.
 import ./crew { Team }
+import ./debrief { debrief_of }
 import ./stages { tick }
 import ./stop { Stop, Time, first_moment, last_moment }
 
@@ -17,6 +18,8 @@ pub var current = Stop(Team.metronome.crew())
 
 // The moment of the stop that's on the screen, in hundredths.
 pub var clock = F64(first_moment)
+
+pub live review = if @phase == :reviewing { debrief_of(@current) } else { none }
 
 pub fn start() {
   @current = Stop(@team.crew())

@@ -1,0 +1,34 @@
+.chart { display: block; width: 100% }
+text { fill: var(--faint); font-size: 12px; text-anchor: middle; dominant-baseline: central }
+line { vector-effect: non-scaling-stroke }
+
+.lane { fill: #ffffff08 }
+.who { fill: var(--ink); font-size: 13px; text-anchor: start }
+.where { font-size: 10.5px; text-anchor: end }
+.group { font-size: 10px; letter-spacing: 0.12em; text-transform: uppercase }
+
+.tick line { stroke: #ffffff14 }
+.tick.is-target line { stroke: var(--clear); stroke-width: 1.5 }
+.tick.is-target text { fill: var(--clear); font-weight: 700 }
+
+.shout line { stroke: #ffffff40; stroke-dasharray: 2 3 }
+.shout circle { fill: #39414f; stroke: var(--panel); stroke-width: 1.5 }
+.shout text { fill: var(--ink); font-size: 11px; font-weight: 700 }
+.shout.is-early circle { fill: #c22a3d }
+
+.reacting { fill: #9fb0c8 }
+.fumble { fill: var(--fumble) }
+.work { fill: #7d8ba1 }
+.has-chain .attempt { opacity: 0.42 }
+
+.chain rect { fill: var(--cause) }
+.handover { stroke: var(--ink); stroke-width: 1.5 }
+.verb { fill: var(--night); font-size: 11px; font-weight: 700 }
+.playhead { stroke: var(--livery); stroke-width: 2 }
+
+@media (max-width: 600px) {
+  text { font-size: 16px }
+  .who { font-size: 18px }
+  .where { display: none }
+  .group { font-size: 13px }
+}

@@ -1,0 +1,52 @@
+import test_tabs { BrowserTab, css, open_tab }
+import ./playing { messy_stop, run_stop, shout_at, wait_until }
+
+with test_tabs
+
+// The bars are drawn in hundredths, so this gives a bar's start and length.
+fn bar(tab: BrowserTab, selector: Str) -> Text {
+  "{tab.attribute(css(selector), "x") else "?"}+{tab.attribute(css(selector), "width") else "?"}"
+}
+
+test "the chain on the chart is the one that was worked out by hand" {
+  tab = open_tab("/")
+  run_stop(tab, messy_stop)
+  expect tab.texts(css(".totals dd")) == ["1.60", "0.37", "0.12", "0.30"]
+  expect tab.texts(css(".totals dt")) == ["Work", "Late shouts", "Held up", "Fumbles"]
+
+  // Each span has its cause, its times, and the row of Bruno, Gus or Kofi.
+  (bruno, gus, kofi) = ("58", "188", "294")
+  spans = [
+    ("held_up", "0+3", bruno), ("work", "3+20", bruno),
+    ("held_up", "23+2", gus), ("late", "25+20", gus), ("work", "45+30", gus),
+    ("held_up", "75+4", kofi), ("late", "79+13", kofi), ("work", "92+55", kofi),
+    ("fumble", "147+30", gus), ("work", "177+35", gus),
+    ("held_up", "212+3", bruno), ("late", "215+4", bruno), ("work", "219+20", bruno),
+  ]
+
+  expect tab.count(css(".chain rect")) == spans.size
+  for index, (cause, times, row) in spans {
+    selector = ".chain rect.cause-{cause}:nth-of-type({index + 1})"
+    expect bar(tab, selector) == times and tab.attribute(css(selector), "y") == some(row)
+  }
+
+  expect tab.texts(css(".who[y='66'], .who[y='196'], .who[y='302']")) == ["Bruno", "Gus", "Kofi"]
+  expect tab.texts(css(".shout")) == ["1", "2", "3", "4", "5"]
+  expect tab.texts(css(".shout.is-early")) == ["4"]
+
+  // Hana isn't on the chain, but her fumble is drawn too.
+  expect bar(tab, "[data-task='tighten rear right'] .reacting") == "100+13"
+  expect bar(tab, "[data-task='tighten rear right'] .fumble") == "113+62"
+  expect bar(tab, "[data-task='tighten rear right'] .work") == "175+35"
+}
+
+test "the chart gives nothing away while the stop goes on" {
+  tab = open_tab("/")
+  tab.click("Bring the car in")
+  shout_at(tab, ["−0.16", "0.10"])
+  wait_until(tab, "0.23")
+  expect tab.count(css(".attempt .reacting")) == 8 and tab.count(css(".chain")) == 0
+
+  // Only Hana has got to her wheel.
+  expect tab.count(css("[data-task^=loosen] .work")) == 1
+}
