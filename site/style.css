@@ -11,6 +11,7 @@
   --faint: #9ba5b4;
   --signal: #ffd21f;
   --clear: #3ddc84;
+  --late: #ffa62b;
   --fumble: #ff5468;
   --racing: "Helvetica Neue", "Liberation Sans", Arial, sans-serif;
   background: var(--night);
@@ -21,7 +22,7 @@ body { background: var(--night) }
 .team-metronome { --livery: #2f8fff }
 
 .cause-work { --cause: var(--ink) }
-.cause-late { --cause: #ffa62b }
+.cause-late { --cause: var(--late) }
 .cause-held_up { --cause: #a58bff }
 .cause-fumble { --cause: var(--fumble) }
 
@@ -39,9 +40,10 @@ h1 { margin: 0; font: italic 800 1.6rem / 1 var(--racing); letter-spacing: -0.02
 h1 em { color: var(--signal) }
 
 .floor { display: grid; grid-template-columns: minmax(0, 7fr) minmax(0, 5fr); gap: 20px; align-items: start }
-.trackside { display: grid; gap: 12px }
+.trackside { position: sticky; top: 12px; display: grid; gap: 12px }
 
 @media (max-width: 900px) {
   main { padding-inline: 12px }
   .floor { grid-template-columns: minmax(0, 1fr) }
+  .trackside { position: static }
 }

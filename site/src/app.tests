@@ -29,6 +29,7 @@ test "whoever is called too early fumbles, and the rest get to work" {
   tab.click("Bring the car in")
   shout_at(tab, ["−0.16", "0.09"])
   wait_until(tab, "0.30")
+  expect tab.is_visible("Shout 2: 0.01 too early")
   expect who_is(tab, "fumbling") == ["Hana"] and tab.is_visible("Fumble!")
   expect who_is(tab, "working") == ["Emil", "Farah", "Gus"]
   expect who_is(tab, "poised") == ["Ivo", "Jun", "Kofi"]
@@ -65,6 +66,7 @@ test "a car that's never called stays in the box, and the next stop starts afres
   wait(70s)
   expect clock(tab) == "10.00"
     and tab.attribute(css(".car"), "transform") == some("translate(0.0 0.0)")
+  expect tab.is_visible("The car is still in the box")
   tab.click("Run it again")
   expect clock(tab) == "−0.60" and who_is(tab, "poised").size == 4
 }

@@ -4,3 +4,36 @@
 .totals div { padding-top: 5px; border-top: 5px solid var(--cause) }
 .totals dt { color: var(--faint); font-size: 0.8rem; white-space: nowrap }
 .totals dd { margin: 0; color: var(--cause); font: italic 800 1.25rem / 1.2 var(--racing) }
+
+.board > [role=status]:empty { position: absolute }
+h2 { margin: 0; font: italic 800 1.3rem / 1.2 var(--racing) }
+h3 { margin: 0; color: var(--faint); font-size: 0.75rem; letter-spacing: 0.1em; text-transform: uppercase }
+p { margin: 0 }
+
+.running-order { color: var(--signal); font-weight: 600 }
+.briefing { display: grid; gap: 10px; margin: 0; padding-left: 1.3em; color: #cdd3dc; line-height: 1.45 }
+.briefing strong { color: var(--ink) }
+.poised { color: var(--signal) }
+
+.key { display: flex; gap: 20px; margin: 0; padding: 0; color: var(--faint); font-size: 0.85rem; list-style: none }
+.key li { display: flex; gap: 7px; align-items: center; margin: 0 }
+.key i { width: 22px }
+.key .reacting { height: 3px; background: #9fb0c8 }
+.key .working { height: 14px; background: #7d8ba1 }
+.key .fumbling { height: 8px; background: var(--fumble) }
+
+.verdict { display: flex; gap: 16px; align-items: center }
+.final-time { font: italic 800 3.4rem / 1 var(--racing); letter-spacing: -0.03em }
+.is-under .final-time, .is-under h2 { color: var(--clear) }
+.advice { color: var(--faint); font-size: 0.9rem; line-height: 1.35 }
+
+.waits { display: grid; gap: 9px; margin: 0; padding: 0; list-style: none }
+.waits li { display: grid; grid-template-columns: 3.4rem 1fr; margin: 0; font-size: 0.9rem }
+.waits p { color: var(--faint); line-height: 1.35 }
+.lost { font-weight: 700; font-variant-numeric: tabular-nums }
+
+.shouts { display: flex; flex-wrap: wrap; gap: 6px; margin: 0; padding: 0; list-style: none }
+.shouts li { margin: 0; padding: 3px 10px; border: 1px solid var(--edge); border-radius: 99px; color: var(--late); font-size: 0.85rem }
+.shouts b { margin-right: 3px; padding-right: 7px; border-right: 1px solid var(--edge); color: var(--ink) }
+.shouts .is-early { color: var(--fumble) }
+.shouts .is-exact { color: var(--clear) }

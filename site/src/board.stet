@@ -1,14 +1,75 @@
 // The board beside the box, which has the chart and what's to be said about it.
 import ./chart { Chart }
-import ./debrief { Cause, Debrief }
+import ./commentary
+import ./debrief { Cause, Debrief, target }
 import ./game
+import ./stop { Stop, fumble_cost }
 import ./words { seconds }
 
 pub view Board() {
   <section class="board" aria-label="Timing board">
-    if game.review is some(debrief) { <Totals debrief={debrief}/> }
-    <Chart stop={game.current} now={game.clock} debrief={game.review}/>
+    <div role="status">
+      if game.review is some(debrief) { <Verdict debrief={debrief}/> }
+      if game.phase == :stalled {
+        <h2>"The car is still in the box"</h2>
+        <p class="muted">
+          "Nobody moves until you shout, and it can't leave until every job is done."
+        </p>
+      }
+    </div>
+    if game.phase == :ready {
+      <Briefing/>
+    } else if game.review is some(debrief) {
+      <Totals debrief={debrief}/>
+      <Chart stop={game.current} now={game.clock} debrief={debrief}/>
+      <Waits stop={game.current} debrief={debrief}/>
+    } else {
+      <Key/>
+      <Chart stop={game.current} now={game.clock} debrief={none}/>
+    }
   </section>
+}
+
+view Briefing() {
+  <h2>"Four tires. Twelve people. One word."</h2>
+  <p class="running-order">"Lift → Loosen → Swap → Tighten → Lower"</p>
+  <ol class="briefing">
+    <li>
+      <strong>"Shout “Go!”"</strong>
+      " with Space or a tap. Everyone who's poised, in a "
+      <span class="poised">"yellow ring"</span>
+      ", hears it. Start with the jacks, as the car rolls in."
+    </li>
+    <li>
+      <strong>"Shout ahead of time."</strong>
+      " Each of them takes their own time to react, and it's the same every stop. Have them arrive just as the dial ahead of them fills."
+    </li>
+    <li>
+      <strong>"But not too far ahead."</strong>
+      " Whoever reaches a wheel before it's free fumbles, and loses {seconds(fumble_cost)} s."
+    </li>
+  </ol>
+  <p class="muted">
+    "You call it in slow motion, and then see it at full speed. Get under {seconds(target)}."
+  </p>
+}
+
+view Key() {
+  <ul class="key" aria-label="Key to the chart">
+    <li><i class="reacting"></i>"Reacting"</li>
+    <li><i class="working"></i>"Working"</li>
+    <li><i class="fumbling"></i>"Fumbling"</li>
+  </ul>
+}
+
+view Verdict(debrief: Debrief) {
+  <div class="verdict" class.is-under={debrief.time < target}>
+    <p class="final-time">{seconds(debrief.time)}</p>
+    <div>
+      <h2>{commentary.headline(debrief.time)}</h2>
+      <p class="advice">{commentary.advice(game.current, debrief, game.coach_time)}</p>
+    </div>
+  </div>
 }
 
 // These figures are also the key to the chart's colors.
@@ -21,4 +82,28 @@ view Totals(debrief: Debrief) {
       </div>
     }
   </dl>
+}
+
+view Waits(stop: Stop, debrief: Debrief) {
+  <h3>"The chain that set the time"</h3>
+  <ol class="waits">
+    for index, wait in debrief.waits key index {
+      <li>
+        <span class="lost">"+{seconds(wait.link.attempt.lost())}"</span>
+        <div>
+          <strong>{commentary.title(stop, wait.link.task)}</strong>
+          <p>{commentary.explanation(stop, wait)}</p>
+        </div>
+      </li>
+    }
+  </ol>
+  <h3>"The shouts"</h3>
+  <ol class="shouts">
+    for shout in debrief.shouts {
+      <li class.is-early={shout.spare() < 0} class.is-exact={shout.spare() == 0}>
+        <b>{shout.number}</b>
+        " {commentary.judgment(shout)}"
+      </li>
+    }
+  </ol>
 }

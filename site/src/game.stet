@@ -1,6 +1,7 @@
 // The state of the page: which crew is in the box, and how far its stop has got.
 import ./crew { Team }
 import ./debrief { debrief_of }
+import ./shouts { coach_stop }
 import ./stages { tick }
 import ./stop { Stop, Time, first_moment, last_moment }
 
@@ -19,6 +20,8 @@ pub var current = Stop(Team.metronome.crew())
 // The moment of the stop that's on the screen, in hundredths.
 pub var clock = F64(first_moment)
 
+pub live coach = coach_stop(@team.crew())
+pub live coach_time = @coach.leaving_time() else panic("the coach always finishes")
 pub live review = if @phase == :reviewing { debrief_of(@current) } else { none }
 
 pub fn start() {

@@ -3,8 +3,12 @@
 
 .gantry { display: flex; align-items: center; justify-content: space-between; padding: 6px 16px; background: #07090c }
 .gantry p { margin: 0 }
-.clock { color: var(--signal); font: italic 800 2.2rem / 1.1 var(--racing); font-variant-numeric: tabular-nums }
+.clock { min-width: 3.3em; color: var(--signal); font: italic 800 2.2rem / 1.1 var(--racing); font-variant-numeric: tabular-nums }
 .clock::after { content: " s"; color: var(--faint); font-size: 1rem }
+
+.latest-shout { color: var(--late); font: italic 700 1.05rem / 1.1 var(--racing) }
+.latest-shout.is-early { color: var(--fumble) }
+.latest-shout.is-exact { color: var(--clear) }
 
 .wheel-lights { display: flex; gap: 7px; align-items: center; color: var(--faint); font-size: 0.85rem }
 .tight-count { margin-right: 4px }
@@ -28,3 +32,12 @@
 .big:focus-visible { outline: 2px solid var(--ink); outline-offset: 2px }
 .big:active { transform: translateY(2px) }
 .big.go { background: var(--ink); font-size: 2rem }
+
+@media (max-width: 600px) {
+  .gantry { padding-inline: 10px }
+  .clock { font-size: 1.6rem }
+  .latest-shout { font-size: 0.85rem }
+  .tight-count { position: absolute; clip-path: inset(50%) }
+  .wheel-lights { position: relative; gap: 4px }
+  .wheel-lights i { width: 13px; height: 13px }
+}

@@ -1,7 +1,8 @@
 // The pit box with its clock, and the button under it.
+import ./commentary { judgment }
 import ./game
 import ./scene { Scene }
-import ./shouts { coach_stop }
+import ./shouts { shouts_of }
 import ./stages { tick }
 import ./stop { Stop }
 import ./tasks { Wheel }
@@ -11,11 +12,9 @@ import ./words { seconds }
 const poster_moment = 31.0
 
 pub view Pit() {
-  live poster = coach_stop(game.team.crew())
-
   <div class="pit" class.is-live={game.phase == :calling} on.pointerdown={shout_by_pointer(event)}>
     if game.phase == :ready {
-      <Box stop={@poster} now={poster_moment}/>
+      <Box stop={game.coach} now={poster_moment}/>
     } else {
       <Box stop={game.current} now={game.clock}/>
     }
@@ -27,6 +26,7 @@ view Box(stop: Stop, now: F64) {
 
   <div class="gantry">
     <p class="clock" role="timer" aria-label="Stop clock">{seconds(@time)}</p>
+    if game.phase != :ready { <LatestShout stop={stop} time={@time}/> }
     <p class="wheel-lights" class.is-clear={stop.leaving_time() == some(@time)}>
       <span class="tight-count">"{stop.tight_wheels(@time)} of 4 tight"</span>
       for wheel in Wheel.all {
@@ -35,6 +35,16 @@ view Box(stop: Stop, now: F64) {
     </p>
   </div>
   <Scene stop={stop} now={now}/>
+}
+
+view LatestShout(stop: Stop, time: Int) {
+  live shouts = shouts_of(stop)
+
+  if @shouts.last_where(shout => shout.time <= time) is some(shout) {
+    <p class="latest-shout" class.is-early={shout.spare() < 0} class.is-exact={shout.spare() == 0}>
+      "Shout {shout.number}: {judgment(shout)}"
+    </p>
+  }
 }
 
 // A shout goes out as the pointer comes down, since waiting for it to come up would spoil the

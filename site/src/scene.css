@@ -26,6 +26,13 @@
   text-anchor: middle;
 }
 
+.ripple circle { fill: none; stroke: #fff; stroke-width: 5; opacity: 0.6 }
+.ripple text { fill: #fff; stroke: #07090c; stroke-width: 8; paint-order: stroke; font: italic 800 68px var(--racing); text-anchor: middle }
+
+@media (prefers-reduced-motion: reduce) {
+  .ripple circle, .spark { display: none }
+}
+
 @media (max-width: 600px) {
   .name-tag { font-size: 25px }
   .fumble-word { font-size: 30px }

@@ -5,6 +5,9 @@ import ./stages { Stage, current_task, stage }
 import ./stop { Stop }
 import ./tasks { Post, Wheel, all_posts }
 
+// How long a shout takes to spread across the box.
+const ripple_time = 9.0
+
 fn move_to(point: Point) -> Text { "translate({point.x.to_fixed(1)} {point.y.to_fixed(1)})" }
 
 pub view Scene(stop: Stop, now: F64) {
@@ -14,6 +17,9 @@ pub view Scene(stop: Stop, now: F64) {
     <Car stop={stop} now={now}/>
     for wheel in Wheel.all { <Tires stop={stop} wheel={wheel} now={now}/> }
     for index, post in all_posts key index { <Signals stop={stop} post={post} now={now}/> }
+    if stages.since_shout(stop, now) is some(ago) and ago < ripple_time {
+      <Ripple part={ago / ripple_time}/>
+    }
   </svg>
 }
 
@@ -69,16 +75,15 @@ view Signals(stop: Stop, post: Post, now: F64) {
   >
     {stop.crew.at(post).name}
   </text>
-  <g transform={move_to(station(post).target)}>
-    match @doing {
-      :working(part) => {
-        if post is :gun(_) { <Sparks now={now}/> }
-        <Dial part={part}/>
-      }
-      :fumbling(part) => <Fumble part={part}/>
-      else => {}
-    }
-  </g>
+  if @doing is :working(part) {
+    <g transform={move_to(station(post).target)}>
+      if post is :gun(_) { <Sparks now={now}/> }
+      <Dial part={part}/>
+    </g>
+  }
+  if @doing is :fumbling(part) {
+    <g transform={move_to(@position)}><Fumble part={part}/></g>
+  }
 }
 
 // The names along the sides stay in a row, and those at the ends follow their owners.
@@ -120,5 +125,12 @@ view Fumble(part: F64) {
     d="M 8 0 L 4 7 H -4 L -8 0 L -4 -7 H 4 Z"
     transform="translate({70.0 * part} {-90.0 * part * (1.0 - part)}) rotate({700.0 * part})"
   />
-  <text class="fumble-word" y="7">"Fumble!"</text>
+  <text class="fumble-word" y="-26">"Fumble!"</text>
+}
+
+view Ripple(part: F64) {
+  <g class="ripple" opacity={1.0 - part}>
+    <circle r={60.0 + 380.0 * part.sqrt()}/>
+    <text y="24" transform="scale({1.0 + 0.4 * part})">"GO!"</text>
+  </g>
 }

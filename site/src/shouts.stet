@@ -5,8 +5,8 @@ import ./stop { Stop, Time, first_moment, last_moment }
 import ./tasks { Task, all_tasks }
 
 // A shout that somebody heard. `earliest` is the first moment at which all of those people were
-// poised and none would have fumbled, and `limit` is the task that set that moment.
-pub data Shout { key number: Int, time: Int, heard: List<Task>, earliest: Int, limit: Task }
+// poised and none would have fumbled, and `limits` are the tasks that set that moment.
+pub data Shout { key number: Int, time: Int, heard: List<Task>, earliest: Int, limits: List<Task> }
 
 // How much sooner the shout could have come. It's negative if the shout made someone fumble.
 pub fn Shout.spare(self) -> Int { @time - @earliest }
@@ -16,9 +16,9 @@ pub fn shouts_of(stop: Stop) -> List<Shout> {
   var shouts = List<Shout>()
   for time in times.keys().sorted() {
     heard = all_tasks.filter(task => stop.attempts.get(task)?.called == some(time))
-    limit = heard.max_by(task => earliest_call(stop, task)) else panic("nobody heard a shout")
-    earliest = earliest_call(stop, limit)
-    shouts.push(Shout { number: shouts.size + 1, time, heard, earliest, limit })
+    earliest = heard.map(task => earliest_call(stop, task)).max() else panic("nobody heard a shout")
+    limits = heard.filter(task => earliest_call(stop, task) == earliest)
+    shouts.push(Shout { number: shouts.size + 1, time, heard, earliest, limits })
   }
 
   shouts

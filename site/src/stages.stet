@@ -52,3 +52,9 @@ pub fn current_task(stop: Stop, post: Post, now: F64) -> Task {
 
   if stage(stop, second, now) == :waiting { first } else { second }
 }
+
+// How long it's been since a shout that somebody heard.
+pub fn since_shout(stop: Stop, now: F64) -> F64? {
+  times = stop.attempts.values().map(attempt => attempt.called)
+  now - F64(try times.filter(time => time <= tick(now)).max())
+}

@@ -1,0 +1,32 @@
+import test_tabs { css, open_tab }
+import ./playing { messy_stop, run_stop }
+
+with test_tabs
+
+test "the board says where a messy stop lost its time" {
+  tab = open_tab("/")
+  run_stop(tab, messy_stop)
+  expect tab.texts(css(".final-time")) == ["2.39"] and tab.is_visible("0.39 over the two")
+  expect tab.texts(css(".advice")) == [
+    "You had 4 fumbles. Let the dials fill a little more before you shout. The coach takes 1.72.",
+  ]
+  expect tab.texts(css(".waits .lost")) == ["+0.03", "+0.22", "+0.17", "+0.30", "+0.07"]
+  expect tab.texts(css(".waits strong")) == [
+    "Bruno lifts the rear",
+    "Gus loosens the rear left",
+    "Kofi swaps the rear left",
+    "Gus tightens the rear left",
+    "Bruno lowers the rear",
+  ]
+
+  expect tab.texts(css(".waits p")) == [
+    "Bruno takes 0.19 to react, and shared a shout with Chen, who had to wait for the car.",
+    "Shout 2 could have come 0.20 sooner. Gus takes 0.15 to react, and shared a shout with Hana, who had to wait for Bruno.",
+    "Shout 3 could have come 0.13 sooner. Kofi takes 0.22 to react, and shared a shout with Jun, who had to wait for Farah.",
+    "Gus got there 0.32 before Kofi had finished, and fumbled.",
+    "Shout 5 could have come 0.04 sooner. Bruno takes 0.19 to react, and shared a shout with Chen, who had to wait for Gus.",
+  ]
+
+  expect tab.texts(css(".shouts li"))
+    == ["1 spot on", "2 0.20 late", "3 0.13 late", "4 0.32 too early", "5 0.04 late"]
+}

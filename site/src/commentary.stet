@@ -1,0 +1,91 @@
+// Puts a stop into words.
+import ./chain { Link, link_before }
+import ./debrief { Debrief, Wait, target }
+import ./shouts { Shout }
+import ./stop { Stop }
+import ./tasks { Task }
+import ./words { place, seconds, verb }
+
+pub fn headline(time: Int) -> Text {
+  if time < target { return "Under two seconds!" }
+  if time == target {
+    "Two seconds dead. So close."
+  } else {
+    "{seconds(time - target)} over the two"
+  }
+}
+
+// The one thing that would most help next time.
+pub fn advice(stop: Stop, debrief: Debrief, coach_time: Int) -> Text {
+  behind = debrief.time - coach_time
+  if behind < 0 {
+    return "That beats the coach, who takes {seconds(coach_time)}."
+  }
+
+  if behind == 0 { return "That's as quick as the coach." }
+  tip = if stop.fumbles() > 0 {
+    "You had {stop.fumbles().with_noun("fumble", "fumbles")}. Let the dials fill a little more before you shout."
+  } else if 2 * debrief.total.late >= behind {
+    "Shout while the dials are still filling, so that the crew arrive as they finish."
+  } else {
+    "Try an extra shout, to send the slow ones off before the quick ones are poised."
+  }
+
+  "{tip} The coach takes {seconds(coach_time)}."
+}
+
+pub fn judgment(shout: Shout) -> Text {
+  spare = shout.spare()
+  if spare == 0 {
+    "spot on"
+  } else if spare < 0 {
+    "{seconds(-spare)} too early"
+  } else {
+    "{seconds(spare)} late"
+  }
+}
+
+pub fn title(stop: Stop, task: Task) -> Text {
+  "{name(stop, task)} {verb(task)}s the {place(task.post())}"
+}
+
+// Says why the work on one link of the chain didn't start the moment that it could have.
+pub fn explanation(stop: Stop, wait: Wait) -> Text {
+  var sentences = List<Text>()
+  if wait.losses.fumble > 0 { sentences.push(fumble(stop, wait.link)) }
+  if wait.losses.late > 0 {
+    sentences.push("Shout {wait.shout.number} could have come {seconds(wait.losses.late)} sooner.")
+  }
+
+  if wait.losses.held_up > 0 { sentences.push(hold_up(stop, wait)) }
+  if sentences.is_empty() { "Not a hundredth was lost." } else { sentences.join(" ") }
+}
+
+fn fumble(stop: Stop, link: Link) -> Text {
+  early = seconds(link.attempt.free - link.attempt.arrived)
+  ahead = if link.task is :lift(_) {
+    "the car had stopped"
+  } else {
+    "{waited_for(stop, link.task)} had finished"
+  }
+
+  "{name(stop, link.task)} got there {early} before {ahead}, and fumbled."
+}
+
+fn hold_up(stop: Stop, wait: Wait) -> Text {
+  (task, limit) = (wait.link.task, wait.shout.limits[0])
+  who = name(stop, task)
+  delay = seconds(stop.crew.at(task.post()).delay)
+  if wait.shout.limits.has(task) {
+    return "{who} takes {delay} to react, and wasn't poised until {waited_for(stop, task)} had started."
+  }
+
+  "{who} takes {delay} to react, and shared a shout with {name(stop, limit)}, who had to wait for {waited_for(stop, limit)}."
+}
+
+fn waited_for(stop: Stop, task: Task) -> Text {
+  if task is :lift(_) { return "the car" }
+  name(stop, link_before(stop, Link { task, attempt: stop.attempts[task] }).task)
+}
+
+fn name(stop: Stop, task: Task) -> Text { stop.crew.at(task.post()).name }

@@ -1,0 +1,49 @@
+import ./crew { Crew, Team }
+import ./debrief { debrief_of }
+import ./helpers { Gap, play, play_to_end }
+import ./shouts { coach_stop }
+
+fn finished(stop: Stop) -> Debrief { debrief_of(stop) else panic("the stop wasn't finished") }
+
+fn explain(stop: Stop, link: Int) -> Text { explanation(stop, finished(stop).waits[link]) }
+
+test "two seconds exactly isn't under two" {
+  expect [199, 200, 201].map(headline)
+    == ["Under two seconds!", "Two seconds dead. So close.", "0.01 over the two"]
+}
+
+test "a hold-up is traced to the slow mechanic on another wheel" {
+  expect explain(coach_stop(Team.espresso.crew()), 3)
+    == "Ilaria takes 0.08 to react, and shared a shout with Gino, who had to wait for Nino."
+}
+
+test "a reaction that's longer than the work ahead is named as such" {
+  var crew = Team.metronome.crew()
+  for edit gun in crew.guns { gun.delay = 40 }
+  expect explain(coach_stop(crew), 1)
+    == "Gus takes 0.40 to react, and wasn't poised until Bruno had started."
+}
+
+test "a jack can fumble before the car has stopped" {
+  expect explain(play(Team.metronome.crew(), [-40, 40, 70, 140, 180]), 0)
+    == "Bruno got there 0.21 before the car had stopped, and fumbled."
+}
+
+test "the advice fits what went wrong" {
+  late = play(Team.metronome.crew(), [-6, 20, 47, 109, 143])
+  expect advice(late, finished(late), 172).starts_with("Shout while the dials are still filling")
+  expect advice(late, finished(late), 182) == "That's as quick as the coach."
+  expect advice(late, finished(late), 183) == "That beats the coach, who takes 1.83."
+
+  // These are the best five shouts for a crew that needs six.
+  five = play(Team.crosswind.crew(), [-16, 15, 40, 123, 161])
+  expect five.fumbles() == 0 and advice(five, finished(five), 186).starts_with("Try an extra shout")
+}
+
+test "every wait can be explained" (crew: Crew, gaps: List<Gap>) {
+  stop = play_to_end(crew, gaps)
+  for wait in finished(stop).waits {
+    expect (explanation(stop, wait) == "Not a hundredth was lost.")
+      == (wait.link.attempt.lost() == 0)
+  }
+}
