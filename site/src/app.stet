@@ -1,7 +1,8 @@
 // The Two-Second Stop, a game of calling a pit crew through a tire change.
 import ./board { Board }
+import ./controls { Controls }
 import ./game
-import ./pit
+import ./pit { Pit }
 
 view Page() {
   <main class="dark team-{game.team.name}" on.keydown={if event.key == " " { press_space(event) }}>
@@ -10,8 +11,8 @@ view Page() {
     </header>
     <div class="floor">
       <div class="trackside">
-        <pit.Pit/>
-        <pit.BigButton/>
+        <Pit/>
+        <Controls/>
       </div>
       <Board/>
     </div>

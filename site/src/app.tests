@@ -1,10 +1,10 @@
-import test_tabs { css, open_tab, wait }
-import ./playing { clock, shout_at, wait_until, who_is }
+import test_tabs { css, wait }
+import ./playing { open_game, clock, shout_at, wait_until, who_is }
 
 with test_tabs
 
 test "five good shouts send the car away in 1.72" {
-  tab = open_tab("/")
+  tab = open_game()
   tab.click("Bring the car in")
   expect clock(tab) == "−0.60" and who_is(tab, "poised") == ["Ada", "Bruno", "Chen", "Dara"]
   shout_at(tab, ["−0.16", "0.10", "0.37", "0.99", "1.33"])
@@ -18,14 +18,14 @@ test "five good shouts send the car away in 1.72" {
 }
 
 test "the stop plays six times slower than life" {
-  tab = open_tab("/")
+  tab = open_game()
   tab.click("Bring the car in")
-  wait(6040ms)
-  expect clock(tab) == "0.40"
+  wait(6075ms)
+  expect clock(tab) == "0.41"
 }
 
 test "whoever is called too early fumbles, and the rest get to work" {
-  tab = open_tab("/")
+  tab = open_game()
   tab.click("Bring the car in")
   shout_at(tab, ["−0.16", "0.09"])
   wait_until(tab, "0.30")
@@ -37,7 +37,7 @@ test "whoever is called too early fumbles, and the rest get to work" {
 
 test "a press shouts once, as it goes down" {
   set_time_limit(120s)
-  tab = open_tab("/")
+  tab = open_game()
   tab.click("Bring the car in")
   wait_until(tab, "−0.16")
   tab.point_at("Go!", 20.0, 20.0)
@@ -49,7 +49,7 @@ test "a press shouts once, as it goes down" {
 }
 
 test "Enter on the button shouts, and so does a click on the box" {
-  tab = open_tab("/")
+  tab = open_game()
   tab.press("space")
   wait_until(tab, "−0.16")
   tab.press("enter")
@@ -59,7 +59,7 @@ test "Enter on the button shouts, and so does a click on the box" {
 }
 
 test "a car that's never called stays in the box, and the next stop starts afresh" {
-  tab = open_tab("/")
+  tab = open_game()
   tab.set_frame_rate(10)
   tab.click("Bring the car in")
   tab.press("space")

@@ -1,5 +1,7 @@
 .board { display: grid; gap: 14px; padding: 16px 18px; border: 1px solid var(--edge); border-radius: 14px; background: var(--panel) }
 
+.review { display: grid; gap: 14px; padding: 0 }
+
 .totals { display: grid; grid-template-columns: repeat(4, 1fr); gap: 10px; margin: 0 }
 .totals div { padding-top: 5px; border-top: 5px solid var(--cause) }
 .totals dt { color: var(--faint); font-size: 0.8rem; white-space: nowrap }
@@ -30,6 +32,7 @@ p { margin: 0 }
 .waits { display: grid; gap: 9px; margin: 0; padding: 0; list-style: none }
 .waits li { display: grid; grid-template-columns: 3.4rem 1fr; margin: 0; font-size: 0.9rem }
 .waits p { color: var(--faint); line-height: 1.35 }
+.waits button { color: var(--ink); font-weight: 600; text-decoration: underline dotted var(--faint) }
 .lost { font-weight: 700; font-variant-numeric: tabular-nums }
 
 .shouts { display: flex; flex-wrap: wrap; gap: 6px; margin: 0; padding: 0; list-style: none }

@@ -1,15 +1,16 @@
 // The board beside the box, which has the chart and what's to be said about it.
+import widgets/tabs
 import ./chart { Chart }
 import ./commentary
 import ./debrief { Cause, Debrief, target }
-import ./game
+import ./game { Caller }
 import ./stop { Stop, fumble_cost }
 import ./words { seconds }
 
 pub view Board() {
   <section class="board" aria-label="Timing board">
     <div role="status">
-      if game.review is some(debrief) { <Verdict debrief={debrief}/> }
+      if game.own_review is some(debrief) { <Verdict debrief={debrief}/> }
       if game.phase == :stalled {
         <h2>"The car is still in the box"</h2>
         <p class="muted">
@@ -20,12 +21,10 @@ pub view Board() {
     if game.phase == :ready {
       <Briefing/>
     } else if game.review is some(debrief) {
-      <Totals debrief={debrief}/>
-      <Chart stop={game.current} now={game.clock} debrief={debrief}/>
-      <Waits stop={game.current} debrief={debrief}/>
+      <Review debrief={debrief}/>
     } else {
       <Key/>
-      <Chart stop={game.current} now={game.clock} debrief={none}/>
+      <Chart stop={game.shown} now={game.clock} debrief={none}/>
     }
   </section>
 }
@@ -62,12 +61,29 @@ view Key() {
   </ul>
 }
 
+view Review(debrief: Debrief) {
+  <tabs.Tabs
+    id="callers"
+    aria-label="Whose stop"
+    items={Caller.all}
+    selected={game.caller}
+    on.select={game.watch(value)}
+  >
+    view label(caller) { {caller.label} }
+  </tabs.Tabs>
+  <tabs.Panel id="callers" class="review">
+    <Totals debrief={debrief}/>
+    <Chart stop={game.shown} now={game.clock} debrief={debrief}/>
+    <Waits stop={game.shown} debrief={debrief}/>
+  </tabs.Panel>
+}
+
 view Verdict(debrief: Debrief) {
   <div class="verdict" class.is-under={debrief.time < target}>
     <p class="final-time">{seconds(debrief.time)}</p>
     <div>
       <h2>{commentary.headline(debrief.time)}</h2>
-      <p class="advice">{commentary.advice(game.current, debrief, game.coach_time)}</p>
+      <p class="advice">{commentary.advice(game.own_stop, debrief, game.coach_time)}</p>
     </div>
   </div>
 }
@@ -91,7 +107,9 @@ view Waits(stop: Stop, debrief: Debrief) {
       <li>
         <span class="lost">"+{seconds(wait.link.attempt.lost())}"</span>
         <div>
-          <strong>{commentary.title(stop, wait.link.task)}</strong>
+          <button class="link" on.click={game.seek(wait.link.attempt.free)}>
+            {commentary.title(stop, wait.link.task)}
+          </button>
           <p>{commentary.explanation(stop, wait)}</p>
         </div>
       </li>

@@ -1,17 +1,17 @@
-import test_tabs { css, open_tab }
-import ./playing { messy_stop, run_stop }
+import test_tabs { css }
+import ./playing { open_game, messy_stop, run_stop }
 
 with test_tabs
 
 test "the board says where a messy stop lost its time" {
-  tab = open_tab("/")
+  tab = open_game()
   run_stop(tab, messy_stop)
   expect tab.texts(css(".final-time")) == ["2.39"] and tab.is_visible("0.39 over the two")
   expect tab.texts(css(".advice")) == [
     "You had 4 fumbles. Let the dials fill a little more before you shout. The coach takes 1.72.",
   ]
   expect tab.texts(css(".waits .lost")) == ["+0.03", "+0.22", "+0.17", "+0.30", "+0.07"]
-  expect tab.texts(css(".waits strong")) == [
+  expect tab.texts(css(".waits button")) == [
     "Bruno lifts the rear",
     "Gus loosens the rear left",
     "Kofi swaps the rear left",

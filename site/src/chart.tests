@@ -1,5 +1,5 @@
-import test_tabs { BrowserTab, css, open_tab }
-import ./playing { messy_stop, run_stop, shout_at, wait_until }
+import test_tabs { BrowserTab, css }
+import ./playing { open_game, messy_stop, run_stop, shout_at, wait_until }
 
 with test_tabs
 
@@ -9,7 +9,7 @@ fn bar(tab: BrowserTab, selector: Str) -> Text {
 }
 
 test "the chain on the chart is the one that was worked out by hand" {
-  tab = open_tab("/")
+  tab = open_game()
   run_stop(tab, messy_stop)
   expect tab.texts(css(".totals dd")) == ["1.60", "0.37", "0.12", "0.30"]
   expect tab.texts(css(".totals dt")) == ["Work", "Late shouts", "Held up", "Fumbles"]
@@ -41,7 +41,7 @@ test "the chain on the chart is the one that was worked out by hand" {
 }
 
 test "the chart gives nothing away while the stop goes on" {
-  tab = open_tab("/")
+  tab = open_game()
   tab.click("Bring the car in")
   shout_at(tab, ["−0.16", "0.10"])
   wait_until(tab, "0.23")

@@ -8,6 +8,11 @@ import ./stop { Stop, Time, first_moment, last_moment }
 // A stop is `stalled` if it ran out of time before it had all been called.
 pub type Phase = ready | calling | reviewing | stalled
 
+pub table Caller | label: Str {
+  player         | "Your stop"
+  coach          | "The coach's stop"
+}
+
 // The picture runs on for this long after the car starts to leave, until it's out of sight.
 const driving_off = 45
 
@@ -15,43 +20,73 @@ const slowdown = 6.0
 
 pub var team = Team.metronome
 pub var phase = Phase.ready
-pub var current = Stop(Team.metronome.crew())
+pub var own_stop = Stop(Team.metronome.crew())
 
-// The moment of the stop that's on the screen, in hundredths.
+// Whose stop is on the screen, and which moment of it, in hundredths.
+pub var caller = Caller.player
 pub var clock = F64(first_moment)
 
 pub live coach = coach_stop(@team.crew())
 pub live coach_time = @coach.leaving_time() else panic("the coach always finishes")
-pub live review = if @phase == :reviewing { debrief_of(@current) } else { none }
+pub live shown = if @caller == :coach { @coach } else { @own_stop }
+pub live own_review = if @phase == :reviewing { debrief_of(@own_stop) } else { none }
+pub live review = if @caller == :coach { debrief_of(@coach) } else { @own_review }
+pub live is_replaying = replay.running
 
-pub fn start() {
-  @current = Stop(@team.crew())
-  @clock = F64(first_moment)
+pub action start() {
+  restart if running
+
+  replay.stop()
+  @own_stop = Stop(@team.crew())
+  @caller = :player
   @phase = :calling
+  await play_through(slowdown)
+  if @own_stop.leaving_time() is none {
+    @phase = :stalled
+    return
+  }
+
+  @phase = :reviewing
+  replay()
 }
 
 pub fn shout() {
-  if @phase == :calling and Time.of(tick(@clock)) is some(now) { @current.shout(now) }
+  if @phase == :calling and Time.of(tick(@clock)) is some(now) { @own_stop.shout(now) }
 }
 
-task run_clock {
-  run while @phase == :calling
+// Plays the stop at full speed, and then rests on the moment that the car was released.
+pub action replay() {
+  restart if running
 
+  await play_through(1.0)
+  await sleep(500ms)
+  @clock = F64(@shown.leaving_time() else return)
+}
+
+pub fn seek(time: Int) {
+  replay.stop()
+  @clock = F64(time)
+}
+
+pub fn watch(chosen: Caller) {
+  @caller = chosen
+  replay()
+}
+
+// Runs the clock from the car rolling in until the stop on the screen is over.
+fn play_through(times_slower: F64) {
+  @clock = F64(first_moment)
   var last_frame = await Window.next_frame()
-  while @clock < F64(end_of(@current)) {
+  while @clock < F64(end_of(@shown)) {
     frame = await Window.next_frame()
-    @clock += hundredths_between(last_frame, frame) / slowdown
+
+    // Frame times are in milliseconds. A hidden tab gets no frames, so a long gap is cut short.
+    hundredths = min(frame - last_frame, 100.0) / 10.0
+    @clock = min(@clock + hundredths / times_slower, F64(end_of(@shown)))
     last_frame = frame
   }
-
-  @clock = F64(end_of(@current))
-  @phase = if @current.leaving_time() is none { :stalled } else { :reviewing }
 }
 
-pub fn end_of(stop: Stop) -> Int {
+fn end_of(stop: Stop) -> Int {
   stop.leaving_time().map(time => time + driving_off) else last_moment
 }
-
-// Frame times are in milliseconds. A hidden tab gets no frames, so a long gap counts as a short
-// one.
-fn hundredths_between(last_frame: F64, frame: F64) -> F64 { min(frame - last_frame, 100.0) / 10.0 }

@@ -1,4 +1,4 @@
-.pit { overflow: hidden; border: 1px solid var(--edge); border-radius: 14px; background: var(--panel); user-select: none }
+.pit { position: relative; overflow: hidden; border: 1px solid var(--edge); border-radius: 14px; background: var(--panel); user-select: none }
 .pit.is-live { cursor: pointer; touch-action: none }
 
 .gantry { display: flex; align-items: center; justify-content: space-between; padding: 6px 16px; background: #07090c }
@@ -16,22 +16,17 @@
 .wheel-lights i.is-lit { background: var(--signal); box-shadow: 0 0 10px var(--signal) }
 .wheel-lights.is-clear i { background: var(--clear); box-shadow: 0 0 14px var(--clear) }
 
-.big {
-  width: 100%;
-  height: 60px;
-  border: 0;
-  border-radius: 14px;
-  background: var(--signal);
-  color: #14110a;
-  font: italic 800 1.35rem / 1 var(--racing);
+.replay-flag {
+  position: absolute;
+  bottom: 10px;
+  left: 10px;
+  margin: 0;
+  padding: 3px 10px;
+  border-radius: 6px;
+  background: #c22a3d;
+  font: italic 700 0.75rem / 1.4 var(--racing);
   text-transform: uppercase;
-  touch-action: manipulation;
-  user-select: none;
 }
-
-.big:focus-visible { outline: 2px solid var(--ink); outline-offset: 2px }
-.big:active { transform: translateY(2px) }
-.big.go { background: var(--ink); font-size: 2rem }
 
 @media (max-width: 600px) {
   .gantry { padding-inline: 10px }

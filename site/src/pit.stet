@@ -1,4 +1,4 @@
-// The pit box with its clock, and the button under it.
+// The pit box with its clock. During a stop, pressing anywhere on it is a shout.
 import ./commentary { judgment }
 import ./game
 import ./scene { Scene }
@@ -12,12 +12,17 @@ import ./words { seconds }
 const poster_moment = 31.0
 
 pub view Pit() {
-  <div class="pit" class.is-live={game.phase == :calling} on.pointerdown={shout_by_pointer(event)}>
+  <div
+    class="pit"
+    class.is-live={game.phase == :calling}
+    on.pointerdown={if event.button == 0 { game.shout() }}
+  >
     if game.phase == :ready {
       <Box stop={game.coach} now={poster_moment}/>
     } else {
-      <Box stop={game.current} now={game.clock}/>
+      <Box stop={game.shown} now={game.clock}/>
     }
+    if game.is_replaying { <p class="replay-flag">"Replay at full speed"</p> }
   </div>
 }
 
@@ -44,29 +49,5 @@ view LatestShout(stop: Stop, time: Int) {
     <p class="latest-shout" class.is-early={shout.spare() < 0} class.is-exact={shout.spare() == 0}>
       "Shout {shout.number}: {judgment(shout)}"
     </p>
-  }
-}
-
-// A shout goes out as the pointer comes down, since waiting for it to come up would spoil the
-// timing.
-fn shout_by_pointer(event: PointerEvent) {
-  if event.button == 0 { game.shout() }
-}
-
-pub view BigButton() {
-  if game.phase == :calling {
-    // A click with no count comes from a keyboard or a screen reader, and had no pointer before it.
-    <button
-      class="big go"
-      autofocus
-      on.pointerdown={shout_by_pointer(event)}
-      on.click={if event.click_count == 0 { game.shout() }}
-    >
-      "Go!"
-    </button>
-  } else {
-    <button class="big" autofocus on.click={game.start()}>
-      if game.phase == :ready { "Bring the car in" } else { "Run it again" }
-    </button>
   }
 }

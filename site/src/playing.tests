@@ -1,15 +1,25 @@
 // Helpers that play the page as a person would, by watching its clock.
-import test_tabs { BrowserTab, becomes_true, css, wait }
+import test_tabs { BrowserTab, css, open_tab, wait }
 
 pub fn clock(tab: BrowserTab) -> Text { tab.texts(css(".clock")).join("") }
 
-pub fn wait_until(tab: BrowserTab, time: Str) {
-  for _ in 0..2000 {
-    if clock(tab) == time { return }
-    wait(40ms)
-  }
+// A hundredth lasts 60 ms in slow motion, so this many frames still show every one.
+pub fn open_game() -> BrowserTab {
+  tab = open_tab("/")
+  tab.set_frame_rate(20)
+  tab
+}
 
-  panic("the clock never read {time}")
+fn hundredths(time: Str) -> Int {
+  time.replace("−", "-").replace(".", "").to_int() else panic("{time} isn't a time")
+}
+
+pub fn wait_until(tab: BrowserTab, time: Str) {
+  while clock(tab) != time {
+    left = hundredths(time) - hundredths(clock(tab))
+    expect left > 0
+    wait(50ms * left)
+  }
 }
 
 pub fn shout_at(tab: BrowserTab, times: [Str]) {
@@ -26,9 +36,14 @@ pub fn who_is(tab: BrowserTab, stage: Str) -> List<Text> {
 
 // Starts a stop, shouts at the given times and waits for the car to go.
 pub fn run_stop(tab: BrowserTab, times: [Str]) {
-  tab.click(css(".big"))
+  tab.click(css(".big:not(.go)"))
   shout_at(tab, times)
-  expect becomes_true(20s, () => tab.is_visible("Run it again"))
+  for _ in 0..20 {
+    if tab.is_visible("Run it again") { return }
+    wait(1s)
+  }
+
+  panic("the stop never ended")
 }
 
 // With Metronome, this has a late shout, a fumble and a hold-up, and the car leaves at 2.39.

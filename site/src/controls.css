@@ -1,0 +1,21 @@
+.controls { display: flex; flex-wrap: wrap; gap: 12px }
+.replay { display: flex; flex: 2 1 300px; gap: 14px; align-items: center }
+.replay input { flex: 1; min-width: 0 }
+.side { flex: none; height: 60px; padding-inline: 16px; border-radius: 14px }
+
+.big {
+  flex: 1 1 200px;
+  height: 60px;
+  border: 0;
+  border-radius: 14px;
+  background: var(--signal);
+  color: #14110a;
+  font: italic 800 1.35rem / 1 var(--racing);
+  text-transform: uppercase;
+  touch-action: manipulation;
+  user-select: none;
+}
+
+.big:focus-visible { outline: 2px solid var(--ink); outline-offset: 2px }
+.big:active { transform: translateY(2px) }
+.big.go { background: var(--ink); font-size: 2rem }

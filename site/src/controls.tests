@@ -1,0 +1,68 @@
+import test_tabs { css, wait }
+import ./playing { open_game, clock, messy_stop, run_stop, shout_at, wait_until, who_is }
+
+with test_tabs
+
+test "a finished stop is replayed at full speed, and rests on its last moment" {
+  tab = open_game()
+  run_stop(tab, messy_stop)
+  expect tab.is_visible("Replay at full speed")
+  wait(5s)
+  expect clock(tab) == "2.39" and not tab.is_visible("Replay at full speed")
+
+  // Two seconds take the clock from −0.60 to 1.40.
+  tab.click("Full speed")
+  wait(2s)
+  expect clock(tab) == "1.40" and who_is(tab, "fumbling") == ["Emil", "Farah", "Gus", "Hana"]
+}
+
+test "the slider and the chain's links stop the replay at a moment" {
+  tab = open_game()
+  run_stop(tab, messy_stop)
+  tab.type("Moment of the stop", "60")
+  wait(5s)
+  expect clock(tab) == "0.60" and who_is(tab, "poised") == ["Ivo", "Jun", "Kofi", "Lena"]
+  expect tab.attribute(css(".playhead"), "x1") == some("60")
+  tab.click("Gus tightens the rear left")
+  expect clock(tab) == "1.47" and tab.value("Moment of the stop") == "147"
+}
+
+test "the coach's stop can be watched, and the player's is still there afterward" {
+  tab = open_game()
+  run_stop(tab, messy_stop)
+  tab.click("The coach's stop")
+  wait(5s)
+  expect clock(tab) == "1.72" and tab.texts(css(".totals dd")) == ["1.60", "0.00", "0.12", "0.00"]
+  expect tab.texts(css(".final-time")) == ["2.39"]
+  tab.click("Your stop")
+  expect tab.texts(css(".totals dd")) == ["1.60", "0.37", "0.12", "0.30"]
+}
+
+test "a new stop in the middle of the coach's replay is the player's own, in slow motion" {
+  tab = open_game()
+  run_stop(tab, messy_stop)
+  tab.click("The coach's stop")
+  wait(1s)
+  tab.click("Run it again")
+  wait(6075ms)
+  expect clock(tab) == "0.41" and who_is(tab, "poised").size == 4
+  expect tab.count(css(".attempt")) == 0 and tab.count(css(".totals")) == 0
+}
+
+test "a restart forgets the shouts so far, and Space then shouts and doesn't restart again" {
+  tab = open_game()
+  tab.click("Bring the car in")
+  shout_at(tab, ["−0.16", "0.10"])
+  tab.click("Restart")
+  expect clock(tab) == "−0.60" and tab.count(css(".attempt")) == 0
+  wait_until(tab, "−0.10")
+  tab.press("space")
+  expect clock(tab) == "−0.10" and tab.is_visible("Shout 1: 0.06 late")
+}
+
+test "a click on the box during a replay isn't a shout" {
+  tab = open_game()
+  run_stop(tab, messy_stop)
+  tab.click(css(".scene"))
+  expect tab.count(css(".shouts li")) == 5 and tab.texts(css(".final-time")) == ["2.39"]
+}
