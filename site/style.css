@@ -20,6 +20,10 @@
 body { background: var(--night) }
 
 .team-metronome { --livery: #2f8fff }
+.team-hare { --livery: #12b5a5 }
+.team-espresso { --livery: #e8322e }
+.team-crosswind { --livery: #ff7a1a }
+.team-scratch { --livery: #e257c4 }
 
 .cause-work { --cause: var(--ink) }
 .cause-late { --cause: var(--late) }
@@ -41,6 +45,12 @@ h1 em { color: var(--signal) }
 
 .floor { display: grid; grid-template-columns: minmax(0, 7fr) minmax(0, 5fr); gap: 20px; align-items: start }
 .trackside { position: sticky; top: 12px; display: grid; gap: 12px }
+.pit-wall { display: grid; gap: 12px }
+
+.panel { display: grid; gap: 14px; padding: 16px 18px; border: 1px solid var(--edge); border-radius: 14px; background: var(--panel) }
+.panel h2 { margin: 0; font: italic 800 1.3rem / 1.2 var(--racing) }
+.panel h3 { margin: 0; color: var(--faint); font-size: 0.75rem; letter-spacing: 0.1em; text-transform: uppercase }
+.panel p { margin: 0 }
 
 @media (max-width: 900px) {
   main { padding-inline: 12px }

@@ -1,6 +1,8 @@
 // The Two-Second Stop, a game of calling a pit crew through a tire change.
+import widgets/toasts
 import ./board { Board }
 import ./controls { Controls }
+import ./crews { CrewCard, CrewPicker }
 import ./game
 import ./pit { Pit }
 
@@ -8,14 +10,19 @@ view Page() {
   <main class="dark team-{game.team.name}" on.keydown={if event.key == " " { press_space(event) }}>
     <header class="masthead">
       <h1>"The " <em>"Two-Second"</em> " Stop"</h1>
+      <CrewPicker/>
     </header>
     <div class="floor">
       <div class="trackside">
         <Pit/>
         <Controls/>
       </div>
-      <Board/>
+      <div class="pit-wall">
+        <Board/>
+        <CrewCard/>
+      </div>
     </div>
+    <toasts.ToastList/>
   </main>
 }
 

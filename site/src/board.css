@@ -1,5 +1,3 @@
-.board { display: grid; gap: 14px; padding: 16px 18px; border: 1px solid var(--edge); border-radius: 14px; background: var(--panel) }
-
 .review { display: grid; gap: 14px; padding: 0 }
 
 .totals { display: grid; grid-template-columns: repeat(4, 1fr); gap: 10px; margin: 0 }
@@ -8,9 +6,6 @@
 .totals dd { margin: 0; color: var(--cause); font: italic 800 1.25rem / 1.2 var(--racing) }
 
 .board > [role=status]:empty { position: absolute }
-h2 { margin: 0; font: italic 800 1.3rem / 1.2 var(--racing) }
-h3 { margin: 0; color: var(--faint); font-size: 0.75rem; letter-spacing: 0.1em; text-transform: uppercase }
-p { margin: 0 }
 
 .running-order { color: var(--signal); font-weight: 600 }
 .briefing { display: grid; gap: 10px; margin: 0; padding-left: 1.3em; color: #cdd3dc; line-height: 1.45 }

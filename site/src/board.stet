@@ -8,7 +8,7 @@ import ./stop { Stop, fumble_cost }
 import ./words { seconds }
 
 pub view Board() {
-  <section class="board" aria-label="Timing board">
+  <section class="board panel" aria-label="Timing board">
     <div role="status">
       if game.own_review is some(debrief) { <Verdict debrief={debrief}/> }
       if game.phase == :stalled {

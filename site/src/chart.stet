@@ -36,7 +36,7 @@ fn row_y(post: Post) -> F64 {
 }
 
 // With no debrief, the chart shows only what has happened by `now`.
-pub view Chart(stop: Stop, now: F64, debrief: Debrief?) {
+pub view Chart(stop: Stop, now: F64, debrief: read Debrief?) {
   live shown_until = debrief.map(it => F64(it.time)) else now
   live scale = scale_for(stop, @shown_until)
 

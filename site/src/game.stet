@@ -1,6 +1,9 @@
 // The state of the page: which crew is in the box, and how far its stop has got.
+import storage
+import widgets/toasts
 import ./crew { Team }
 import ./debrief { debrief_of }
+import ./logbook { Logbook, Outcome }
 import ./shouts { coach_stop }
 import ./stages { tick }
 import ./stop { Stop, Time, first_moment, last_moment }
@@ -26,12 +29,26 @@ pub var own_stop = Stop(Team.metronome.crew())
 pub var caller = Caller.player
 pub var clock = F64(first_moment)
 
+live saved = storage.slot("two-second-stop.logbook", Logbook {})
+pub live logbook = @saved.value
+pub live record = @logbook.record(@team)
+
 pub live coach = coach_stop(@team.crew())
 pub live coach_time = @coach.leaving_time() else panic("the coach always finishes")
 pub live shown = if @caller == :coach { @coach } else { @own_stop }
 pub live own_review = if @phase == :reviewing { debrief_of(@own_stop) } else { none }
 pub live review = if @caller == :coach { debrief_of(@coach) } else { @own_review }
 pub live is_replaying = replay.running
+
+// Choosing another crew gives up any stop that's under way.
+pub fn choose(chosen: Team) {
+  if chosen == @team { return }
+  start.stop()
+  replay.stop()
+  @team = chosen
+  @caller = :player
+  @phase = :ready
+}
 
 pub action start() {
   restart if running
@@ -41,13 +58,25 @@ pub action start() {
   @caller = :player
   @phase = :calling
   await play_through(slowdown)
-  if @own_stop.leaving_time() is none {
+  if @own_stop.leaving_time() is some(time) {
+    @phase = :reviewing
+    log(Outcome { time, fumbles: @own_stop.fumbles(), had_rings: false })
+    replay()
+  } else {
     @phase = :stalled
-    return
+  }
+}
+
+fn log(outcome: Outcome) {
+  (before, for_team) = (@record, @team)
+  @saved.change(it => it.add(for_team, outcome))
+  for star in @record.stars() {
+    if not before.has(star) { toasts.show("Star won: {star.label}", kind: :success) }
   }
 
-  @phase = :reviewing
-  replay()
+  if before.best is some(best) and outcome.time < best {
+    toasts.show("Your best yet with {for_team.title}", kind: :success)
+  }
 }
 
 pub fn shout() {

@@ -48,3 +48,6 @@ pub fn run_stop(tab: BrowserTab, times: [Str]) {
 
 // With Metronome, this has a late shout, a fumble and a hold-up, and the car leaves at 2.39.
 pub const messy_stop: List<Text> = ["−0.16", "0.30", "0.70", "1.00", "2.00"]
+
+// With Metronome, this is the coach's 1.72.
+pub const tidy_stop: List<Text> = ["−0.16", "0.10", "0.37", "0.99", "1.33"]

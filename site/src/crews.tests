@@ -1,0 +1,69 @@
+import test_tabs { css, wait }
+import ./playing { clock, messy_stop, open_game, run_stop, shout_at, tidy_stop, who_is }
+
+with test_tabs
+
+test "a crew's delays are secret until one stop with them is finished" {
+  tab = open_game()
+  expect tab.count(css(".notebook")) == 0 and tab.count(css(".unmet")) == 1
+  run_stop(tab, messy_stop)
+  expect tab.texts(css(".notebook li")) == [
+    "Ada 0.17", "Bruno 0.19", "Chen 0.16", "Dara 0.18",
+    "Emil 0.14", "Farah 0.16", "Gus 0.15", "Hana 0.13",
+    "Ivo 0.21", "Jun 0.19", "Kofi 0.22", "Lena 0.20",
+  ]
+
+  tab.click(css(".crews .team-espresso"))
+  expect tab.count(css(".notebook")) == 0
+    and tab.is_visible("Eleven of them have had their coffee.")
+}
+
+test "the best time and the stars outlast a worse stop and a reload" {
+  tab = open_game()
+  run_stop(tab, messy_stop)
+  expect tab.texts(css(".best")) == ["2.39", "new", "new", "new", "new"]
+  expect tab.count(css(".goals li.is-won")) == 0
+  run_stop(tab, tidy_stop)
+  expect tab.is_visible("Star won: Under two seconds")
+    and tab.is_visible("Your best yet with Metronome")
+  run_stop(tab, messy_stop)
+  expect not tab.is_visible("Your best yet with Metronome")
+  tab.reload()
+  expect tab.texts(css(".best")) == ["1.72", "new", "new", "new", "new"]
+  expect tab.attribute(css(".crews .team-metronome .stars"), "aria-label") == some("3 of 3 stars")
+}
+
+test "a clean stop of exactly two seconds wins only the first star" {
+  tab = open_game()
+  run_stop(tab, ["−0.16", "0.10", "0.37", "0.99", "1.61"])
+  expect tab.is_visible("Two seconds dead. So close.")
+  expect tab.texts(css(".goals li.is-won")) == ["A stop with no fumbles (won)"]
+}
+
+test "changing crews in the middle of a stop gives it up, and logs it for neither" {
+  tab = open_game()
+  tab.click("Bring the car in")
+  shout_at(tab, tidy_stop[..4])
+  tab.click(css(".crews .team-metronome"))
+  expect tab.is_visible("Go!")
+  tab.click(css(".crews .team-hare"))
+  wait(80s)
+  expect tab.texts(css(".best")) == ["new", "new", "new", "new", "new"]
+  tab.click("Bring the car in")
+  expect clock(tab) == "−0.60" and who_is(tab, "poised") == ["Mabel", "Ned", "Otis", "Pearl"]
+}
+
+test "each crew keeps its own time" {
+  tab = open_game()
+  tab.click(css(".crews .team-crosswind"))
+  run_stop(tab, ["−0.16", "0.15", "0.22", "0.40", "1.05", "1.43"])
+  expect tab.texts(css(".best")) == ["new", "new", "new", "1.86", "new"]
+  expect tab.is_visible("That's as quick as the coach.")
+}
+
+test "a damaged logbook is treated as an empty one" {
+  tab = open_game()
+  tab.store(:local, "two-second-stop.logbook", "\{\"records\": 7")
+  tab.reload()
+  expect tab.texts(css(".best")) == ["new", "new", "new", "new", "new"]
+}
