@@ -1,7 +1,7 @@
 // The Two-Second Stop, a game of calling a pit crew through a tire change.
 import widgets/toasts
 import ./board { Board }
-import ./controls { Controls }
+import ./controls { Controls, Settings }
 import ./crews { CrewCard, CrewPicker }
 import ./game
 import ./pit { Pit }
@@ -16,6 +16,7 @@ view Page() {
       <div class="trackside">
         <Pit/>
         <Controls/>
+        <Settings/>
       </div>
       <div class="pit-wall">
         <Board/>

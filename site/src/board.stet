@@ -35,9 +35,9 @@ view Briefing() {
   <ol class="briefing">
     <li>
       <strong>"Shout “Go!”"</strong>
-      " with Space or a tap. Everyone who's poised, in a "
-      <span class="poised">"yellow ring"</span>
-      ", hears it. Start with the jacks, as the car rolls in."
+      " with Space or a tap. Everyone who's "
+      <span class="poised">"poised, and glowing yellow,"</span>
+      " hears it. Start with the jacks, as the car rolls in."
     </li>
     <li>
       <strong>"Shout ahead of time."</strong>

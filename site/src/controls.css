@@ -19,3 +19,7 @@
 .big:focus-visible { outline: 2px solid var(--ink); outline-offset: 2px }
 .big:active { transform: translateY(2px) }
 .big.go { background: var(--ink); font-size: 2rem }
+
+.settings { display: flex; flex-wrap: wrap; gap: 8px 18px; align-items: center; min-width: 0; margin: 0; padding: 0; border: 0; font-size: 0.9rem }
+.settings select { width: auto }
+.settings label { margin: 0 }

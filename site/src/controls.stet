@@ -1,6 +1,7 @@
 // The buttons under the pit box.
 import icons { Icon }
 import ./game
+import ./settings { Pace }
 import ./stages { tick }
 import ./stop { first_moment }
 import ./words { seconds }
@@ -48,4 +49,30 @@ view Replay(until: Int) {
       on.input={game.seek(value)}
     />
   </div>
+}
+
+pub view Settings() {
+  <fieldset class="settings" aria-label="Settings" disabled={game.phase == :calling}>
+    <select aria-label="Slow motion" value={settings.pace} on.change={settings.set_pace(value)}>
+      for pace in Pace.all { <option value={pace.name}>{pace.label}</option> }
+    </select>
+    <label>
+      <input
+        type="checkbox"
+        role="switch"
+        checked={settings.wants_rings}
+        on.change={settings.set_rings(checked)}
+      />
+      "Timing rings"
+    </label>
+    if settings.wants_rings {
+      <small class="muted">
+        if game.record.knows_crew() {
+          "Shout when they've all turned green."
+        } else {
+          "They appear once you've timed this crew."
+        }
+      </small>
+    }
+  </fieldset>
 }

@@ -23,6 +23,7 @@ test "the best time and the stars outlast a worse stop and a reload" {
   run_stop(tab, messy_stop)
   expect tab.texts(css(".best")) == ["2.39", "new", "new", "new", "new"]
   expect tab.count(css(".goals li.is-won")) == 0
+  tab.click("Timing rings")
   run_stop(tab, tidy_stop)
   expect tab.is_visible("Star won: Under two seconds")
     and tab.is_visible("Your best yet with Metronome")

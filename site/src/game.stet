@@ -4,6 +4,7 @@ import widgets/toasts
 import ./crew { Team }
 import ./debrief { debrief_of }
 import ./logbook { Logbook, Outcome }
+import ./settings
 import ./shouts { coach_stop }
 import ./stages { tick }
 import ./stop { Stop, Time, first_moment, last_moment }
@@ -19,11 +20,12 @@ pub table Caller | label: Str {
 // The picture runs on for this long after the car starts to leave, until it's out of sight.
 const driving_off = 45
 
-const slowdown = 6.0
-
 pub var team = Team.metronome
 pub var phase = Phase.ready
 pub var own_stop = Stop(Team.metronome.crew())
+
+// This is settled as a stop starts, so that a star can't be won by switching them off at the end.
+pub var has_rings = false
 
 // Whose stop is on the screen, and which moment of it, in hundredths.
 pub var caller = Caller.player
@@ -56,11 +58,12 @@ pub action start() {
   replay.stop()
   @own_stop = Stop(@team.crew())
   @caller = :player
+  @has_rings = settings.wants_rings and @record.knows_crew()
   @phase = :calling
-  await play_through(slowdown)
+  await play_through(settings.pace.slowdown)
   if @own_stop.leaving_time() is some(time) {
     @phase = :reviewing
-    log(Outcome { time, fumbles: @own_stop.fumbles(), had_rings: false })
+    log(Outcome { time, fumbles: @own_stop.fumbles(), had_rings: @has_rings })
     replay()
   } else {
     @phase = :stalled

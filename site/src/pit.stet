@@ -1,7 +1,7 @@
 // The pit box with its clock. During a stop, pressing anywhere on it is a shout.
 import ./commentary { judgment }
 import ./game
-import ./scene { Scene }
+import ./scene { Hints, Scene }
 import ./shouts { shouts_of }
 import ./stages { tick }
 import ./stop { Stop }
@@ -10,6 +10,14 @@ import ./words { seconds }
 
 // Before the first stop, the box shows a still from the middle of one.
 const poster_moment = 31.0
+
+live hints: Hints = if game.phase == :calling and game.has_rings {
+  :delays_and_rings
+} else if game.record.knows_crew() {
+  :delays
+} else {
+  :secret
+}
 
 pub view Pit() {
   <div
@@ -39,7 +47,7 @@ view Box(stop: Stop, now: F64) {
       }
     </p>
   </div>
-  <Scene stop={stop} now={now}/>
+  <Scene stop={stop} now={now} hints={@hints}/>
 }
 
 view LatestShout(stop: Stop, time: Int) {

@@ -31,7 +31,7 @@ pub fn shout_at(tab: BrowserTab, times: [Str]) {
 
 // The names of the mechanics who are at one stage.
 pub fn who_is(tab: BrowserTab, stage: Str) -> List<Text> {
-  tab.texts(css(".name-tag[data-stage={stage}]"))
+  tab.texts(css(".tag[data-stage={stage}] .name"))
 }
 
 // Starts a stop, shouts at the given times and waits for the car to go.

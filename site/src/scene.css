@@ -9,8 +9,12 @@
 .mechanic[data-stage=fumbling] { --helmet: var(--fumble) }
 .mechanic[data-stage=fumbling] .glow { fill: #ff546840 }
 
-.name-tag { fill: var(--faint); font-size: 17px; font-weight: 600; text-anchor: middle }
-.name-tag[data-stage=poised] { fill: var(--signal) }
+.tag { fill: var(--faint); font-size: 17px; font-weight: 600; text-anchor: middle }
+.tag[data-stage=poised] { fill: var(--signal) }
+.delay { font-weight: 400 }
+
+.timing-ring { fill: none; stroke: var(--signal); stroke-width: 2.5; opacity: 0.8 }
+.timing-ring.is-safe { fill: #3ddc8466; stroke: var(--clear); stroke-width: 7; opacity: 1 }
 
 .dial { fill: #07090c; stroke: #ffffff55; stroke-width: 1.5 }
 .dial-fill { fill: none; stroke: #fff; stroke-width: 7 }
@@ -34,6 +38,6 @@
 }
 
 @media (max-width: 600px) {
-  .name-tag { font-size: 25px }
+  .tag { font-size: 24px }
   .fumble-word { font-size: 30px }
 }

@@ -4,19 +4,25 @@ import ./drawings
 import ./stages { Stage, current_task, stage }
 import ./stop { Stop }
 import ./tasks { Post, Wheel, all_posts }
+import ./words { seconds }
 
 // How long a shout takes to spread across the box.
 const ripple_time = 9.0
 
 fn move_to(point: Point) -> Text { "translate({point.x.to_fixed(1)} {point.y.to_fixed(1)})" }
 
-pub view Scene(stop: Stop, now: F64) {
+// What the picture gives away about how long each mechanic takes to react.
+pub type Hints = secret | delays | delays_and_rings
+
+pub view Scene(stop: Stop, now: F64, hints: Hints) {
   <svg class="scene" viewBox="-450 -290 900 580" role="img" aria-label="The pit box, from above">
     <drawings.Ground/>
     for index, post in all_posts key index { <Mechanic stop={stop} post={post} now={now}/> }
     <Car stop={stop} now={now}/>
     for wheel in Wheel.all { <Tires stop={stop} wheel={wheel} now={now}/> }
-    for index, post in all_posts key index { <Signals stop={stop} post={post} now={now}/> }
+    for index, post in all_posts key index {
+      <Signals stop={stop} post={post} now={now} hints={hints}/>
+    }
     if stages.since_shout(stop, now) is some(ago) and ago < ripple_time {
       <Ripple part={ago / ripple_time}/>
     }
@@ -64,17 +70,22 @@ view Mechanic(stop: Stop, post: Post, now: F64) {
 }
 
 // What's drawn over the car for one mechanic: their name, and how their work is going.
-view Signals(stop: Stop, post: Post, now: F64) {
-  live doing = stage(stop, current_task(stop, post, now), now)
+view Signals(stop: Stop, post: Post, now: F64, hints: Hints) {
+  live task = current_task(stop, post, now)
+  live doing = stage(stop, @task, now)
   live position = choreography.position(stop, post, now)
 
-  <text
-    class="name-tag"
-    data-stage={stage_name(@doing)}
-    transform={move_to(tag_position(post, @position))}
-  >
-    {stop.crew.at(post).name}
-  </text>
+  <g class="tag" data-stage={stage_name(@doing)} transform={move_to(tag_position(post, @position))}>
+    <text class="name">{stop.crew.at(post).name}</text>
+    if hints != :secret {
+      <text class="delay" dy="1.15em">{seconds(stop.crew.at(post).delay)}</text>
+    }
+  </g>
+  if @doing == :poised and hints == :delays_and_rings {
+    <g transform={move_to(@position)}>
+      <TimingRing until_safe={stages.until_safe(stop, @task, now)}/>
+    </g>
+  }
   if @doing is :working(part) {
     <g transform={move_to(station(post).target)}>
       if post is :gun(_) { <Sparks now={now}/> }
@@ -91,8 +102,17 @@ fn tag_position(post: Post, mechanic: Point) -> Point {
   home = station(post).home
   match post {
     :jack(:front | :rear) => mechanic + Point { x: 30.0 * home.x.sign(), y: 58.0 }
-    else => Point { x: home.x, y: if home.y < 0.0 { -258.0 } else { 256.0 } }
+    else => Point { x: home.x, y: if home.y < 0.0 { -260.0 } else { 254.0 } }
   }
+}
+
+// A ring closes in on a poised mechanic, and turns green once a shout wouldn't make them fumble.
+view TimingRing(until_safe: F64) {
+  <circle
+    class="timing-ring"
+    class.is-safe={until_safe == 0.0}
+    r={33.0 + 2.5 * min(until_safe, 16.0)}
+  />
 }
 
 // A dial fills as the work goes on, and the wheel is free when it's full.

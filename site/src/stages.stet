@@ -58,3 +58,9 @@ pub fn since_shout(stop: Stop, now: F64) -> F64? {
   times = stop.attempts.values().map(attempt => attempt.called)
   now - F64(try times.filter(time => time <= tick(now)).max())
 }
+
+// How long until a poised mechanic could be called without a fumble. It's 0 if they can be now.
+pub fn until_safe(stop: Stop, task: Task, now: F64) -> F64 {
+  attempt = stop.attempt_if_called(task, tick(now))
+  if attempt.is_fumble() { F64(tick(now) + attempt.free - attempt.arrived) - now } else { 0.0 }
+}

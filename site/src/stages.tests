@@ -23,3 +23,12 @@ test "a replay shows as poised just those who were" (crew: Crew, gaps: List<Gap>
   expect all_tasks.filter(task => stage(whole, task, F64(now) + 0.5) == :poised)
     == so_far.poised(now)
 }
+
+test "a timing ring closes just when a shout stops being a fumble" (crew: Crew, at: u8) {
+  (before, now) = (play(crew, [0, 60]), stop.Time(Int(at) + 60))
+  var after = copy before
+  after.shout(now)
+  for task in before.poised(now) {
+    expect (until_safe(before, task, F64(now) + 0.9) > 0.0) == after.attempts[task].is_fumble()
+  }
+}
