@@ -1,4 +1,5 @@
 // The Two-Second Stop, a game of calling a pit crew through a tire change.
+import widgets/shortcuts
 import widgets/toasts
 import ./board { Board }
 import ./controls { Controls, Settings }
@@ -7,7 +8,7 @@ import ./game
 import ./pit { Pit }
 
 view Page() {
-  <main class="dark team-{game.team.name}" on.keydown={if event.key == " " { press_space(event) }}>
+  <main class="dark team-{game.team.name}" on.keydown={press_key(event)}>
     <header class="masthead">
       <h1>"The " <em>"Two-Second"</em> " Stop"</h1>
       <CrewPicker/>
@@ -25,6 +26,17 @@ view Page() {
     </div>
     <toasts.ToastList/>
   </main>
+}
+
+var listener = shortcuts.Listener()
+
+fn press_key(event: KeyEvent) {
+  restart = shortcuts.Command { id: (), label: "Restart", keys: "r" }
+  if event.key == " " {
+    press_space(event)
+  } else if @listener.press(event, [restart]) is not none {
+    game.start()
+  }
 }
 
 // During a stop, Space shouts wherever the focus is. Otherwise it's left to the control that has

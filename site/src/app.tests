@@ -70,3 +70,13 @@ test "a car that's never called stays in the box, and the next stop starts afres
   tab.click("Run it again")
   expect clock(tab) == "−0.60" and who_is(tab, "poised").size == 4
 }
+
+test "R starts the stop over, but the browser keeps its own Ctrl+R" {
+  tab = open_game()
+  tab.click("Bring the car in")
+  shout_at(tab, ["−0.16"])
+  tab.press("ctrl+r")
+  expect clock(tab) == "−0.16"
+  tab.press("r")
+  expect clock(tab) == "−0.60" and who_is(tab, "poised").size == 4
+}

@@ -20,6 +20,6 @@
 .big:active { transform: translateY(2px) }
 .big.go { background: var(--ink); font-size: 2rem }
 
-.settings { display: flex; flex-wrap: wrap; gap: 8px 18px; align-items: center; min-width: 0; margin: 0; padding: 0; border: 0; font-size: 0.9rem }
+.settings { display: flex; flex-wrap: wrap; gap: 8px 18px; align-items: center; font-size: 0.9rem }
 .settings select { width: auto }
 .settings label { margin: 0 }

@@ -1,5 +1,6 @@
 // The buttons under the pit box.
 import icons { Icon }
+import widgets/shortcuts
 import ./game
 import ./settings { Pace }
 import ./stages { tick }
@@ -11,7 +12,9 @@ pub view Controls() {
     if game.review is some(debrief) { <Replay until={debrief.time}/> }
     if game.phase == :calling {
       <GoButton/>
-      <button class="side" on.click={game.start()}><Icon name={icons.rotate_ccw}/>"Restart"</button>
+      <button class="side" aria-label="Restart" on.click={game.start()}>
+        "Restart"<span class="wide-only"><shortcuts.KeyCaps keys="r"/></span>
+      </button>
     } else {
       <button class="big" autofocus on.click={game.start()}>
         if game.phase == :ready { "Bring the car in" } else { "Run it again" }
@@ -51,28 +54,36 @@ view Replay(until: Int) {
   </div>
 }
 
+// The pace and the rings are settled as a stop starts, so they can't be changed during one.
 pub view Settings() {
-  <fieldset class="settings" aria-label="Settings" disabled={game.phase == :calling}>
-    <select aria-label="Slow motion" value={settings.pace} on.change={settings.set_pace(value)}>
+  live is_locked = game.phase == :calling
+
+  <div class="settings">
+    <select
+      aria-label="Slow motion"
+      disabled={@is_locked}
+      value={settings.pace}
+      on.change={settings.set_pace(value)}
+    >
       for pace in Pace.all { <option value={pace.name}>{pace.label}</option> }
     </select>
-    <label>
-      <input
-        type="checkbox"
-        role="switch"
-        checked={settings.wants_rings}
-        on.change={settings.set_rings(checked)}
-      />
-      "Timing rings"
-    </label>
-    if settings.wants_rings {
-      <small class="muted">
-        if game.record.knows_crew() {
-          "Shout when they've all turned green."
-        } else {
-          "They appear once you've timed this crew."
-        }
-      </small>
+    <Switch label="Sound" is_on={settings.wants_sound} on.flip={settings.set_sound(value)}/>
+    <Switch
+      label="Timing rings"
+      is_on={settings.wants_rings}
+      disabled={@is_locked}
+      on.flip={settings.set_rings(value)}
+    />
+    if settings.wants_rings and game.record.knows_crew() {
+      <small class="muted">"Shout when they're all green."</small>
+    } else if settings.wants_rings {
+      <small class="muted">"They appear once you've timed this crew."</small>
     }
-  </fieldset>
+  </div>
+}
+
+view Switch(label: Str, is_on: Bool, on.flip: Bool, ...input) {
+  <label>
+    <input type="checkbox" role="switch" checked={is_on} on.change={on.flip(checked)} .../>{label}
+  </label>
 }

@@ -2,10 +2,12 @@
 import storage
 import widgets/toasts
 import ./crew { Team }
+import ./cues { cues_between }
 import ./debrief { debrief_of }
 import ./logbook { Logbook, Outcome }
 import ./settings
 import ./shouts { coach_stop }
+import ./sound
 import ./stages { tick }
 import ./stop { Stop, Time, first_moment, last_moment }
 
@@ -83,7 +85,9 @@ fn log(outcome: Outcome) {
 }
 
 pub fn shout() {
-  if @phase == :calling and Time.of(tick(@clock)) is some(now) { @own_stop.shout(now) }
+  if @phase != :calling { return }
+  @own_stop.shout(Time.of(tick(@clock)) else return)
+  sound.play(:voice)
 }
 
 // Plays the stop at full speed, and then rests on the moment that the car was released.
@@ -114,7 +118,9 @@ fn play_through(times_slower: F64) {
 
     // Frame times are in milliseconds. A hidden tab gets no frames, so a long gap is cut short.
     hundredths = min(frame - last_frame, 100.0) / 10.0
-    @clock = min(@clock + hundredths / times_slower, F64(end_of(@shown)))
+    next = min(@clock + hundredths / times_slower, F64(end_of(@shown)))
+    for cue in cues_between(@shown, @clock, next) { sound.play(cue) }
+    @clock = next
     last_frame = frame
   }
 }

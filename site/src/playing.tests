@@ -3,10 +3,12 @@ import test_tabs { BrowserTab, css, open_tab, wait }
 
 pub fn clock(tab: BrowserTab) -> Text { tab.texts(css(".clock")).join("") }
 
-// A hundredth lasts 60 ms in slow motion, so this many frames still show every one.
+// A hundredth lasts 60 ms in slow motion, so this many frames still show every one. The sound is
+// off, since only Chromium can make it, and a test takes far longer there.
 pub fn open_game() -> BrowserTab {
   tab = open_tab("/")
   tab.set_frame_rate(20)
+  tab.store(:local, "two-second-stop.choices", `{"wants_sound": false}`)
   tab
 }
 

@@ -1,4 +1,4 @@
-import test_tabs { css, wait }
+import test_tabs { css, open_tab, wait }
 import ./playing { clock, messy_stop, open_game, run_stop, shout_at, tidy_stop, wait_until }
 
 with test_tabs
@@ -37,4 +37,19 @@ test "the pace is remembered, and sets how fast the clock runs" {
   tab.click("Bring the car in")
   wait(3020ms)
   expect clock(tab) == "0.40"
+}
+
+test "the sound can be switched off in the middle of a stop, and stays off" {
+  set_time_limit(120s)
+  tab = open_tab("/")
+  tab.click("Bring the car in")
+  tab.press("space")
+  expect tab.is_visible("Shout 1: 0.44 too early") and tab.is_checked("Sound")
+  tab.click("Sound")
+
+  // The switch now has the focus, but Space is still a shout.
+  tab.press("space")
+  expect not tab.is_checked("Sound")
+  tab.reload()
+  expect not tab.is_checked("Sound") and tab.is_checked("Timing rings")
 }
