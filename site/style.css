@@ -30,8 +30,13 @@ body { background: var(--night) }
 .cause-held_up { --cause: #a58bff }
 .cause-fumble { --cause: var(--fumble) }
 
+.grade-early { color: var(--fumble) }
+.grade-sharp { color: var(--clear) }
+.grade-late { color: var(--late) }
+
+/* The page narrows in a short window, so that the box and its button are both in view. */
 main {
-  max-width: 1440px;
+  max-width: clamp(1040px, (100dvh - 265px) * 2.66 + 68px, 1720px);
   margin-inline: auto;
   padding: 14px 24px 48px;
   background: var(--night);

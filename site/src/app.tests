@@ -1,5 +1,5 @@
 import test_tabs { css, wait }
-import ./playing { open_game, clock, shout_at, wait_until, who_is }
+import ./playing { open_game, run_stop, tidy_stop, clock, shout_at, wait_until, who_is }
 
 with test_tabs
 
@@ -79,4 +79,15 @@ test "R starts the stop over, but the browser keeps its own Ctrl+R" {
   expect clock(tab) == "−0.16"
   tab.press("r")
   expect clock(tab) == "−0.60" and who_is(tab, "poised").size == 4
+}
+
+test "every screen fits a phone" {
+  set_time_limit(120s)
+  tab = open_game()
+  tab.resize(360, 740)
+  expect not tab.overflows_horizontally(css("html"))
+  run_stop(tab, tidy_stop)
+  expect not tab.overflows_horizontally(css("html"))
+  tab.click("Run it again")
+  expect not tab.overflows_horizontally(css("html"))
 }

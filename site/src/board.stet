@@ -118,7 +118,7 @@ view Waits(stop: Stop, debrief: Debrief) {
   <h3>"The shouts"</h3>
   <ol class="shouts">
     for shout in debrief.shouts {
-      <li class.is-early={shout.spare() < 0} class.is-exact={shout.spare() == 0}>
+      <li class="grade-{commentary.grade(shout).name}">
         <b>{shout.number}</b>
         " {commentary.judgment(shout)}"
       </li>

@@ -3,8 +3,8 @@ text { fill: var(--faint); font-size: 12px; text-anchor: middle; dominant-baseli
 line { vector-effect: non-scaling-stroke }
 
 .lane { fill: #ffffff08 }
-.who { fill: var(--ink); font-size: 13px; text-anchor: start }
-.where { font-size: 10.5px; text-anchor: end }
+.who { fill: var(--ink); font-size: 14px; text-anchor: start }
+.where { font-size: 11.5px; text-anchor: end }
 .group { font-size: 10px; letter-spacing: 0.12em; text-transform: uppercase }
 
 .tick line { stroke: #ffffff14 }

@@ -7,7 +7,7 @@ import ./tasks { Post, Task, all_posts }
 import ./words { place, seconds, verb }
 
 const width = 560.0
-const label_width = 128.0
+const label_width = 134.0
 const rows_top = 30.0
 const row_height = 24.0
 const group_gap = 10.0

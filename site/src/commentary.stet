@@ -45,8 +45,16 @@ pub fn judgment(shout: Shout) -> Text {
   }
 }
 
+pub type Grade = early | sharp | late
+
+// Nobody can hit the very hundredth each time, so a shout within three of it is still a sharp one.
+pub fn grade(shout: Shout) -> Grade {
+  if shout.spare() < 0 { :early } else if shout.spare() <= 3 { :sharp } else { :late }
+}
+
 pub fn title(stop: Stop, task: Task) -> Text {
-  "{name(stop, task)} {verb(task)}s the {place(task.post())}"
+  side = if task.post() is :jack(:left | :right) { " side" } else { "" }
+  "{name(stop, task)} {verb(task)}s the {place(task.post())}{side}"
 }
 
 // Says why the work on one link of the chain didn't start the moment that it could have.

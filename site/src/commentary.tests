@@ -47,3 +47,7 @@ test "every wait can be explained" (crew: Crew, gaps: List<Gap>) {
       == (wait.link.attempt.lost() == 0)
   }
 }
+
+test "a side jack lifts a side" {
+  expect title(Stop(Team.scratch.crew()), :lift(:left)) == "Omar lifts the left side"
+}

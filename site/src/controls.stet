@@ -11,12 +11,12 @@ pub view Controls() {
   <div class="controls">
     if game.review is some(debrief) { <Replay until={debrief.time}/> }
     if game.phase == :calling {
-      <GoButton/>
       <button class="side" aria-label="Restart" on.click={game.start()}>
         "Restart"<span class="wide-only"><shortcuts.KeyCaps keys="r"/></span>
       </button>
+      <GoButton/>
     } else {
-      <button class="big" autofocus on.click={game.start()}>
+      <button id="start" class="big" autofocus on.click={game.start()}>
         if game.phase == :ready { "Bring the car in" } else { "Run it again" }
       </button>
     }

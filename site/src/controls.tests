@@ -6,9 +6,9 @@ with test_tabs
 test "a finished stop is replayed at full speed, and rests on its last moment" {
   tab = open_game()
   run_stop(tab, messy_stop)
-  expect tab.is_visible("Replay at full speed")
+  expect tab.is_visible("Replay")
   wait(5s)
-  expect clock(tab) == "2.39" and not tab.is_visible("Replay at full speed")
+  expect clock(tab) == "2.39" and not tab.is_visible("Replay")
 
   // Two seconds take the clock from −0.60 to 1.40.
   tab.click("Full speed")

@@ -3,6 +3,7 @@
 .crews button {
   display: grid;
   flex: none;
+  grid-template-columns: 1fr;
   gap: 1px;
   min-width: 118px;
   padding: 5px 12px 5px 10px;

@@ -50,8 +50,15 @@ test "changing crews in the middle of a stop gives it up, and logs it for neithe
   tab.click(css(".crews .team-hare"))
   wait(80s)
   expect tab.texts(css(".best")) == ["new", "new", "new", "new", "new"]
-  tab.click("Bring the car in")
+  tab.press("space")
   expect clock(tab) == "−0.60" and who_is(tab, "poised") == ["Mabel", "Ned", "Otis", "Pearl"]
+}
+
+test "Space brings the car in straight after a crew is chosen" {
+  tab = open_game()
+  tab.click(css(".crews .team-scratch"))
+  tab.press("space")
+  expect who_is(tab, "poised") == ["Moss", "Nia", "Omar", "Pip"]
 }
 
 test "each crew keeps its own time" {

@@ -52,6 +52,7 @@ pub fn choose(chosen: Team) {
   @team = chosen
   @caller = :player
   @phase = :ready
+  Window.focus("start")
 }
 
 pub action start() {

@@ -6,9 +6,7 @@
 .clock { min-width: 3.3em; color: var(--signal); font: italic 800 2.2rem / 1.1 var(--racing); font-variant-numeric: tabular-nums }
 .clock::after { content: " s"; color: var(--faint); font-size: 1rem }
 
-.latest-shout { color: var(--late); font: italic 700 1.05rem / 1.1 var(--racing) }
-.latest-shout.is-early { color: var(--fumble) }
-.latest-shout.is-exact { color: var(--clear) }
+.latest-shout { font: italic 700 1.05rem / 1.1 var(--racing) }
 
 .wheel-lights { display: flex; gap: 7px; align-items: center; color: var(--faint); font-size: 0.85rem }
 .tight-count { margin-right: 4px }
@@ -18,8 +16,8 @@
 
 .replay-flag {
   position: absolute;
-  bottom: 10px;
-  left: 10px;
+  right: 8px;
+  bottom: 8px;
   margin: 0;
   padding: 3px 10px;
   border-radius: 6px;

@@ -1,5 +1,5 @@
 // The pit box with its clock. During a stop, pressing anywhere on it is a shout.
-import ./commentary { judgment }
+import ./commentary { grade, judgment }
 import ./game
 import ./scene { Hints, Scene }
 import ./shouts { shouts_of }
@@ -30,7 +30,7 @@ pub view Pit() {
     } else {
       <Box stop={game.shown} now={game.clock}/>
     }
-    if game.is_replaying { <p class="replay-flag">"Replay at full speed"</p> }
+    if game.is_replaying { <p class="replay-flag">"Replay"</p> }
   </div>
 }
 
@@ -54,8 +54,6 @@ view LatestShout(stop: Stop, time: Int) {
   live shouts = shouts_of(stop)
 
   if @shouts.last_where(shout => shout.time <= time) is some(shout) {
-    <p class="latest-shout" class.is-early={shout.spare() < 0} class.is-exact={shout.spare() == 0}>
-      "Shout {shout.number}: {judgment(shout)}"
-    </p>
+    <p class="latest-shout grade-{grade(shout).name}">"Shout {shout.number}: {judgment(shout)}"</p>
   }
 }

@@ -7,7 +7,7 @@ import ./tasks { Post, Wheel, all_posts }
 import ./words { seconds }
 
 // How long a shout takes to spread across the box.
-const ripple_time = 9.0
+const ripple_time = 7.0
 
 fn move_to(point: Point) -> Text { "translate({point.x.to_fixed(1)} {point.y.to_fixed(1)})" }
 
@@ -101,7 +101,7 @@ view Signals(stop: Stop, post: Post, now: F64, hints: Hints) {
 fn tag_position(post: Post, mechanic: Point) -> Point {
   home = station(post).home
   match post {
-    :jack(:front | :rear) => mechanic + Point { x: 30.0 * home.x.sign(), y: 58.0 }
+    :jack(:front | :rear) => Point { x: 378.0 * home.x.sign(), y: mechanic.y + 58.0 }
     else => Point { x: home.x, y: if home.y < 0.0 { -260.0 } else { 254.0 } }
   }
 }
