@@ -91,3 +91,32 @@ test "every screen fits a phone" {
   tab.click("Run it again")
   expect not tab.overflows_horizontally(css("html"))
 }
+
+test "a hidden tab holds the stop where it was" {
+  tab = open_game()
+  tab.click("Bring the car in")
+  wait_until(tab, "−0.30")
+  tab.hide()
+  wait(1m)
+  tab.show()
+  shout_at(tab, ["−0.16"])
+  expect tab.is_visible("Shout 1: spot on")
+}
+
+test "holding Space down is one shout" {
+  tab = open_game()
+  tab.click("Bring the car in")
+  wait_until(tab, "−0.16")
+  tab.key_down("space")
+  wait_until(tab, "0.05")
+  tab.key_repeat("space")
+  tab.key_up("space")
+  expect who_is(tab, "poised") == ["Emil", "Farah", "Gus", "Hana"]
+}
+
+test "nothing breaks under random use after a stop" {
+  set_time_limit(120s)
+  tab = open_game()
+  run_stop(tab, tidy_stop)
+  tab.run_random_steps(60)
+}

@@ -23,3 +23,4 @@
 .settings { display: flex; flex-wrap: wrap; gap: 8px 18px; align-items: center; font-size: 0.9rem }
 .settings select { width: auto }
 .settings label { margin: 0 }
+.big.go[aria-disabled=true] { background: var(--edge); color: var(--ink); font-size: 1.35rem }

@@ -29,11 +29,12 @@ pub view Controls() {
 view GoButton() {
   <button
     class="big go"
+    aria-disabled={game.is_all_called}
     autofocus
     on.pointerdown={if event.button == 0 { game.shout() }}
     on.click={if event.click_count == 0 { game.shout() }}
   >
-    "Go!"
+    if game.is_all_called { "That's everyone" } else { "Go!" }
   </button>
 }
 

@@ -1,5 +1,5 @@
 import test_tabs { css, wait }
-import ./playing { clock, messy_stop, open_game, run_stop, shout_at, tidy_stop, who_is }
+import ./playing { clock, messy_stop, open_game, run_stop, shout_at, tidy_stop, wait_until, who_is }
 
 with test_tabs
 
@@ -59,6 +59,33 @@ test "Space brings the car in straight after a crew is chosen" {
   tab.click(css(".crews .team-scratch"))
   tab.press("space")
   expect who_is(tab, "poised") == ["Moss", "Nia", "Omar", "Pip"]
+}
+
+test "a time counts even if the player restarts as the car pulls away" {
+  tab = open_game()
+  tab.click("Bring the car in")
+  shout_at(tab, tidy_stop)
+  expect tab.is_visible("That's everyone")
+  wait_until(tab, "1.72")
+  wait(200ms)
+  tab.press("r")
+  expect clock(tab) == "−0.60" and tab.texts(css(".best"))[0] == "1.72"
+}
+
+test "two tabs that finish together both keep their times" {
+  (first, second) = (open_game(), open_game())
+  second.click(css(".crews .team-crosswind"))
+  for tab in [first, second] { tab.press("space") }
+  for _ in 0..150 {
+    for tab in [first, second] {
+      if tab.is_visible("Go!") { tab.press("space") }
+    }
+
+    wait(200ms)
+  }
+
+  expect first.texts(css(".best")).map(best => best == "new") == [false, true, true, false, true]
+  expect first.texts(css(".best")) == second.texts(css(".best"))
 }
 
 test "each crew keeps its own time" {

@@ -21,6 +21,7 @@ pub table Caller | label: Str {
 
 // The picture runs on for this long after the car starts to leave, until it's out of sight.
 const driving_off = 45
+const driving_off_slowdown = 3.0
 
 pub var team = Team.metronome
 pub var phase = Phase.ready
@@ -42,6 +43,7 @@ pub live coach_time = @coach.leaving_time() else panic("the coach always finishe
 pub live shown = if @caller == :coach { @coach } else { @own_stop }
 pub live own_review = if @phase == :reviewing { debrief_of(@own_stop) } else { none }
 pub live review = if @caller == :coach { debrief_of(@coach) } else { @own_review }
+pub live is_all_called = @own_stop.leaving_time() is not none
 pub live is_replaying = replay.running
 
 // Choosing another crew gives up any stop that's under way.
@@ -63,14 +65,18 @@ pub action start() {
   @caller = :player
   @has_rings = settings.wants_rings and @record.knows_crew()
   @phase = :calling
-  await play_through(settings.pace.slowdown)
-  if @own_stop.leaving_time() is some(time) {
-    @phase = :reviewing
-    log(Outcome { time, fumbles: @own_stop.fumbles(), had_rings: @has_rings })
-    replay()
-  } else {
+  @clock = F64(first_moment)
+  await run_clock(settings.pace.slowdown)
+  time = @own_stop.leaving_time() else {
     @phase = :stalled
+    return
   }
+
+  // The time is logged at once, since the player may start again while the car is still in sight.
+  log(Outcome { time, fumbles: @own_stop.fumbles(), had_rings: @has_rings })
+  await run_clock(driving_off_slowdown, beyond: driving_off)
+  @phase = :reviewing
+  replay()
 }
 
 fn log(outcome: Outcome) {
@@ -86,7 +92,7 @@ fn log(outcome: Outcome) {
 }
 
 pub fn shout() {
-  if @phase != :calling { return }
+  if @phase != :calling or @is_all_called { return }
   @own_stop.shout(Time.of(tick(@clock)) else return)
   sound.play(:voice)
 }
@@ -95,7 +101,8 @@ pub fn shout() {
 pub action replay() {
   restart if running
 
-  await play_through(1.0)
+  @clock = F64(first_moment)
+  await run_clock(1.0, beyond: driving_off)
   await sleep(500ms)
   @clock = F64(@shown.leaving_time() else return)
 }
@@ -110,22 +117,21 @@ pub fn watch(chosen: Caller) {
   replay()
 }
 
-// Runs the clock from the car rolling in until the stop on the screen is over.
-fn play_through(times_slower: F64) {
-  @clock = F64(first_moment)
+// Runs the clock until `beyond` hundredths after the car leaves, or else until time is up.
+fn run_clock(slowdown: F64, beyond: Int = 0) {
   var last_frame = await Window.next_frame()
-  while @clock < F64(end_of(@shown)) {
+  while @clock < end_time(beyond) {
     frame = await Window.next_frame()
 
     // Frame times are in milliseconds. A hidden tab gets no frames, so a long gap is cut short.
     hundredths = min(frame - last_frame, 100.0) / 10.0
-    next = min(@clock + hundredths / times_slower, F64(end_of(@shown)))
+    next = min(@clock + hundredths / slowdown, end_time(beyond))
     for cue in cues_between(@shown, @clock, next) { sound.play(cue) }
     @clock = next
     last_frame = frame
   }
 }
 
-fn end_of(stop: Stop) -> Int {
-  stop.leaving_time().map(time => time + driving_off) else last_moment
+fn end_time(beyond: Int) -> F64 {
+  F64(@shown.leaving_time().map(time => time + beyond) else last_moment)
 }
