@@ -185,3 +185,20 @@ pub fn Stop.tight_wheels(self, now: Int) -> Int {
 }
 
 pub fn Stop.fumbles(self) -> Int { @attempts.count((_, attempt) => attempt.is_fumble()) }
+
+// These say what would be dangerous, without looking at `needs`. No wheel is pulled off with its
+// nut still on, or tightened before it's been swapped.
+pub proof fn wheels_are_changed_in_order(stop: Stop, wheel: Wheel, now: Int) {
+  claim if stop.has_started(:swap(wheel), now) { stop.is_done(:loosen(wheel), now) }
+  claim if stop.has_started(:tighten(wheel), now) { stop.is_done(:swap(wheel), now) }
+}
+
+// From when a nut is first turned until it's tight again, both of the jacks by it are fully up.
+pub proof fn loose_wheels_are_held_up(stop: Stop, wheel: Wheel, jack: Jack, now: Int) {
+  require jack == wheel.jacks().0 or jack == wheel.jacks().1
+  require stop.has_started(:loosen(wheel), now) and not stop.is_done(:tighten(wheel), now)
+  claim stop.is_done(:lift(jack), now) and not stop.has_started(:lower(jack), now)
+
+  prove Task.loosen(wheel).needs().has(:lift(jack))
+  prove Task.lower(jack).needs().has(:tighten(wheel))
+}
