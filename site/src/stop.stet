@@ -87,7 +87,6 @@ pub fn Stop.shout(edit self, now: Time) {
   }
 
   for index, task in all_tasks {
-    invariant @crew == old @crew
     invariant every other: Task {
       if all_tasks[..index].has(other) and (old self).is_poised(other, now) {
         @attempts.get(other) is some(attempt) and attempt.called == now < attempt.started
