@@ -8,13 +8,25 @@ test "five good shouts send the car away in 1.72" {
   tab.click("Bring the car in")
   expect clock(tab) == "−0.60" and who_is(tab, "poised") == ["Ada", "Bruno", "Chen", "Dara"]
   shout_at(tab, ["−0.16", "0.10", "0.37", "0.99", "1.33"])
-  expect tab.is_visible("0 of 4 tight")
+  expect tab.is_visible("0 of 4 tight") and tab.count(css(".is-lit")) == 0
   wait_until(tab, "1.48")
-  expect tab.is_visible("2 of 4 tight") and tab.count(css(".is-clear")) == 0
+  expect tab.is_visible("2 of 4 tight") and tab.count(css(".is-lit")) == 2
+  expect tab.count(css(".is-clear")) == 0
   wait_until(tab, "1.72")
   expect tab.is_visible("4 of 4 tight") and tab.count(css(".is-clear")) == 1
   wait(3s)
   expect tab.is_visible("Run it again")
+}
+
+test "a dial fills as the work goes on" {
+  tab = open_game()
+  tab.click("Bring the car in")
+  shout_at(tab, ["−0.16"])
+
+  // Only Bruno is still lifting, with one of his twenty hundredths to go.
+  wait_until(tab, "0.22")
+  (filled, _) = (tab.attribute(css(".dial-fill"), "stroke-dasharray") else "").cut(' ')
+  expect filled.to_float() is some(part) and 0.95 <= part <= 1.0
 }
 
 test "the stop plays six times slower than life" {

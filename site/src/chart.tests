@@ -40,6 +40,33 @@ test "the chain on the chart is the one that was worked out by hand" {
   expect bar(tab, "[data-task='tighten rear right'] .work") == "175+35"
 }
 
+// The numbers in an attribute, such as those of a transform.
+fn numbers(tab: BrowserTab, selector: Str, name: Str) -> List<F64> {
+  text = (tab.attribute(css(selector), name) else "").replace("(", " ").replace(")", " ")
+  text.words().list().filter_map(word => word.to_float())
+}
+
+test "the axis, the shouts and the chain's joins line up with the bars" {
+  tab = open_game()
+  run_stop(tab, messy_stop)
+  [zero, _, scale, _] =
+    numbers(tab, ".chart > g[transform*=scale]", "transform") else panic("no scale")
+  expect tab.texts(css(".tick")) == ["0.00", "0.50", "1.00", "1.50", "2.00"]
+  expect numbers(tab, ".is-target line", "x1")[0].is_near(zero + 200.0 * scale, 0.001)
+  expect numbers(tab, ".shout.is-early", "transform")[0].is_near(zero + 100.0 * scale, 0.001)
+
+  // The joins go from Bruno's row to Gus's and Kofi's, and back.
+  for index, join in [
+    [23.0, 66.0, 196.0],
+    [75.0, 196.0, 302.0],
+    [147.0, 302.0, 196.0],
+    [212.0, 196.0, 66.0],
+  ] {
+    line = ".handover:nth-of-type({index + 1})"
+    expect ["x1", "y1", "y2"].flat_map(name => numbers(tab, line, name)) == join
+  }
+}
+
 test "the chart gives nothing away while the stop goes on" {
   tab = open_game()
   tab.click("Bring the car in")

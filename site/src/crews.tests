@@ -49,6 +49,7 @@ test "changing crews in the middle of a stop gives it up, and logs it for neithe
   expect tab.is_visible("Go!")
   tab.click(css(".crews .team-hare"))
   wait(80s)
+  expect tab.is_visible("Bring the car in")
   expect tab.texts(css(".best")) == ["new", "new", "new", "new", "new"]
   tab.press("space")
   expect clock(tab) == "−0.60" and who_is(tab, "poised") == ["Mabel", "Ned", "Otis", "Pearl"]
