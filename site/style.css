@@ -44,18 +44,56 @@ main {
   outline: none;
 }
 
-.masthead { display: flex; flex-wrap: wrap; gap: 10px 24px; align-items: center; justify-content: space-between; margin-bottom: 14px }
-h1 { margin: 0; font: italic 800 1.6rem / 1 var(--racing); letter-spacing: -0.02em; text-transform: uppercase }
+.masthead {
+  display: flex;
+  flex-wrap: wrap;
+  gap: 10px 24px;
+  align-items: center;
+  justify-content: space-between;
+  margin-bottom: 14px;
+}
+
+h1 {
+  margin: 0;
+  font: italic 800 1.6rem / 1 var(--racing);
+  letter-spacing: -0.02em;
+  text-transform: uppercase;
+}
+
 h1 em { color: var(--signal) }
 
-.floor { display: grid; grid-template-columns: minmax(0, 7fr) minmax(0, 5fr); gap: 20px; align-items: start }
+.floor {
+  display: grid;
+  grid-template-columns: minmax(0, 7fr) minmax(0, 5fr);
+  gap: 20px;
+  align-items: start;
+}
+
 .trackside { position: sticky; top: 12px; display: grid; gap: 12px }
 .pit-wall { display: grid; gap: 12px }
 
-.panel { display: grid; gap: 14px; padding: 16px 18px; border: 1px solid var(--edge); border-radius: 14px; background: var(--panel) }
+.panel {
+  display: grid;
+  gap: 14px;
+  padding: 16px 18px;
+  border: 1px solid var(--edge);
+  border-radius: 14px;
+  background: var(--panel);
+}
+
 .panel h2 { margin: 0; font: italic 800 1.3rem / 1.2 var(--racing) }
-.panel h3 { margin: 0; color: var(--faint); font-size: 0.75rem; letter-spacing: 0.1em; text-transform: uppercase }
+
+.panel h3 {
+  margin: 0;
+  color: var(--faint);
+  font-size: 0.75rem;
+  letter-spacing: 0.1em;
+  text-transform: uppercase;
+}
+
 .panel p { margin: 0 }
+
+.toasts { --toasts-inset: 4px auto auto 16px }
 
 @media (max-width: 900px) {
   main { padding-inline: 12px }

@@ -8,11 +8,29 @@
 .board > [role=status]:empty { position: absolute }
 
 .running-order { color: var(--signal); font-weight: 600 }
-.briefing { display: grid; gap: 10px; margin: 0; padding-left: 1.3em; color: #cdd3dc; line-height: 1.45 }
+
+.briefing {
+  display: grid;
+  gap: 10px;
+  margin: 0;
+  padding-left: 1.3em;
+  color: #cdd3dc;
+  line-height: 1.45;
+}
+
 .briefing strong { color: var(--ink) }
 .poised { color: var(--signal) }
 
-.key { display: flex; gap: 20px; margin: 0; padding: 0; color: var(--faint); font-size: 0.85rem; list-style: none }
+.key {
+  display: flex;
+  gap: 20px;
+  margin: 0;
+  padding: 0;
+  color: var(--faint);
+  font-size: 0.85rem;
+  list-style: none;
+}
+
 .key li { display: flex; gap: 7px; align-items: center; margin: 0 }
 .key i { width: 22px }
 .key .reacting { height: 3px; background: #9fb0c8 }
@@ -27,9 +45,28 @@
 .waits { display: grid; gap: 9px; margin: 0; padding: 0; list-style: none }
 .waits li { display: grid; grid-template-columns: 3.4rem 1fr; margin: 0; font-size: 0.9rem }
 .waits p { color: var(--faint); line-height: 1.35 }
-.waits button { color: var(--ink); font-weight: 600; text-decoration: underline dotted var(--faint) }
+
+.waits button {
+  color: var(--ink);
+  font-weight: 600;
+  text-decoration: underline dotted var(--faint);
+}
+
 .lost { font-weight: 700; font-variant-numeric: tabular-nums }
 
 .shouts { display: flex; flex-wrap: wrap; gap: 6px; margin: 0; padding: 0; list-style: none }
-.shouts li { margin: 0; padding: 3px 10px; border: 1px solid var(--edge); border-radius: 99px; font-size: 0.85rem }
-.shouts b { margin-right: 3px; padding-right: 7px; border-right: 1px solid var(--edge); color: var(--ink) }
+
+.shouts li {
+  margin: 0;
+  padding: 3px 10px;
+  border: 1px solid var(--edge);
+  border-radius: 99px;
+  font-size: 0.85rem;
+}
+
+.shouts b {
+  margin-right: 3px;
+  padding-right: 7px;
+  border-right: 1px solid var(--edge);
+  color: var(--ink);
+}

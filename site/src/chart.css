@@ -24,7 +24,7 @@ line { vector-effect: non-scaling-stroke }
 .chain rect { fill: var(--cause) }
 .handover { stroke: var(--ink); stroke-width: 1.5 }
 .verb { fill: var(--night); font-size: 11px; font-weight: 700 }
-.playhead { stroke: var(--livery); stroke-width: 2 }
+.playhead { stroke: #5cc8ff; stroke-width: 2 }
 
 @media (max-width: 600px) {
   text { font-size: 16px }

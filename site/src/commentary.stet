@@ -23,6 +23,7 @@ pub fn advice(stop: Stop, debrief: Debrief, coach_time: Int) -> Text {
   }
 
   if behind == 0 { return "That's as quick as the coach." }
+  if behind <= 5 { return "That's only {seconds(behind)} behind the coach." }
   tip = if stop.fumbles() > 0 {
     "You had {stop.fumbles().with_noun("fumble", "fumbles")}. Let the dials fill a little more before you shout."
   } else if 2 * debrief.total.late >= behind {

@@ -32,6 +32,7 @@ test "a jack can fumble before the car has stopped" {
 test "the advice fits what went wrong" {
   late = play(Team.metronome.crew(), [-6, 20, 47, 109, 143])
   expect advice(late, finished(late), 172).starts_with("Shout while the dials are still filling")
+  expect advice(late, finished(late), 177) == "That's only 0.05 behind the coach."
   expect advice(late, finished(late), 182) == "That's as quick as the coach."
   expect advice(late, finished(late), 183) == "That beats the coach, who takes 1.83."
 

@@ -14,9 +14,22 @@
 }
 
 .crews button:hover { background: var(--panel) }
-.crews button[aria-pressed=true] { border-color: var(--livery); background: color-mix(in srgb, var(--livery) 22%, var(--night)) }
+
+.crews button[aria-pressed=true] {
+  border-color: var(--livery);
+  background: color-mix(in srgb, var(--livery) 22%, var(--night));
+}
+
 .crew-name { font: italic 700 0.95rem / 1.2 var(--racing) }
-.standing { display: flex; gap: 10px; align-items: center; justify-content: space-between; color: var(--faint); font-size: 0.8rem }
+
+.standing {
+  display: flex;
+  gap: 10px;
+  align-items: center;
+  justify-content: space-between;
+  color: var(--faint);
+  font-size: 0.8rem;
+}
 
 .stars, .star { display: inline-flex }
 .star { color: #6a7383 }

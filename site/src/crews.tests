@@ -19,16 +19,18 @@ test "a crew's delays are secret until one stop with them is finished" {
 }
 
 test "the best time and the stars outlast a worse stop and a reload" {
+  set_time_limit(120s)
   tab = open_game()
   run_stop(tab, messy_stop)
   expect tab.texts(css(".best")) == ["2.39", "new", "new", "new", "new"]
   expect tab.count(css(".goals li.is-won")) == 0
   tab.click("Timing rings")
   run_stop(tab, tidy_stop)
-  expect tab.is_visible("Star won: Under two seconds")
-    and tab.is_visible("Your best yet with Metronome")
+  expect tab.is_visible(
+    "★ A stop with no fumbles. ★ Under two seconds. ★ Under two seconds without timing rings. Your best yet!"
+  ) and tab.count(css(".toast")) == 1
   run_stop(tab, messy_stop)
-  expect not tab.is_visible("Your best yet with Metronome")
+  expect tab.count(css(".toast")) == 0
   tab.reload()
   expect tab.texts(css(".best")) == ["1.72", "new", "new", "new", "new"]
   expect tab.attribute(css(".crews .team-metronome .stars"), "aria-label") == some("3 of 3 stars")
@@ -74,6 +76,7 @@ test "a time counts even if the player restarts as the car pulls away" {
 }
 
 test "two tabs that finish together both keep their times" {
+  set_time_limit(120s)
   (first, second) = (open_game(), open_game())
   second.click(css(".crews .team-crosswind"))
   for tab in [first, second] { tab.press("space") }

@@ -27,7 +27,7 @@ pub var team = Team.metronome
 pub var phase = Phase.ready
 pub var own_stop = Stop(Team.metronome.crew())
 
-// This is settled as a stop starts, so that a star can't be won by switching them off at the end.
+// The rings are settled as a stop starts, so switching them off near the end can't win a star.
 pub var has_rings = false
 
 // Whose stop is on the screen, and which moment of it, in hundredths.
@@ -82,13 +82,11 @@ pub action start() {
 fn log(outcome: Outcome) {
   (before, for_team) = (@record, @team)
   @saved.change(it => it.add(for_team, outcome))
-  for star in @record.stars() {
-    if not before.has(star) { toasts.show("Star won: {star.label}", kind: :success) }
-  }
 
-  if before.best is some(best) and outcome.time < best {
-    toasts.show("Your best yet with {for_team.title}", kind: :success)
-  }
+  // The news goes in one toast, since a stack of them would cover the replay.
+  var news = @record.stars().filter(star => not before.has(star)).map(star => "★ {star.label}.")
+  if before.best is some(best) and outcome.time < best { news.push("Your best yet!") }
+  if not news.is_empty() { toasts.show(news.join(" "), kind: :success) }
 }
 
 pub fn shout() {

@@ -1,14 +1,43 @@
-.pit { position: relative; overflow: hidden; border: 1px solid var(--edge); border-radius: 14px; background: var(--panel); user-select: none }
+.pit {
+  position: relative;
+  overflow: hidden;
+  border: 1px solid var(--edge);
+  border-radius: 14px;
+  background: var(--panel);
+  user-select: none;
+}
+
 .pit.is-live { cursor: pointer; touch-action: none }
 
-.gantry { display: flex; align-items: center; justify-content: space-between; padding: 6px 16px; background: #07090c }
+.gantry {
+  display: flex;
+  align-items: center;
+  justify-content: space-between;
+  padding: 6px 16px;
+  background: #07090c;
+}
+
 .gantry p { margin: 0 }
-.clock { min-width: 3.3em; color: var(--signal); font: italic 800 2.2rem / 1.1 var(--racing); font-variant-numeric: tabular-nums }
+
+.clock {
+  min-width: 3.3em;
+  color: var(--signal);
+  font: italic 800 2.2rem / 1.1 var(--racing);
+  font-variant-numeric: tabular-nums;
+}
+
 .clock::after { content: " s"; color: var(--faint); font-size: 1rem }
 
 .latest-shout { font: italic 700 1.05rem / 1.1 var(--racing) }
 
-.wheel-lights { display: flex; gap: 7px; align-items: center; color: var(--faint); font-size: 0.85rem }
+.wheel-lights {
+  display: flex;
+  gap: 7px;
+  align-items: center;
+  color: var(--faint);
+  font-size: 0.85rem;
+}
+
 .tight-count { margin-right: 4px }
 .wheel-lights i { width: 18px; height: 18px; border-radius: 50%; background: #3b171d }
 .wheel-lights i.is-lit { background: var(--signal); box-shadow: 0 0 10px var(--signal) }

@@ -31,7 +31,15 @@
 }
 
 .ripple circle { fill: none; stroke: #fff; stroke-width: 5; opacity: 0.6 }
-.ripple text { fill: #fff; stroke: #07090c; stroke-width: 8; paint-order: stroke; font: italic 800 68px var(--racing); text-anchor: middle }
+
+.ripple text {
+  fill: #fff;
+  stroke: #07090c;
+  stroke-width: 8;
+  paint-order: stroke;
+  font: italic 800 68px var(--racing);
+  text-anchor: middle;
+}
 
 @media (prefers-reduced-motion: reduce) {
   .ripple circle, .spark { display: none }
