@@ -1,7 +1,9 @@
-import test_tabs { css, wait }
-import ./playing { open_game, run_stop, tidy_stop, clock, shout_at, wait_until, who_is }
+import test_tabs { BrowserTab, css, wait }
+import ./playing { clock, numbers, open_game, run_stop, shout_at, tidy_stop, wait_until, who_is }
 
 with test_tabs
+
+fn car_x(tab: BrowserTab) -> F64 { numbers(tab, ".car", "transform")[0] }
 
 test "five good shouts send the car away in 1.72" {
   tab = open_game()
@@ -16,6 +18,23 @@ test "five good shouts send the car away in 1.72" {
   expect tab.is_visible("4 of 4 tight") and tab.count(css(".is-clear")) == 1
   wait(3s)
   expect tab.is_visible("Run it again")
+}
+
+test "the car stands until its last jack is down, though the others were down long before" {
+  tab = open_game()
+  tab.click("Bring the car in")
+  expect car_x(tab) < 0.0
+
+  // The rear jack is down at 1.71, but Chen fumbles on the left, and isn't done until 2.00.
+  shout_at(tab, ["−0.16", "0.10", "0.37", "0.99", "1.32"])
+  for time in ["1.32", "1.72", "1.85", "1.99"] {
+    wait_until(tab, time)
+    expect car_x(tab) == 0.0 and tab.count(css(".is-clear")) == 0
+  }
+
+  // The clock stops as the car goes.
+  wait(500ms)
+  expect car_x(tab) > 0.0 and tab.count(css(".is-clear")) == 1 and clock(tab) == "2.00"
 }
 
 test "a dial fills as the work goes on" {
@@ -81,6 +100,14 @@ test "a car that's never called stays in the box, and the next stop starts afres
   expect tab.is_visible("The car is still in the box")
   tab.click("Run it again")
   expect clock(tab) == "−0.60" and who_is(tab, "poised").size == 4
+}
+
+test "a stop that's called in its last hundredth is played to its end, and counts" {
+  set_time_limit(120s)
+  tab = open_game()
+  run_stop(tab, ["−0.16", "0.10", "0.37", "0.99", "9.99"])
+  expect tab.texts(css(".final-time")) == ["10.38"] and tab.texts(css(".best"))[0] == "10.38"
+  expect not tab.is_visible("The car is still in the box")
 }
 
 test "R starts the stop over, but the browser keeps its own Ctrl+R" {

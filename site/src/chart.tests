@@ -1,5 +1,5 @@
 import test_tabs { BrowserTab, css }
-import ./playing { open_game, messy_stop, run_stop, shout_at, wait_until }
+import ./playing { messy_stop, numbers, open_game, run_stop, shout_at, wait_until }
 
 with test_tabs
 
@@ -38,12 +38,6 @@ test "the chain on the chart is the one that was worked out by hand" {
   expect bar(tab, "[data-task='tighten rear right'] .reacting") == "100+13"
   expect bar(tab, "[data-task='tighten rear right'] .fumble") == "113+62"
   expect bar(tab, "[data-task='tighten rear right'] .work") == "175+35"
-}
-
-// The numbers in an attribute, such as those of a transform.
-fn numbers(tab: BrowserTab, selector: Str, name: Str) -> List<F64> {
-  text = (tab.attribute(css(selector), name) else "").replace("(", " ").replace(")", " ")
-  text.words().list().filter_map(word => word.to_float())
 }
 
 test "the axis, the shouts and the chain's joins line up with the bars" {

@@ -43,6 +43,22 @@ test "a clean stop of exactly two seconds wins only the first star" {
   expect tab.texts(css(".goals li.is-won")) == ["A stop with no fumbles (won)"]
 }
 
+test "a fumble that isn't on the chain still costs the star for no fumbles" {
+  // Hana fumbles at the second shout, but the third is so late that she has caught up by then.
+  tab = open_game()
+  run_stop(tab, ["−0.16", "0.09", "0.75", "1.40", "1.80"])
+  expect tab.texts(css(".final-time")) == ["2.19"] and tab.texts(css(".totals dd"))[3] == "0.00"
+  expect tab.count(css(".attempt .fumble")) == 1
+  expect tab.texts(css(".best"))[0] == "2.19" and tab.count(css(".goals li.is-won")) == 0
+}
+
+test "a first stop has no rings even with their switch on, so it can win all three stars" {
+  tab = open_game()
+  expect tab.is_checked("Timing rings")
+  run_stop(tab, tidy_stop)
+  expect tab.count(css(".goals li.is-won")) == 3
+}
+
 test "changing crews in the middle of a stop gives it up, and logs it for neither" {
   tab = open_game()
   tab.click("Bring the car in")

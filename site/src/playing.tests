@@ -36,6 +36,12 @@ pub fn who_is(tab: BrowserTab, stage: Str) -> List<Text> {
   tab.texts(css(".tag[data-stage={stage}] .name"))
 }
 
+// The numbers in an attribute, such as those of a transform.
+pub fn numbers(tab: BrowserTab, selector: Str, name: Str) -> List<F64> {
+  text = (tab.attribute(css(selector), name) else "").replace("(", " ").replace(")", " ")
+  text.words().list().filter_map(word => word.to_float())
+}
+
 // Starts a stop, shouts at the given times and waits for the car to go.
 pub fn run_stop(tab: BrowserTab, times: [Str]) {
   tab.click(css(".big:not(.go)"))

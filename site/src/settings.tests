@@ -39,6 +39,16 @@ test "the pace is remembered, and sets how fast the clock runs" {
   expect clock(tab) == "0.40"
 }
 
+test "each pace is as much slower than life as its name says" {
+  slowdown = each(3, 6, 10)
+  tab = open_game()
+  tab.type("Slow motion", "{slowdown}× slower")
+  tab.click("Bring the car in")
+  expect tab.is_disabled("Slow motion")
+  wait(1s * slowdown + 20ms)
+  expect clock(tab) == "0.40"
+}
+
 test "the sound can be switched off in the middle of a stop, and stays off" {
   set_time_limit(120s)
   tab = open_tab("/")
