@@ -1,7 +1,7 @@
 // The rules of a pit stop. A shout settles when each mechanic who hears it will start and finish,
 // so nothing here runs from frame to frame. The page just asks how things stand at a given time.
 import ./crew { Crew }
-import ./tasks { Jack, Task, Wheel, all_tasks }
+import ./tasks { Jack, Task, Wheel, all_tasks, holds_up, is_just_ahead }
 
 // The car comes to rest at time 0. It's rolling in from this time, and the jacks can be called.
 pub const first_moment = -60
@@ -41,6 +41,12 @@ pub type Stop { pub readonly crew: Crew, pub readonly attempts: Map<Task, Attemp
       any need in task.needs() { @attempts.get(need)?.done == some(attempt.free) }
     }
   }
+  // Nobody was called before they were poised, or outside the time that's allowed.
+  claim every task, attempt in @attempts {
+    first_moment <= attempt.called <= last_moment and every need in task.needs() {
+      @attempts.get(need) is some(before) and before.started <= attempt.called
+    }
+  }
   // Everyone reacts after exactly their own delay, however the stop has gone.
   claim every task, attempt in @attempts {
     attempt.arrived == attempt.called + @crew.at(task.post()).delay
@@ -68,18 +74,33 @@ pub fn Stop.is_done(self, task: Task, now: Int) -> Bool {
   @attempts.get(task) is some(attempt) and attempt.done <= now
 }
 
-// A mechanic is poised from when all the work just ahead of theirs has started, until a shout.
+// A mechanic is poised from when all the work just ahead of theirs has started, until a shout. This
+// is the rule for claims, and it mustn't call the code that it judges.
+pub spec fn would_hear(stop: Stop, task: Task, now: Int) -> Bool {
+  stop.attempts.get(task) is none and every ahead: Task {
+    if is_just_ahead(ahead, task) {
+      stop.attempts.get(ahead) is some(work) and work.started <= now
+    }
+  }
+}
+
 pub fn Stop.is_poised(self, task: Task, now: Int) -> Bool {
+  claim result == would_hear(self, task, now)
+
   not @attempts.has(task) and task.needs().all(need => @has_started(need, now))
 }
 
-pub fn Stop.poised(self, now: Int) -> List<Task> { all_tasks.filter(task => @is_poised(task, now)) }
+pub fn Stop.poised(self, now: Int) -> List<Task> {
+  claim every task: Task { result.has(task) == would_hear(self, task, now) }
+
+  all_tasks.filter(task => @is_poised(task, now))
+}
 
 // Calls everyone who's poised, and nobody else.
 pub fn Stop.shout(edit self, now: Time) {
   claim @crew == old @crew
   claim every task: Task {
-    if (old self).is_poised(task, now) {
+    if would_hear(old self, task, now) {
       @attempts.get(task) is some(attempt) and attempt.called == now
     } else {
       @attempts.get(task) == (old @attempts).get(task)
@@ -180,6 +201,10 @@ proof fn work_back(stop: Stop, wheel: Wheel, time: Int) {
 fn Stop.down_time(self, jack: Jack) -> Int? { @attempts.get(:lower(jack))?.done }
 
 pub fn Stop.tight_wheels(self, now: Int) -> Int {
+  claim (result == 4) == every wheel: Wheel {
+    @attempts.get(:tighten(wheel)) is some(attempt) and attempt.done <= now
+  }
+
   Wheel.all.count(wheel => @is_done(:tighten(wheel), now))
 }
 
@@ -194,10 +219,17 @@ pub proof fn wheels_are_changed_in_order(stop: Stop, wheel: Wheel, now: Int) {
 
 // From when a nut is first turned until it's tight again, both of the jacks by it are fully up.
 pub proof fn loose_wheels_are_held_up(stop: Stop, wheel: Wheel, jack: Jack, now: Int) {
-  require jack == wheel.jacks().0 or jack == wheel.jacks().1
+  require holds_up(jack, wheel)
   require stop.has_started(:loosen(wheel), now) and not stop.is_done(:tighten(wheel), now)
   claim stop.is_done(:lift(jack), now) and not stop.has_started(:lower(jack), now)
 
   prove Task.loosen(wheel).needs().has(:lift(jack))
   prove Task.lower(jack).needs().has(:tighten(wheel))
+}
+
+// A stop never gets stuck. Once all who were called have started, either the car has a time to
+// leave or there's someone to hear the next shout.
+pub proof fn a_stop_is_never_stuck(stop: Stop, now: Int) {
+  require every _, attempt in stop.attempts { attempt.started <= now }
+  claim stop.leaving_time() is not none or any task: Task { would_hear(stop, task, now) }
 }

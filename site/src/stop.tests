@@ -16,6 +16,15 @@ test "a gun is poised once both of its jacks have started" {
   expect stop.poised(3).size == 4
 }
 
+test "a jack is poised to lower once both of its wheels are being tightened" {
+  // Hana starts on the rear right at 112, Emil on the front left at 113, Gus on the rear left at
+  // 114 and Farah on the front right at 115.
+  stop = play(metronome, [-16, 10, 37, 99])
+  expect stop.poised(113).is_empty()
+  expect stop.poised(114) == [:lower(:rear), :lower(:left)]
+  expect stop.poised(115).size == 4
+}
+
 test "arriving just as the wheel comes free is no fumble, but a hundredth sooner is" {
   on_time = play(metronome, [-16, 7]).attempts.get(:loosen(:front_left))
   expect on_time == some(Attempt { called: 7, arrived: 21, free: 21, started: 21, done: 51 })

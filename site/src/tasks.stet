@@ -43,8 +43,29 @@ table Jack.wheels(self) -> (Wheel, Wheel) {
   :right => (:front_right, :rear_right)
 }
 
+// The order of the work, for claims. It's written out afresh, so that it shares no slip with
+// `needs` or the two tables above.
+pub spec fn is_just_ahead(earlier: Task, later: Task) -> Bool {
+  match (earlier, later) {
+    (:lift(jack), :loosen(wheel)) | (:tighten(wheel), :lower(jack)) => holds_up(jack, wheel)
+    (:loosen(one), :swap(other)) | (:swap(one), :tighten(other)) => one == other
+    else => false
+  }
+}
+
+pub spec fn holds_up(jack: Jack, wheel: Wheel) -> Bool {
+  match jack {
+    :front => wheel is :front_left | :front_right
+    :rear => wheel is :rear_left | :rear_right
+    :left => wheel is :front_left | :rear_left
+    :right => wheel is :front_right | :rear_right
+  }
+}
+
 // The tasks that have to be done before this one can start. A lift waits only for the car.
 pub fn Task.needs(self) -> List<Task> {
+  claim every task: Task { result.has(task) == is_just_ahead(task, self) }
+
   match self {
     :lift(_) => []
     :loosen(wheel) => [:lift(wheel.jacks().0), :lift(wheel.jacks().1)]
