@@ -17,7 +17,7 @@ pub fn critical_chain(stop: Stop) -> List<Link>? {
 
   // Every hundredth of the stop is accounted for, once.
   claim if result is some(chain) {
-    some(working_time + chain.sum(link => link.attempt.lost())) == stop.leaving_time()
+    some(working_time + chain.sum(idle_time)) == stop.leaving_time()
   }
 
   time = try stop.leaving_time()
@@ -28,6 +28,8 @@ pub fn critical_chain(stop: Stop) -> List<Link>? {
   lift = link_before(stop, loosen)
   [lift, loosen, swap, tighten, lower]
 }
+
+pub spec fn idle_time(link: Link) -> Int { link.attempt.started - link.attempt.free }
 
 spec fn is_chain(stop: Stop, chain: [Link]) -> Bool {
   chain.size > 0

@@ -1,6 +1,6 @@
 // All that the page says about a finished stop: its time, its shouts and the waits on its chain.
-import ./chain { Link, critical_chain, working_time }
-import ./shouts { Losses, Shout, losses, shout_for, shouts_of }
+import ./chain { Link, critical_chain, idle_time, working_time }
+import ./shouts { Losses, Shout, is_fair_split, is_shout_of, losses, shout_for, shouts_of }
 import ./stop { Stop }
 
 // A stop has to take less than this to count as a two-second stop.
@@ -16,23 +16,64 @@ pub fn debrief_of(stop: Stop) -> Debrief? {
     critical_chain(stop) == some(it.waits.map(wait => wait.link))
   }
 
+  // Each wait is put down to its real causes, and each total is of just that cause.
+  claim if result is some(it) {
+    every wait in it.waits { is_fair_split(stop, wait.link.attempt, wait.losses) }
+  }
+
+  claim if result is some(it) {
+    it.time_on(:work) == 160
+      and it.time_on(:late) == it.waits.sum(wait => wait.losses.late)
+      and it.time_on(:held_up) == it.waits.sum(wait => wait.losses.held_up)
+      and it.time_on(:fumble) == it.waits.sum(wait => wait.losses.fumble)
+  }
+
+  // No wait is shown as a gain, so nobody is blamed for more than was lost.
+  claim if result is some(it) {
+    every wait in it.waits {
+      wait.losses.late >= 0 and wait.losses.held_up >= 0 and wait.losses.fumble >= 0
+    }
+  }
+
   // The four figures above the chart add up to the time on the clock.
   claim if result is some(it) {
     working_time + it.total.late + it.total.held_up + it.total.fumble == it.time
   }
 
   shouts = shouts_of(stop)
-  waits = (try critical_chain(stop)).map(link => wait_at(link, shout_for(shouts, link)))
+  chain = try critical_chain(stop)
+  waits = chain.map(link => wait_at(stop, shouts, link))
+  prove waits.map(wait => wait.link) == chain
   total = Losses {
     late: waits.sum(wait => wait.losses.late),
     held_up: waits.sum(wait => wait.losses.held_up),
     fumble: waits.sum(wait => wait.losses.fumble),
   }
 
+  proof causes_add_up(waits)
   Debrief { time: try stop.leaving_time(), shouts, waits, total }
 }
 
-fn wait_at(link: Link, shout: Shout) -> Wait { Wait { link, shout, losses: losses(link, shout) } }
+fn wait_at(stop: Stop, shouts: [Shout], link: Link) -> Wait {
+  proved require stop.attempts.get(link.task) == some(link.attempt)
+  proved require every shout in shouts { is_shout_of(stop, shout) }
+
+  shout = shout_for(shouts, link)
+  Wait { link, shout, losses: losses(stop, link, shout) }
+}
+
+proof fn causes_add_up(waits: [Wait]) {
+  require every wait in waits {
+    wait.losses.late + wait.losses.held_up + wait.losses.fumble == idle_time(wait.link)
+  }
+
+  claim waits.sum(wait => wait.losses.late)
+      + waits.sum(wait => wait.losses.held_up)
+      + waits.sum(wait => wait.losses.fumble)
+    == waits.map(wait => wait.link).sum(idle_time)
+
+  if waits.size > 0 { causes_add_up(waits[..waits.size - 1]) }
+}
 
 pub table Cause | label: Str {
   work          | "Work"

@@ -1,8 +1,8 @@
 // Judges the shouts of a stop, and says how much of each wait was the caller's doing.
-import ./chain { Link }
+import ./chain { Link, idle_time }
 import ./crew { Crew }
-import ./stop { Stop, Time, first_moment, last_moment }
-import ./tasks { Task, all_tasks }
+import ./stop { Attempt, Stop, Time, first_moment, last_moment }
+import ./tasks { Task, all_tasks, is_just_ahead }
 
 // A shout that somebody heard. `earliest` is the first moment at which all of those people were
 // poised and none would have fumbled, and `limits` are the tasks that set that moment.
@@ -11,20 +11,70 @@ pub data Shout { key number: Int, time: Int, heard: List<Task>, earliest: Int, l
 // How much sooner the shout could have come. It's negative if the shout made someone fumble.
 pub fn Shout.spare(self) -> Int { @time - @earliest }
 
+// Whether a task's mechanic would have heard a shout at this time, and not have fumbled.
+spec fn is_safe_call(stop: Stop, task: Task, time: Int) -> Bool {
+  opaque
+  time >= first_moment
+    and stop.attempts.get(task) is some(attempt)
+    and time + stop.crew.at(task.post()).delay >= attempt.free
+    and every ahead: Task {
+      if is_just_ahead(ahead, task) {
+        stop.attempts.get(ahead) is some(work) and work.started <= time
+      }
+    }
+}
+
+// Whether all who heard the shout at one time could safely have been called at another.
+pub spec fn could_move(stop: Stop, from: Int, to: Int) -> Bool {
+  every task, attempt in stop.attempts {
+    if attempt.called == from { is_safe_call(stop, task, to) }
+  }
+}
+
+pub spec fn is_shout_of(stop: Stop, shout: Shout) -> Bool {
+  opaque
+  (every task: Task {
+    shout.heard.has(task) == (stop.attempts.get(task)?.called == some(shout.time))
+  })
+    and could_move(stop, shout.time, shout.earliest)
+    and not could_move(stop, shout.time, shout.earliest - 1)
+}
+
 pub fn shouts_of(stop: Stop) -> List<Shout> {
+  claim every shout in result { is_shout_of(stop, shout) }
+
   times = Set.of(stop.attempts.values().map(attempt => attempt.called))
   var shouts = List<Shout>()
   for time in times.keys().sorted() {
-    heard = all_tasks.filter(task => stop.attempts.get(task)?.called == some(time))
-    earliest = heard.map(task => earliest_call(stop, task)).max() else panic("nobody heard a shout")
-    limits = heard.filter(task => earliest_call(stop, task) == earliest)
-    shouts.push(Shout { number: shouts.size + 1, time, heard, earliest, limits })
+    invariant every shout in shouts { is_shout_of(stop, shout) }
+
+    shouts.push(judge_shout(stop, time, shouts.size + 1))
   }
 
   shouts
 }
 
+fn judge_shout(stop: Stop, time: Int, number: Int) -> Shout {
+  claim is_shout_of(stop, result) and result.time == time and result.number == number
+
+  heard = all_tasks.filter(task => stop.attempts.get(task)?.called == some(time))
+  earliest = heard.map(task => earliest_call(stop, task)).max() else panic("nobody heard a shout")
+  limits = heard.filter(task => earliest_call(stop, task) == earliest)
+
+  prove every task: Task { all_tasks.has(task) }
+  prove every task: Task {
+    heard.has(task) == (stop.attempts.get(task)?.called == some(time))
+  }
+
+  prove every task in heard { is_safe_call(stop, task, earliest) }
+  prove could_move(stop, time, earliest)
+  prove not could_move(stop, time, earliest - 1)
+  Shout { number, time, heard, earliest, limits }
+}
+
 fn earliest_call(stop: Stop, task: Task) -> Int {
+  claim every time: Int { is_safe_call(stop, task, time) == (time >= result) }
+
   poised = task.needs().map(need => stop.attempts[need].started).max() else first_moment
   max(poised, stop.attempts[task].free - stop.crew.at(task.post()).delay)
 }
@@ -34,12 +84,31 @@ fn earliest_call(stop: Stop, task: Task) -> Int {
 // someone who wasn't ready for it, or of a reaction that's longer than the work ahead.
 pub data Losses { late: Int, held_up: Int, fumble: Int }
 
+// A fumble costs its 0.30 s, and nothing else is blamed for that wait. Otherwise the caller is
+// blamed for as much as the shout could have come sooner, and not a hundredth more or less.
+pub spec fn is_fair_split(stop: Stop, attempt: Attempt, split: Losses) -> Bool {
+  opaque
+
+  if attempt.arrived < attempt.free {
+    return split.fumble == 30 and split.late == 0 and split.held_up == 0
+  }
+
+  split.fumble == 0
+    and split.late + split.held_up == attempt.started - attempt.free
+    and (split.late == 0 or could_move(stop, attempt.called, attempt.called - split.late))
+    and not could_move(stop, attempt.called, attempt.called - split.late - 1)
+}
+
 pub fn shout_for(shouts: [Shout], link: Link) -> read Shout {
   shouts.first_where(shout => shout.heard.has(link.task)) else panic("a task had no shout")
 }
 
-pub fn losses(link: Link, shout: Shout) -> Losses {
-  claim result.late + result.held_up + result.fumble == link.attempt.lost()
+pub fn losses(stop: Stop, link: Link, shout: Shout) -> Losses {
+  proved require stop.attempts.get(link.task) == some(link.attempt)
+  proved require is_shout_of(stop, shout) and shout.heard.has(link.task)
+  claim is_fair_split(stop, link.attempt, result)
+  claim result.late >= 0 and result.held_up >= 0 and result.fumble >= 0
+  claim result.late + result.held_up + result.fumble == idle_time(link)
 
   lost = link.attempt.lost()
   if link.attempt.is_fumble() { return Losses { late: 0, held_up: 0, fumble: lost } }

@@ -6,7 +6,7 @@ fn chain_losses(stop: Stop) -> List<(Int, Int, Int)> {
   shouts = shouts_of(stop)
   chain = critical_chain(stop) else panic("the stop wasn't finished")
   chain.map(link => {
-    lost = losses(link, shout_for(shouts, link))
+    lost = losses(stop, link, shout_for(shouts, link))
     (lost.late, lost.held_up, lost.fumble)
   })
 }
