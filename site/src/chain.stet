@@ -10,6 +10,7 @@ pub const working_time = 160
 // The chain runs from the car stopping to the car leaving. Each link is the work that the next one
 // was last kept waiting for. Where two finished together, it follows the first that's listed.
 pub fn critical_chain(stop: Stop) -> List<Link>? {
+  claim never panics
   claim (result is none) == (stop.leaving_time() is none)
   claim if result is some(chain) {
     is_chain(stop, chain) and some(chain[chain.size - 1].attempt.done) == stop.leaving_time()
@@ -32,7 +33,7 @@ pub fn critical_chain(stop: Stop) -> List<Link>? {
 pub spec fn idle_time(link: Link) -> Int { link.attempt.started - link.attempt.free }
 
 spec fn is_chain(stop: Stop, chain: [Link]) -> Bool {
-  chain.size > 0
+  chain.size == 5
     and chain[0].attempt.free == 0
     and (every link in chain { stop.attempts.get(link.task) == some(link.attempt) })
     and every i in 1..chain.size {

@@ -1,7 +1,7 @@
 // All that the page says about a finished stop: its time, its shouts and the waits on its chain.
 import ./chain { Link, critical_chain, idle_time, working_time }
 import ./shouts { Losses, Shout, is_fair_split, is_shout_of, losses, shout_for, shouts_of }
-import ./stop { Stop }
+import ./stop { Stop, last_moment }
 
 // A stop has to take less than this to count as a two-second stop.
 pub const target = 200
@@ -11,6 +11,7 @@ pub data Wait { link: Link, shout: Shout, losses: Losses }
 pub data Debrief { time: Int, shouts: List<Shout>, waits: List<Wait>, total: Losses }
 
 pub fn debrief_of(stop: Stop) -> Debrief? {
+  claim never panics
   claim result?.time == stop.leaving_time()
   claim if result is some(it) {
     critical_chain(stop) == some(it.waits.map(wait => wait.link))
@@ -44,29 +45,44 @@ pub fn debrief_of(stop: Stop) -> Debrief? {
   chain = try critical_chain(stop)
   waits = chain.map(link => wait_at(stop, shouts, link))
   prove waits.map(wait => wait.link) == chain
-  total = Losses {
-    late: waits.sum(wait => wait.losses.late),
-    held_up: waits.sum(wait => wait.losses.held_up),
-    fumble: waits.sum(wait => wait.losses.fumble),
-  }
-
   proof causes_add_up(waits)
-  Debrief { time: try stop.leaving_time(), shouts, waits, total }
+  Debrief { time: try stop.leaving_time(), shouts, waits, total: total_of(waits) }
+}
+
+// Each cause has a share of the wait, which can't outlast the time for calling and a slow reaction.
+spec fn is_accounted_for(wait: Wait) -> Bool {
+  wait.losses.late >= 0
+    and wait.losses.held_up >= 0
+    and wait.losses.fumble >= 0
+    and wait.losses.late + wait.losses.held_up + wait.losses.fumble == idle_time(wait.link)
+    and idle_time(wait.link) <= last_moment + 50
 }
 
 fn wait_at(stop: Stop, shouts: [Shout], link: Link) -> Wait {
   proved require stop.attempts.get(link.task) == some(link.attempt)
   proved require every shout in shouts { is_shout_of(stop, shout) }
+  proved require any shout in shouts { shout.time == link.attempt.called }
+  claim never panics
+  claim result.link == link and is_accounted_for(result)
+  claim is_fair_split(stop, link.attempt, result.losses)
 
   shout = shout_for(shouts, link)
   Wait { link, shout, losses: losses(stop, link, shout) }
 }
 
-proof fn causes_add_up(waits: [Wait]) {
-  require every wait in waits {
-    wait.losses.late + wait.losses.held_up + wait.losses.fumble == idle_time(wait.link)
-  }
+fn total_of(waits: [Wait]) -> Losses {
+  proved require waits.size == 5 and every wait in waits { is_accounted_for(wait) }
+  claim never panics
 
+  Losses {
+    late: waits.sum(wait => wait.losses.late),
+    held_up: waits.sum(wait => wait.losses.held_up),
+    fumble: waits.sum(wait => wait.losses.fumble),
+  }
+}
+
+proof fn causes_add_up(waits: [Wait]) {
+  require every wait in waits { is_accounted_for(wait) }
   claim waits.sum(wait => wait.losses.late)
       + waits.sum(wait => wait.losses.held_up)
       + waits.sum(wait => wait.losses.fumble)

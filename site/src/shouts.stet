@@ -41,12 +41,23 @@ pub spec fn is_shout_of(stop: Stop, shout: Shout) -> Bool {
 }
 
 pub fn shouts_of(stop: Stop) -> List<Shout> {
+  claim never panics
   claim every shout in result { is_shout_of(stop, shout) }
 
-  times = Set.of(stop.attempts.values().map(attempt => attempt.called))
+  // No shout is left out or listed twice, and they're numbered from 1 in the order that they came.
+  claim every _, attempt in stop.attempts {
+    any shout in result { shout.time == attempt.called }
+  }
+
+  claim every index in 1..result.size { result[index - 1].time < result[index].time }
+  claim every index, shout in result { shout.number == index + 1 }
+
+  times = Set.of(stop.attempts.values().map(attempt => attempt.called)).keys().sorted()
   var shouts = List<Shout>()
-  for time in times.keys().sorted() {
-    invariant every shout in shouts { is_shout_of(stop, shout) }
+  for index, time in times {
+    invariant shouts.size == index and every at, shout in shouts {
+      is_shout_of(stop, shout) and shout.time == times[at] and shout.number == at + 1
+    }
 
     shouts.push(judge_shout(stop, time, shouts.size + 1))
   }
@@ -55,6 +66,8 @@ pub fn shouts_of(stop: Stop) -> List<Shout> {
 }
 
 fn judge_shout(stop: Stop, time: Int, number: Int) -> Shout {
+  proved require any _, attempt in stop.attempts { attempt.called == time }
+  claim never panics
   claim is_shout_of(stop, result) and result.time == time and result.number == number
 
   heard = all_tasks.filter(task => stop.attempts.get(task)?.called == some(time))
@@ -73,6 +86,8 @@ fn judge_shout(stop: Stop, time: Int, number: Int) -> Shout {
 }
 
 fn earliest_call(stop: Stop, task: Task) -> Int {
+  proved require stop.attempts.has(task)
+  claim never panics
   claim every time: Int { is_safe_call(stop, task, time) == (time >= result) }
 
   poised = task.needs().map(need => stop.attempts[need].started).max() else first_moment
