@@ -4,7 +4,7 @@ import widgets/toasts
 import ./crew { Team }
 import ./cues { cues_between }
 import ./debrief { debrief_of }
-import ./logbook { Logbook, Outcome }
+import ./logbook { Logbook, Outcome, outcome_of }
 import ./settings
 import ./shouts { coach_stop }
 import ./sound
@@ -67,13 +67,13 @@ pub action start() {
   @phase = :calling
   @clock = F64(first_moment)
   await run_clock(settings.pace.slowdown)
-  time = @own_stop.leaving_time() else {
+  outcome = outcome_of(@own_stop, @has_rings) else {
     @phase = :stalled
     return
   }
 
   // The time is logged at once, since the player may start again while the car is still in sight.
-  log(Outcome { time, fumbles: @own_stop.fumbles(), had_rings: @has_rings })
+  log(outcome)
   await run_clock(driving_off_slowdown, beyond: driving_off)
   @phase = :reviewing
   replay()

@@ -2,8 +2,23 @@
 import json { Json }
 import ./crew { Team }
 import ./debrief { target }
+import ./stop { Stop }
 
-pub data Outcome { time: Int, fumbles: Int, had_rings: Bool }
+// Only `outcome_of` can make one of these, so the page can't log a time or a count of its own.
+pub type Outcome { pub readonly time: Int, pub readonly fumbles: Int, pub readonly had_rings: Bool }
+
+// This is none for a stop that wasn't finished.
+pub fn outcome_of(stop: Stop, had_rings: Bool) -> Outcome? {
+  claim result?.time == stop.leaving_time()
+  claim if result is some(it) { it.had_rings == had_rings }
+
+  // A stop is clean only if nobody at all was early, whether or not that cost any time.
+  claim if result is some(it) {
+    (it.fumbles == 0) == every _, attempt in stop.attempts { attempt.arrived >= attempt.free }
+  }
+
+  Outcome { time: try stop.leaving_time(), fumbles: stop.fumbles(), had_rings }
+}
 
 // Each of these is the best time of its kind.
 pub data Record { best: Int? = none, best_clean: Int? = none, best_by_eye: Int? = none }
@@ -30,14 +45,26 @@ pub fn Record.has(self, star: Star) -> Bool {
 // A crew's delays are known once the player has seen a whole stop.
 pub fn Record.knows_crew(self) -> Bool { @best is not none }
 
-pub fn Record.stars(self) -> List<Star> { Star.all.filter(star => @has(star)) }
+pub fn Record.stars(self) -> List<Star> {
+  claim every star: Star { result.has(star) == @has(star) }
+
+  Star.all.filter(star => @has(star))
+}
+
+// A best time never gets worse, and a star is won by just the stops that earn it and never lost.
+spec fn is_logged(before: Record, outcome: Outcome, after: Record) -> Bool {
+  after.best == some(min(outcome.time, before.best else outcome.time))
+    and after.has(:clean) == (before.has(:clean) or outcome.fumbles == 0)
+    and after.has(:under_two) == (before.has(:under_two) or outcome.time < 200)
+    and after.has(:by_eye)
+      == (before.has(:by_eye) or (outcome.time < 200 and not outcome.had_rings))
+}
+
+// With no stop logged there's no time, no star, and nothing known about the crew.
+claim not Record {}.knows_crew() and every star: Star { not Record {}.has(star) }
 
 pub fn Record.add(edit self, outcome: Outcome) {
-  // A best time never gets worse, and a star is won by just the stops that earn it and never lost.
-  claim @best == some(min(outcome.time, (old @best) else outcome.time))
-  claim @has(:clean) == ((old self).has(:clean) or outcome.fumbles == 0)
-  claim @has(:under_two) == ((old self).has(:under_two) or outcome.time < 200)
-  claim @has(:by_eye) == ((old self).has(:by_eye) or (outcome.time < 200 and not outcome.had_rings))
+  claim is_logged(old self, outcome, self) and @knows_crew()
 
   @best = better(@best, outcome.time)
   if outcome.fumbles == 0 { @best_clean = better(@best_clean, outcome.time) }
@@ -49,5 +76,13 @@ fn better(best: Int?, time: Int) -> Int { min(time, best else time) }
 pub fn Logbook.record(self, team: Team) -> Record { @records.get(team.name) else Record {} }
 
 pub fn Logbook.add(edit self, team: Team, outcome: Outcome) {
+  claim is_logged((old self).record(team), outcome, @record(team))
+
+  // No other crew's record is touched, and nor is one that's saved under a name we don't know.
+  claim every other: Team { other == team or @record(other) == (old self).record(other) }
+  claim every name: Text {
+    name == team.name or @records.get(name) == (old @records).get(name)
+  }
+
   @records.get_or_insert(team.name, Record {}).add(outcome)
 }

@@ -1,0 +1,33 @@
+import ./helpers { play }
+import ./stop { Time }
+
+fn outcome(shouts: [Time], had_rings: Bool) -> Outcome {
+  outcome_of(play(Team.metronome.crew(), shouts), had_rings) else panic("the stop wasn't finished")
+}
+
+test "a quick stop with rings and a slow one without don't add up to the third star" {
+  var logbook = Logbook {}
+  logbook.add(:metronome, outcome([-16, 10, 37, 99, 133], true))
+  logbook.add(:metronome, outcome([-16, 10, 37, 99, 161], false))
+  expect logbook.record(:metronome).stars() == [:clean, :under_two]
+  logbook.add(:metronome, outcome([-16, 10, 37, 99, 160], false))
+  expect logbook.record(:metronome).stars() == [:clean, :under_two, :by_eye]
+  expect logbook.record(:metronome).best == some(172)
+}
+
+// Renaming a team would compile, and would lose every player's record with it.
+test "a logbook that's already in a player's browser is still read" {
+  logbook = json.decode<Logbook>("""
+    \{"records": \{
+      "metronome": \{"best": 172, "best_clean": 172, "best_by_eye": 199},
+      "hare": \{"best": 180, "best_clean": 180, "best_by_eye": 200},
+      "espresso": \{"best": 199, "best_clean": null, "best_by_eye": 199},
+      "crosswind": \{"best": 200, "best_clean": 210, "best_by_eye": 200},
+      "scratch": \{"best": 1038, "best_clean": null, "best_by_eye": 1038}
+    }}
+    """)
+
+  records = Team.all.map(team => logbook.record(team))
+  expect records.filter_map(record => record.best) == [172, 180, 199, 200, 1038]
+  expect records.map(record => record.stars().size) == [3, 2, 2, 1, 0]
+}
