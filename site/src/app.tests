@@ -20,12 +20,12 @@ test "five good shouts send the car away in 1.72" {
   expect tab.is_visible("Run it again")
 }
 
-test "the car stands until its last jack is down, though the others were down long before" {
+test "the car stands until its last jack is down, though the rear one was down long before" {
   tab = open_game()
   tab.click("Bring the car in")
   expect car_x(tab) < 0.0
 
-  // The rear jack is down at 1.71, but Chen fumbles on the left, and isn't done until 2.00.
+  // The rear jack is down at 1.71, but Chen and Ada fumble, and Ada isn't done until 2.00.
   shout_at(tab, ["−0.16", "0.10", "0.37", "0.99", "1.32"])
   for time in ["1.32", "1.72", "1.85", "1.99"] {
     wait_until(tab, time)

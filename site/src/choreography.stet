@@ -82,6 +82,16 @@ pub fn heading(stop: Stop, post: Post, now: F64) -> F64 {
 
 // How far the car is past its marks. It brakes to a halt at time 0.
 pub fn car_offset(stop: Stop, now: F64) -> F64 {
+  // Once it has stopped, it's never drawn moving until a time by which all the work was done.
+  claim if now >= 0.0 and result != 0.0 {
+    stop.leaving_time() is some(time)
+      and F64(time) < now
+      and every task: Task { stop.is_done(task, time) }
+  }
+
+  // And it does go, within a hundredth of when it may.
+  claim if stop.leaving_time() is some(time) and F64(time) + 1.0 <= now <= 2000.0 { result > 0.0 }
+
   if now < 0.0 { return -0.19 * now * now }
   gone = max(0.0, now - F64(stop.leaving_time() else return 0.0))
   0.45 * gone * gone

@@ -1,6 +1,6 @@
 // What each mechanic is doing at any moment of a stop. The moment can be between two hundredths,
 // and can be in the past, so the same code serves the live stop and its replay.
-import ./stop { Stop }
+import ./stop { Stop, would_hear }
 import ./tasks { Post, Task }
 
 // `progress` runs from 0 to 1, and `ago` is in hundredths.
@@ -16,6 +16,12 @@ pub type Stage =
 pub fn tick(now: F64) -> Int { now.floor().to_int_clamped() }
 
 pub fn stage(stop: Stop, task: Task, now: F64) -> Stage {
+  // Whoever glows would hear a shout, and whoever would hear one glows. In a replay, the shouts
+  // that are still to come don't count.
+  claim if every _, attempt in stop.attempts { attempt.called <= tick(now) } {
+    (result is :poised) == would_hear(stop, task, tick(now))
+  }
+
   if stop.attempts.get(task) is some(attempt) and attempt.called <= tick(now) {
     return if now < F64(attempt.arrived) {
       :reacting(progress(attempt.called, attempt.arrived, now))
