@@ -98,6 +98,11 @@ test "a car that's never called stays in the box, and the next stop starts afres
   expect clock(tab) == "10.00"
     and tab.attribute(css(".car"), "transform") == some("translate(0.0 0.0)")
   expect tab.is_visible("The car is still in the box")
+
+  // It's too late to shout now, and a stop that's given up isn't logged.
+  tab.click(css(".scene"))
+  expect who_is(tab, "poised") == ["Emil", "Farah", "Gus", "Hana"]
+  expect tab.texts(css(".best"))[0] == "new" and tab.count(css(".notebook")) == 0
   tab.click("Run it again")
   expect clock(tab) == "−0.60" and who_is(tab, "poised").size == 4
 }
@@ -105,7 +110,11 @@ test "a car that's never called stays in the box, and the next stop starts afres
 test "a stop that's called in its last hundredth is played to its end, and counts" {
   set_time_limit(120s)
   tab = open_game()
-  run_stop(tab, ["−0.16", "0.10", "0.37", "0.99", "9.99"])
+  tab.click("Bring the car in")
+  shout_at(tab, ["−0.16", "0.10", "0.37", "0.99", "9.99"])
+  wait_until(tab, "10.37")
+  expect car_x(tab) == 0.0 and tab.texts(css(".best"))[0] == "new"
+  wait(3s)
   expect tab.texts(css(".final-time")) == ["10.38"] and tab.texts(css(".best"))[0] == "10.38"
   expect not tab.is_visible("The car is still in the box")
 }

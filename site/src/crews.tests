@@ -57,6 +57,12 @@ test "a first stop has no rings even with their switch on, so it can win all thr
   expect tab.is_checked("Timing rings")
   run_stop(tab, tidy_stop)
   expect tab.count(css(".goals li.is-won")) == 3
+  expect tab.count(css(".crews .star.is-won")) == 3
+    and tab.count(css(".crews .team-metronome .star.is-won")) == 3
+
+  // Equaling it is no news.
+  run_stop(tab, tidy_stop)
+  expect tab.count(css(".toast")) == 0
 }
 
 test "changing crews in the middle of a stop gives it up, and logs it for neither" {
@@ -71,6 +77,15 @@ test "changing crews in the middle of a stop gives it up, and logs it for neithe
   expect tab.texts(css(".best")) == ["new", "new", "new", "new", "new"]
   tab.press("space")
   expect clock(tab) == "−0.60" and who_is(tab, "poised") == ["Mabel", "Ned", "Otis", "Pearl"]
+}
+
+test "changing crews in the middle of the coach's replay leaves nothing of it behind" {
+  tab = open_game()
+  run_stop(tab, tidy_stop)
+  tab.click("The coach's stop")
+  expect tab.is_visible("Replay") and tab.count(css(".replay")) == 1
+  tab.click(css(".crews .team-hare"))
+  expect not tab.is_visible("Replay") and tab.count(css(".replay")) == 0
 }
 
 test "Space brings the car in straight after a crew is chosen" {
@@ -111,6 +126,7 @@ test "two tabs that finish together both keep their times" {
 test "each crew keeps its own time" {
   tab = open_game()
   tab.click(css(".crews .team-crosswind"))
+  expect tab.texts(css(".crews [aria-pressed=true] .crew-name")) == ["Crosswind"]
   run_stop(tab, ["−0.16", "0.15", "0.22", "0.40", "1.05", "1.43"])
   expect tab.texts(css(".best")) == ["new", "new", "new", "1.86", "new"]
   expect tab.is_visible("That's as quick as the coach.")

@@ -46,6 +46,12 @@ pub live review = if @caller == :coach { debrief_of(@coach) } else { @own_review
 pub live is_all_called = @own_stop.leaving_time() is not none
 pub live is_replaying = replay.running
 
+// These hold between any two events, and every page test checks them.
+tested claim @phase == :ready or @own_stop.crew == @team.crew()
+tested claim @phase == :reviewing or (@caller == :player and not @is_replaying)
+tested claim if @phase == :reviewing { @is_all_called }
+tested claim if @phase == :stalled { not @is_all_called and @clock == 1000.0 }
+
 // Choosing another crew gives up any stop that's under way.
 pub fn choose(chosen: Team) {
   if chosen == @team { return }

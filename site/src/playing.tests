@@ -12,6 +12,13 @@ pub fn open_game() -> BrowserTab {
   tab
 }
 
+// The same, for a player who has timed Metronome once, with a slow stop that won no star.
+pub fn open_game_with_metronome_timed() -> BrowserTab {
+  tab = open_game()
+  tab.store(:local, "two-second-stop.logbook", `{"records": {"metronome": {"best": 300}}}`)
+  tab
+}
+
 fn hundredths(time: Str) -> Int {
   time.replace("−", "-").replace(".", "").to_int() else panic("{time} isn't a time")
 }

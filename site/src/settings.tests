@@ -1,5 +1,8 @@
 import test_tabs { css, open_tab, wait }
-import ./playing { clock, messy_stop, open_game, run_stop, shout_at, tidy_stop, wait_until }
+import ./playing {
+  clock, messy_stop, open_game, open_game_with_metronome_timed, run_stop, shout_at, tidy_stop,
+  wait_until,
+}
 
 with test_tabs
 
@@ -15,6 +18,41 @@ test "a first stop has no rings or delays, and later ones have rings that turn g
     wait_until(tab, time)
     expect tab.count(css(".timing-ring")) == 4 and tab.count(css(".is-safe")) == safe
   }
+}
+
+test "the guns' rings turn green as each wheel's jacks allow, and the replay has no rings" {
+  // Farah and Emil can be called from 0.06 and 0.07, Gus from 0.08 and Hana from 0.10.
+  tab = open_game_with_metronome_timed()
+  tab.click("Bring the car in")
+  shout_at(tab, tidy_stop[..1])
+  for (time, safe) in [("0.05", 0), ("0.06", 1), ("0.07", 2), ("0.09", 3), ("0.10", 4)] {
+    wait_until(tab, time)
+    expect tab.count(css(".timing-ring")) == 4 and tab.count(css(".is-safe")) == safe
+  }
+
+  shout_at(tab, tidy_stop[1..])
+  wait(5s)
+  tab.type("Moment of the stop", "5")
+  expect tab.count(css(".tag[data-stage=poised]")) == 4 and tab.count(css(".timing-ring")) == 0
+}
+
+test "timing one crew shows its delays with the rings off, and gives nothing away about another" {
+  tab = open_game_with_metronome_timed()
+  tab.click(css(".crews .team-hare"))
+  tab.click("Bring the car in")
+  expect tab.count(css(".timing-ring")) == 0 and tab.count(css(".delay")) == 0
+  tab.click(css(".crews .team-metronome"))
+  tab.click("Timing rings")
+  tab.click("Bring the car in")
+  expect tab.count(css(".timing-ring")) == 0 and tab.count(css(".delay")) == 12
+}
+
+test "the slowest pace can win every star" {
+  tab = open_game()
+  tab.set_frame_rate(12)
+  tab.type("Slow motion", "10× slower")
+  run_stop(tab, tidy_stop)
+  expect tab.texts(css(".final-time")) == ["1.72"] and tab.count(css(".goals li.is-won")) == 3
 }
 
 test "a stop with rings doesn't win the last star, even if another tab switches them off" {
