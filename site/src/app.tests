@@ -89,6 +89,23 @@ test "Enter on the button shouts, and so does a click on the box" {
   expect who_is(tab, "reacting") == ["Emil", "Farah", "Gus", "Hana"]
 }
 
+test "the right button isn't a shout" {
+  tab = open_game()
+  tab.click("Bring the car in")
+  tab.right_click(css(".scene"))
+  tab.right_click("Go!")
+  expect who_is(tab, "poised").size == 4
+}
+
+test "between stops, Space works the control that has the focus, and otherwise starts one" {
+  tab = open_game()
+  tab.press_in("Timing rings", "space")
+  expect not tab.is_checked("Timing rings") and tab.is_visible("Bring the car in")
+  tab.click(css(".scene"))
+  tab.press("space")
+  expect tab.is_visible("Go!")
+}
+
 test "a car that's never called stays in the box, and the next stop starts afresh" {
   tab = open_game()
   tab.set_frame_rate(10)

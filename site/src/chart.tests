@@ -34,6 +34,9 @@ test "the chain on the chart is the one that was worked out by hand" {
   expect tab.texts(css(".shout")) == ["1", "2", "3", "4", "5"]
   expect tab.texts(css(".shout.is-early")) == ["4"]
 
+  // The last bar is too short for "lower".
+  expect tab.texts(css(".verb")) == ["lift", "loosen", "swap", "tighten"]
+
   // Hana isn't on the chain, but her fumble is drawn too.
   expect bar(tab, "[data-task='tighten rear right'] .reacting") == "100+13"
   expect bar(tab, "[data-task='tighten rear right'] .fumble") == "113+62"
@@ -61,6 +64,26 @@ test "the axis, the shouts and the chain's joins line up with the bars" {
   }
 }
 
+test "the chart has room for a very early shout and a very late finish" {
+  // The jacks all fumble, and the last is down at 4.39.
+  tab = open_game()
+  run_stop(tab, ["−0.58", "0.40", "0.70", "1.40", "4.00"])
+  [zero, _, scale, _] =
+    numbers(tab, ".chart > g[transform*=scale]", "transform") else panic("no scale")
+  expect tab.texts(css(".final-time")) == ["4.39"]
+  expect zero - 58.0 * scale >= label_width and zero + 439.0 * scale <= width
+}
+
+test "the coach's chart and chain are of the coach's stop, and the advice is still the player's" {
+  tab = open_game()
+  run_stop(tab, messy_stop)
+  tab.click("The coach's stop")
+  expect bar(tab, "[data-task='tighten rear right'] .work") == "112+35"
+  expect tab.count(css(".attempt .fumble")) == 0
+  expect tab.texts(css(".waits .lost")) == ["+0.03", "+0.02", "+0.04", "+0.00", "+0.03"]
+  expect tab.texts(css(".advice"))[0].starts_with("You had 4 fumbles.")
+}
+
 test "the chart gives nothing away while the stop goes on" {
   tab = open_game()
   tab.click("Bring the car in")
@@ -70,4 +93,5 @@ test "the chart gives nothing away while the stop goes on" {
 
   // Only Hana has got to her wheel.
   expect tab.count(css("[data-task^=loosen] .work")) == 1
+  expect numbers(tab, "[data-task^=loosen] .work", "width")[0] < 1.0
 }

@@ -1,7 +1,7 @@
 import ./crew { Crew, Team }
 import ./debrief { debrief_of }
 import ./helpers { Gap, play, play_to_end }
-import ./shouts { coach_stop }
+import ./shouts { coach_stop, shouts_of }
 
 fn finished(stop: Stop) -> Debrief { debrief_of(stop) else panic("the stop wasn't finished") }
 
@@ -47,6 +47,14 @@ test "every wait can be explained" (crew: Crew, gaps: List<Gap>) {
     expect (explanation(stop, wait) == "Not a hundredth was lost.")
       == (wait.link.attempt.lost() == 0)
   }
+}
+
+test "a shout is sharp from its earliest moment until three hundredths after" {
+  grades = [-17, -16, -13, -12].map(time => {
+    grade(shouts_of(play(Team.metronome.crew(), [stop.Time(time)]))[0])
+  })
+
+  expect grades == [:early, :sharp, :sharp, :late]
 }
 
 test "a side jack lifts a side" {

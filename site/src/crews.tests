@@ -39,7 +39,7 @@ test "the best time and the stars outlast a worse stop and a reload" {
 test "a clean stop of exactly two seconds wins only the first star" {
   tab = open_game()
   run_stop(tab, ["−0.16", "0.10", "0.37", "0.99", "1.61"])
-  expect tab.is_visible("Two seconds dead. So close.")
+  expect tab.is_visible("Two seconds dead. So close.") and tab.count(css(".is-under")) == 0
   expect tab.texts(css(".goals li.is-won")) == ["A stop with no fumbles (won)"]
 }
 
@@ -129,7 +129,7 @@ test "each crew keeps its own time" {
   expect tab.texts(css(".crews [aria-pressed=true] .crew-name")) == ["Crosswind"]
   run_stop(tab, ["−0.16", "0.15", "0.22", "0.40", "1.05", "1.43"])
   expect tab.texts(css(".best")) == ["new", "new", "new", "1.86", "new"]
-  expect tab.is_visible("That's as quick as the coach.")
+  expect tab.is_visible("That's as quick as the coach.") and tab.count(css(".is-under")) == 1
 }
 
 test "a damaged logbook is treated as an empty one" {

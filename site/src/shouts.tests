@@ -57,6 +57,10 @@ test "the coach never fumbles, with any crew" (crew: Crew) {
   expect stop.leaving_time() is not none and stop.fumbles() == 0
 }
 
+test "each of the coach's shouts comes at its earliest moment" (crew: Crew) {
+  expect shouts_of(coach_stop(crew)).all(shout => shout.spare() == 0)
+}
+
 // These times were worked out by a separate program.
 test "every team can beat two seconds" {
   times = Team.all.map(team => coach_stop(team.crew()).leaving_time() else 0)
