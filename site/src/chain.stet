@@ -1,6 +1,6 @@
 // Finds the chain of waits that set a stop's time.
 import ./stop { Attempt, Stop }
-import ./tasks { Jack, Task }
+import ./tasks { Jack, Task, is_just_ahead }
 
 pub data Link { task: Task, attempt: Attempt }
 
@@ -37,7 +37,7 @@ spec fn is_chain(stop: Stop, chain: [Link]) -> Bool {
     and chain[0].attempt.free == 0
     and (every link in chain { stop.attempts.get(link.task) == some(link.attempt) })
     and every i in 1..chain.size {
-      chain[i].task.needs().has(chain[i - 1].task)
+      is_just_ahead(chain[i - 1].task, chain[i].task)
         and chain[i].attempt.free == chain[i - 1].attempt.done
     }
 }
@@ -45,6 +45,9 @@ spec fn is_chain(stop: Stop, chain: [Link]) -> Bool {
 // The work that this link's wheel was last waiting for.
 pub fn link_before(stop: Stop, link: Link) -> Link {
   require stop.attempts.get(link.task) == some(link.attempt) and link.task is not :lift(_)
+  claim never panics
+  claim stop.attempts.get(result.task) == some(result.attempt)
+  claim is_just_ahead(result.task, link.task) and result.attempt.done == link.attempt.free
 
   last_done(stop, link.task.needs(), link.attempt.free)
 }
