@@ -22,23 +22,30 @@ The chart's chain runs back from the last jack to come down, each time to the wo
 
 ## The rules that it keeps
 
-These are proved, for any crew and any shouts, in stop.stet, chain.stet, debrief.stet and logbook.stet:
+These are proved, for any crew and any shouts:
 
-- No task starts, let alone completes, before the tasks that it depends on are done. A wheel is loosened, swapped and tightened in that order, and both of its jacks are up all the while.
-- The car leaves just as the last jack comes down. By then exactly four wheels are tight, and all twenty tasks are done.
-- Each mechanic arrives exactly their own delay after the shout, and no shout changes the crew. They start at once unless they're early, in which case they pay for a fumble.
-- A shout calls everyone who's poised, and changes nothing for anyone else. Who counts as poised is only tested.
-- The chain is unbroken from the car stopping to the car leaving, and each link is a task that the next was last waiting for. The work and the three kinds of loss add up to the time on the clock.
-- Adding a stop to a crew's record never worsens its best time or takes a star away, and gives just the stars that the stop earned. What the page passes in is only tested.
+- **The order of work** (tasks.stet, stop.stet). No task starts, let alone completes, before the tasks that it depends on are done. A wheel is loosened, swapped and tightened in that order, and both of its jacks are up all the while.
+- **Leaving** (stop.stet, choreography.stet). The car leaves just as the last jack comes down. By then exactly four wheels are tight, and all twenty tasks are done. Its place in the picture stays on the marks from when it stops until then. Drawing it at that place is only tested.
+- **Delays** (stop.stet). Each mechanic arrives exactly their own delay after the shout, and no shout changes the crew. They start at once unless they're early, in which case they pay for a fumble. Which mechanic has which task, and which crew the page puts in the box, are only tested.
+- **Who hears a shout** (stop.stet, stages.stet). It calls just those who haven't been called for that task and whose work ahead has all started, and changes nothing for anyone else. During a stop, those are the tasks whose stage is "poised". Making their mechanics glow is only tested, and so is who's poised in a replay.
+- **No dead ends** (stop.stet). Once all who were called have started, either the car has a time to leave or someone is poised. That this happens within the 10 s isn't promised, and that the page passes on each shout is only tested.
+- **The chain** (chain.stet, debrief.stet). Every finished stop has one, and working it out never panics. It's unbroken from the car stopping to the car leaving, and each link is a task that the next was last waiting for.
+- **The losses** (shouts.stet, debrief.stet). Every shout that somebody heard is listed once, in order, with the earliest moment at which it would have worked. On the chain, a fumble counts as 0.30 s of fumble and as nothing else. Any other wait is a late shout for just as much as that shout could have come sooner, and a hold-up for the rest. No loss is negative, each total is the sum of its own kind, and with the 1.60 s of work they add up to the time on the clock. Cutting them into the chart's bars is only tested.
+- **The logbook** (logbook.stet). Only a finished stop can be logged, with its own time, and it's clean only if nobody fumbled, on the chain or off it. Logging it never worsens that crew's best time or takes a star away, gives just the stars that it earned, and leaves every other crew's record alone. Which stop and crew the page passes in, whether it says that the rings were on, and saving the result are only tested.
 
-These are only tested:
+No proof covers the page's state or its views. These are only tested:
 
 - The finishing time agrees with a separate model that steps a hundredth at a time, on generated crews and shouts.
-- How each wait is shared between a late shout and a hold-up, and the sentences about it.
-- The coach never fumbles, and gets under two seconds with each of the five crews.
-- All that's drawn and pressed. Page tests play whole stops, and compare the clock, the chart's bars, the totals and the words with answers that were worked out by hand.
+- The coach never fumbles or shouts late, on generated crews, and gets under two seconds with each of the five.
+- The five crews' delays stay as they are, and a logbook in today's format can be read.
+- The sentences about each wait, including whom a hold-up is put down to.
+- The three paces, the 10 s limit, and when the rings and the delays show.
+- After every event of every page test, the stop in the box is the chosen crew's, only a finished stop is reviewed or replayed, and only an unfinished one is given up, at 10.00. These are the four `tested claim`s in game.stet.
+- All that's drawn and pressed. Page tests play whole stops, and compare the clock, the car, its tires, the chart's bars, the totals and the words with answers that were worked out by hand.
 
-The moments at which sounds come are tested, but nobody has listened to them. The game is played by eye, so a screen reader gets the results but not enough to time a shout.
+Two things are checked at run time: a shout's time is from −0.60 to 10.00, or else it's ignored, and the coach's stop has an end, or else the page panics.
+
+The moments at which sounds come are tested, but nobody has listened to them, and no test shows that the Sound switch silences them. The game is played by eye, so a screen reader gets the results but not enough to time a shout.
 
 ## The code
 

@@ -13,6 +13,7 @@ pub data Debrief { time: Int, shouts: List<Shout>, waits: List<Wait>, total: Los
 pub fn debrief_of(stop: Stop) -> Debrief? {
   claim never panics
   claim result?.time == stop.leaving_time()
+  claim if result is some(it) { it.shouts == shouts_of(stop) }
   claim if result is some(it) {
     critical_chain(stop) == some(it.waits.map(wait => wait.link))
   }
