@@ -43,7 +43,7 @@ No proof covers the page's state or its views. These are only tested:
 - After every event of every page test, the stop in the box is the chosen crew's, only a finished stop is reviewed or replayed, and only an unfinished one is given up, at 10.00. These are the four `tested claim`s in game.stet.
 - All that's drawn and pressed. Page tests play whole stops, and compare the clock, the car, its tires, the chart's bars, the totals and the words with answers that were worked out by hand.
 
-Two things are checked at run time: a shout's time is from −0.60 to 10.00, or else it's ignored, and the coach's stop has an end, or else the page panics.
+These are checked at run time: a shout from outside −0.60 to 10.00 is ignored, and the page panics if the coach's stop has no end, or if a sentence asks what a task waited for and that task isn't in the stop.
 
 The moments at which sounds come are tested, but nobody has listened to them, and no test shows that the Sound switch silences them. The game is played by eye, so a screen reader gets the results but not enough to time a shout.
 

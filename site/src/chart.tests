@@ -75,13 +75,16 @@ test "the chart has room for a very early shout and a very late finish" {
 }
 
 test "the coach's chart and chain are of the coach's stop, and the advice is still the player's" {
+  // In this stop Ada waits for Emil to tighten, but in the coach's she waits for Farah.
   tab = open_game()
-  run_stop(tab, messy_stop)
+  run_stop(tab, ["−0.17", "0.30", "1.00", "1.60", "2.30"])
   tab.click("The coach's stop")
+  expect tab.texts(css(".waits p"))[4]
+    == "Bruno takes 0.19 to react, and shared a shout with Ada, who had to wait for Farah."
   expect bar(tab, "[data-task='tighten rear right'] .work") == "112+35"
   expect tab.count(css(".attempt .fumble")) == 0
   expect tab.texts(css(".waits .lost")) == ["+0.03", "+0.02", "+0.04", "+0.00", "+0.03"]
-  expect tab.texts(css(".advice"))[0].starts_with("You had 4 fumbles.")
+  expect tab.texts(css(".advice"))[0].starts_with("You had 6 fumbles.")
 }
 
 test "the chart gives nothing away while the stop goes on" {
