@@ -66,6 +66,18 @@ test "whoever is called too early fumbles, and the rest get to work" {
   expect who_is(tab, "poised") == ["Ivo", "Jun", "Kofi"]
 }
 
+test "a shout that's put off by as much as it was too early is spot on" {
+  // At 0.02 only Emil and Farah are poised, and they could be called from 0.07. But by then Gus and
+  // Hana are poised too, and Hana would fumble until 0.10.
+  tab = open_game()
+  tab.click("Bring the car in")
+  shout_at(tab, ["−0.16", "0.02"])
+  expect tab.texts(css(".latest-shout")) == ["Shout 2: 0.08 too early"]
+  tab.click("Restart")
+  shout_at(tab, ["−0.16", "0.10"])
+  expect tab.texts(css(".latest-shout")) == ["Shout 2: spot on"]
+}
+
 test "a press shouts once, as it goes down" {
   set_time_limit(120s)
   tab = open_game()
