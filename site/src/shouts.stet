@@ -31,13 +31,37 @@ pub spec fn could_move(stop: Stop, from: Int, to: Int) -> Bool {
   }
 }
 
+// Whether a task's mechanic would have fumbled, had the shout at one time been put off until
+// another. They needn't have heard the real one, since more people are poised as time goes on.
+spec fn fumbles_if_put_off(stop: Stop, task: Task, from: Int, to: Int) -> Bool {
+  opaque
+  arrived = to + stop.crew.at(task.post()).delay
+  not (stop.attempts.get(task) is some(attempt) and attempt.called < from)
+    and (every ahead: Task {
+      if is_just_ahead(ahead, task) {
+        stop.attempts.get(ahead) is some(work) and work.called < from and work.started <= to
+      }
+    })
+    and (arrived < 0 or any ahead: Task {
+      is_just_ahead(ahead, task) and stop.attempts.get(ahead) is some(work) and arrived < work.done
+    })
+}
+
+// Whether a shout would have reached all the same people at another time, with nobody fumbling.
+spec fn would_work(stop: Stop, from: Int, to: Int) -> Bool {
+  could_move(stop, from, to)
+    and (to <= from or every task: Task { not fumbles_if_put_off(stop, task, from, to) })
+}
+
 pub spec fn is_shout_of(stop: Stop, shout: Shout) -> Bool {
   opaque
   (every task: Task {
     shout.heard.has(task) == (stop.attempts.get(task)?.called == some(shout.time))
   })
-    and could_move(stop, shout.time, shout.earliest)
-    and not could_move(stop, shout.time, shout.earliest - 1)
+    and would_work(stop, shout.time, shout.earliest)
+    and every time: Int {
+      time >= shout.earliest or not would_work(stop, shout.time, time)
+    }
 }
 
 pub fn shouts_of(stop: Stop) -> List<Shout> {

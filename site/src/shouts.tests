@@ -42,14 +42,19 @@ test "a shout would have worked at its earliest, and no sooner" (crew: Crew, gap
   var before = List<Time>()
   for shout in shouts_of(play_to_end(crew, gaps)) {
     expect works(play(crew, before), shout.heard, shout.earliest)
-    expect not works(play(crew, before), shout.heard, shout.earliest - 1)
+    for time in min(shout.time, shout.earliest - 1)..shout.earliest {
+      expect not works(play(crew, before), shout.heard, time)
+    }
+
     before.push(shout.time)
   }
 }
 
+// Whether a shout reaches these tasks, and makes nobody at all fumble.
 fn works(take stop: Stop, tasks: [Task], time: Time) -> Bool {
+  fumbles = stop.fumbles()
   stop.shout(time)
-  tasks.all(task => stop.attempts.get(task) is some(attempt) and not attempt.is_fumble())
+  tasks.all(task => stop.attempts.has(task)) and stop.fumbles() == fumbles
 }
 
 test "the coach never fumbles, with any crew" (crew: Crew) {
