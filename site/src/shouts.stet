@@ -4,8 +4,8 @@ import ./crew { Crew }
 import ./stop { Attempt, Stop, Time, first_moment, last_moment }
 import ./tasks { Task, all_tasks, is_just_ahead }
 
-// A shout that somebody heard. `earliest` is the first moment at which all of those people were
-// poised and none would have fumbled, and `limits` are the tasks that set that moment.
+// A shout that somebody heard. `earliest` is the first moment at which it would have reached all of
+// those people with nobody fumbling, and `limits` are the last of them who could safely be called.
 pub data Shout { key number: Int, time: Int, heard: List<Task>, earliest: Int, limits: List<Task> }
 
 // How much sooner the shout could have come. It's negative if the shout made someone fumble.
@@ -95,8 +95,9 @@ fn judge_shout(stop: Stop, time: Int, number: Int) -> Shout {
   claim is_shout_of(stop, result) and result.time == time and result.number == number
 
   heard = all_tasks.filter(task => stop.attempts.get(task)?.called == some(time))
-  earliest = heard.map(task => earliest_call(stop, task)).max() else panic("nobody heard a shout")
-  limits = heard.filter(task => earliest_call(stop, task) == earliest)
+  ready = heard.map(task => earliest_call(stop, task)).max() else panic("nobody heard a shout")
+  limits = heard.filter(task => earliest_call(stop, task) == ready)
+  earliest = if ready <= time { ready } else { first_safe_moment(stop, time, ready) }
 
   prove every task: Task { all_tasks.has(task) }
   prove every task: Task {
@@ -105,8 +106,66 @@ fn judge_shout(stop: Stop, time: Int, number: Int) -> Shout {
 
   prove every task in heard { is_safe_call(stop, task, earliest) }
   prove could_move(stop, time, earliest)
-  prove not could_move(stop, time, earliest - 1)
+  prove every sooner: Int { sooner >= ready or not could_move(stop, time, sooner) }
   Shout { number, time, heard, earliest, limits }
+}
+
+// How long a shout has to be put off, if that's at least until `ready`. Waiting for one mechanic
+// can leave another poised too soon, who then has to be waited for too.
+fn first_safe_moment(stop: Stop, time: Int, ready: Int) -> Int {
+  proved require ready >= first_moment
+  claim never panics
+  claim terminates
+  claim result >= ready and every task: Task { not fumbles_if_put_off(stop, task, time, result) }
+  claim every sooner in ready..result {
+    any task: Task { fumbles_if_put_off(stop, task, time, sooner) }
+  }
+
+  var safe = ready
+  while all_tasks.first_where(task => risk(stop, task, time).covers(safe)) is some(task) {
+    decreases Int.max_value() - safe
+    invariant safe >= ready and every sooner in ready..safe {
+      any other: Task { fumbles_if_put_off(stop, other, time, sooner) }
+    }
+
+    safe = risk(stop, task, time).until
+  }
+
+  prove every task: Task {
+    all_tasks.has(task) and not risk(stop, task, time).covers(safe)
+  }
+
+  safe
+}
+
+// A stretch of time in which a shout would make one mechanic fumble.
+data Risk { from: Int = 0, until: Int = 0 }
+
+fn Risk.covers(self, time: Int) -> Bool { @from <= time < @until }
+
+// A task's risk as things stood just before this time. It's empty unless the task was up next.
+fn risk(stop: Stop, task: Task, time: Int) -> Risk {
+  claim never panics
+  claim every to: Int {
+    if to >= first_moment {
+      result.covers(to) == fumbles_if_put_off(stop, task, time, to)
+    }
+  }
+
+  if was_called(stop, task, time) or not task.needs().all(need => was_called(stop, need, time)) {
+    return Risk {}
+  }
+
+  free = task.needs().map(need => stop.attempts[need].done).max() else 0
+  Risk { from: poised_time(stop, task), until: free - stop.crew.at(task.post()).delay }
+}
+
+fn was_called(stop: Stop, task: Task, before: Int) -> Bool {
+  stop.attempts.get(task) is some(attempt) and attempt.called < before
+}
+
+fn poised_time(stop: Stop, task: Task) -> Int {
+  task.needs().map(need => stop.attempts[need].started).max() else first_moment
 }
 
 fn earliest_call(stop: Stop, task: Task) -> Int {
@@ -114,8 +173,7 @@ fn earliest_call(stop: Stop, task: Task) -> Int {
   claim never panics
   claim every time: Int { is_safe_call(stop, task, time) == (time >= result) }
 
-  poised = task.needs().map(need => stop.attempts[need].started).max() else first_moment
-  max(poised, stop.attempts[task].free - stop.crew.at(task.post()).delay)
+  max(poised_time(stop, task), stop.attempts[task].free - stop.crew.at(task.post()).delay)
 }
 
 // The ways to lose time between a wheel coming free and the work on it starting. `late` is what an
@@ -151,7 +209,7 @@ pub fn losses(stop: Stop, link: Link, shout: Shout) -> Losses {
 
   lost = link.attempt.lost()
   if link.attempt.is_fumble() { return Losses { late: 0, held_up: 0, fumble: lost } }
-  late = max(0, shout.spare())
+  late = if shout.earliest < shout.time { shout.spare() } else { 0 }
   Losses { late, held_up: lost - late, fumble: 0 }
 }
 
