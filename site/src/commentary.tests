@@ -24,6 +24,13 @@ test "a reaction that's longer than the work ahead is named as such" {
     == "Gus takes 0.40 to react, and wasn't poised until Bruno had started."
 }
 
+test "a slow reaction isn't blamed on someone who fumbled at the same shout" {
+  // Tess is called at 11, the very moment that she's poised, so sharing it with Rex cost her
+  // nothing.
+  stop = play(Team.scratch.crew(), [-20, 10, 11, 38, 63, 162, 187, 222])
+  expect explain(stop, 1) == "Tess takes 0.25 to react, and wasn't poised until Omar had started."
+}
+
 test "a jack can fumble before the car has stopped" {
   expect explain(play(Team.metronome.crew(), [-40, 40, 70, 140, 180]), 0)
     == "Bruno got there 0.21 before the car had stopped, and fumbled."
