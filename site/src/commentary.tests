@@ -1,4 +1,4 @@
-import ./crew { Crew, Team }
+import ./crew { Crew, Delay, Team }
 import ./debrief { debrief_of }
 import ./helpers { Gap, play, play_to_end }
 import ./shouts { coach_stop, shouts_of }
@@ -53,6 +53,53 @@ test "every wait can be explained" (crew: Crew, gaps: List<Gap>) {
   for wait in finished(stop).waits {
     expect (explanation(stop, wait) == "Not a hundredth was lost.")
       == (wait.link.attempt.lost() == 0)
+  }
+}
+
+type Pause = Int where 0 <= it <= 3
+
+// Each shout comes within a few hundredths of someone being poised, which is where blame is
+// closest.
+fn play_eagerly(crew: Crew, pauses: [Pause]) -> Stop {
+  var stop = Stop(crew), now = -30, count = 0
+  while stop.leaving_time() is none {
+    while stop.poised(now).is_empty() { now += 1 }
+    now += pauses.get(count) else 0
+    stop.shout(now)
+    count += 1
+  }
+
+  stop
+}
+
+fn is_callable_alone(stop: Stop, task: Task, time: Int) -> Bool {
+  task.needs().all(need => stop.has_started(need, time))
+    and not stop.attempt_if_called(task, time).is_fumble()
+}
+
+test "a hold-up is blamed on just what kept the shout back" (
+  delays: [Delay; 12],
+  pauses: List<Pause>,
+) {
+  var crew = Team.scratch.crew()
+  for index in 0..4 {
+    crew.jacks[index].delay = delays[index]
+    crew.guns[index].delay = delays[4 + index]
+    crew.tires[index].delay = delays[8 + index]
+  }
+
+  stop = play_eagerly(crew, pauses)
+  for wait in finished(stop).waits.filter(it => it.losses.held_up > 0) {
+    (task, words) = (wait.link.task, explanation(stop, wait))
+    sooner = wait.shout.time - wait.losses.late - 1
+    if is_callable_alone(stop, task, sooner) {
+      expect wait.shout.heard.any(other => {
+        words.contains("shared a shout with {name(stop, other)},")
+          and not is_callable_alone(stop, other, sooner)
+      })
+    } else {
+      expect words.contains("wasn't poised until") and not words.contains("shared")
+    }
   }
 }
 
