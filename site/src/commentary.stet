@@ -1,7 +1,7 @@
 // Puts a stop into words.
 import ./chain { Link, link_before }
 import ./debrief { Debrief, Wait, target }
-import ./shouts { Shout }
+import ./shouts { Shout, poised_time }
 import ./stop { Stop }
 import ./tasks { Task }
 import ./words { place, seconds, verb }
@@ -81,11 +81,13 @@ fn fumble(stop: Stop, link: Link) -> Text {
   "{name(stop, link.task)} got there {early} before {ahead}, and fumbled."
 }
 
+// Sharing the shout cost nothing if, lateness aside, it came as soon as this mechanic could hear
+// it.
 fn hold_up(stop: Stop, wait: Wait) -> Text {
   (task, limit) = (wait.link.task, wait.shout.limits[0])
   who = name(stop, task)
   delay = seconds(stop.crew.at(task.post()).delay)
-  if wait.shout.limits.has(task) {
+  if poised_time(stop, task) == wait.shout.time - wait.losses.late {
     return "{who} takes {delay} to react, and wasn't poised until {waited_for(stop, task)} had started."
   }
 

@@ -164,7 +164,8 @@ fn was_called(stop: Stop, task: Task, before: Int) -> Bool {
   stop.attempts.get(task) is some(attempt) and attempt.called < before
 }
 
-fn poised_time(stop: Stop, task: Task) -> Int {
+// When a task's mechanic became poised. All the work just ahead of it has to have been called.
+pub fn poised_time(stop: Stop, task: Task) -> Int {
   task.needs().map(need => stop.attempts[need].started).max() else first_moment
 }
 
