@@ -169,6 +169,19 @@ test "every screen fits a phone" {
   expect not tab.overflows_horizontally(css("html"))
 }
 
+fn is_in_view(tab: BrowserTab, selector: Str, window_height: Int) -> Bool {
+  box = tab.bounding_box(css(selector))
+  box.y >= -1.0 and box.y + box.height <= F64(window_height) + 1.0
+}
+
+test "a phone on its side shows the whole crew during a stop" {
+  set_time_limit(120s)
+  tab = open_game()
+  tab.resize(844, 390)
+  tab.click("Bring the car in")
+  expect is_in_view(tab, ".scene", 390)
+}
+
 test "a hidden tab holds the stop where it was" {
   tab = open_game()
   tab.click("Bring the car in")
