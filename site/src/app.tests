@@ -182,6 +182,42 @@ test "a phone on its side shows the whole crew during a stop" {
   expect is_in_view(tab, ".scene", 390)
 }
 
+// Phones either way up, tablets and laptops, and each side of the widths where the layout changes.
+const windows = [
+  (320, 480), (360, 640), (568, 320), (667, 331), (844, 390), (900, 600), (901, 400), (932, 430),
+  (768, 1024), (1024, 500), (1280, 560), (1366, 650), (1920, 950),
+]
+
+test "a stop starts with the box and its button in view, in any window and from anywhere in it" {
+  set_time_limit(120s)
+  tab = open_game()
+  for (width, height) in windows {
+    tab.resize(width, height)
+    for distance in [-5000.0, 5000.0] {
+      tab.scroll_by(css("main"), 0.0, distance)
+      tab.press("r")
+      expect is_in_view(tab, ".pit", height) and is_in_view(tab, ".go", height)
+      expect not tab.overflows_horizontally(css("html"))
+    }
+  }
+}
+
+test "the replay starts with the box in view on a phone on its side" {
+  set_time_limit(120s)
+  tab = open_game()
+  tab.resize(667, 331)
+  tab.set_frame_rate(10)
+  tab.type("Slow motion", "3× slower")
+  tab.click("Bring the car in")
+  while tab.count(css(".go[aria-disabled=true]")) == 0 {
+    wait(1500ms)
+    tab.press("space")
+  }
+
+  wait(3s)
+  expect tab.is_visible("Replay") and is_in_view(tab, ".pit", 331)
+}
+
 test "a hidden tab holds the stop where it was" {
   tab = open_game()
   tab.click("Bring the car in")
