@@ -41,6 +41,7 @@ No proof covers the page's state or its views. These are only tested:
 - The sentences about each wait, including whom a hold-up is put down to.
 - The three paces, the 10 s limit, and when the rings and the delays show.
 - After every event of every page test, the stop in the box is the chosen crew's, only a finished stop is reviewed or replayed, and only an unfinished one is given up, at 10.00. These are the four `tested claim`s in game.stet.
+- A stop starts with the whole box and its button in view, in thirteen sizes of window, including phones on their sides.
 - All that's drawn and pressed. Page tests play whole stops, and compare the clock, the car, its tires, the chart's bars, the totals and the words with answers that were worked out by hand.
 
 These are checked at run time: a shout from outside −0.60 to 10.00 is ignored, and the page panics if the coach's stop has no end, or if a sentence asks what a task waited for and that task isn't in the stop.

@@ -23,7 +23,8 @@
 
 .key {
   display: flex;
-  gap: 20px;
+  flex-wrap: wrap;
+  gap: 4px 20px;
   margin: 0;
   padding: 0;
   color: var(--faint);

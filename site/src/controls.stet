@@ -8,7 +8,7 @@ import ./stop { first_moment }
 import ./words { seconds }
 
 pub view Controls() {
-  <div class="controls">
+  <div id="controls" class="controls">
     if game.review is some(debrief) { <Replay until={debrief.time}/> }
     if game.phase == :calling {
       <button class="side" aria-label="Restart" on.click={game.start()}>

@@ -72,6 +72,7 @@ pub action start() {
   @has_rings = settings.wants_rings and @record.knows_crew()
   @phase = :calling
   @clock = F64(first_moment)
+  show_box()
   await run_clock(settings.pace.slowdown)
   outcome = outcome_of(@own_stop, @has_rings) else {
     @phase = :stalled
@@ -82,7 +83,17 @@ pub action start() {
   log(outcome)
   await run_clock(driving_off_slowdown, beyond: driving_off)
   @phase = :reviewing
+  show_box()
   replay()
+}
+
+// The big button is scrolled to as it takes the focus, which can push the box out of the window.
+action show_box() {
+  restart if running
+
+  await next_draw()
+  Window.scroll_into_view("controls")
+  Window.scroll_into_view("pit")
 }
 
 fn log(outcome: Outcome) {

@@ -1,5 +1,9 @@
+/* In a short window the box shrinks, to leave room for its clock and the button under it. */
 .pit {
   position: relative;
+  width: 100%;
+  max-width: max(260px, (100dvh - 140px) * 900 / 580);
+  margin-inline: auto;
   overflow: hidden;
   border: 1px solid var(--edge);
   border-radius: 14px;
@@ -55,7 +59,7 @@
   text-transform: uppercase;
 }
 
-@media (max-width: 600px) {
+@media (max-width: 600px), (max-height: 480px) {
   .gantry { padding-inline: 10px }
   .clock { font-size: 1.6rem }
   .latest-shout { font-size: 0.85rem }

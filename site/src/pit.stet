@@ -21,6 +21,7 @@ live hints: Hints = if game.phase == :calling and game.has_rings {
 
 pub view Pit() {
   <div
+    id="pit"
     class="pit"
     class.is-live={game.phase == :calling}
     on.pointerdown={if event.button == 0 { game.shout() }}

@@ -45,7 +45,7 @@
   .ripple circle, .spark { display: none }
 }
 
-@media (max-width: 600px) {
+@media (max-width: 600px), (max-height: 480px) {
   .tag { font-size: 24px }
   .fumble-word { font-size: 30px }
 }
