@@ -46,7 +46,7 @@ No proof covers the page's state or its views. These are only tested:
 
 These are checked at run time: a shout from outside −0.60 to 10.00 is ignored, and the page panics if the coach's stop has no end, or if a sentence asks what a task waited for and that task isn't in the stop.
 
-The moments at which sounds come are tested, but nobody has listened to them, and no test shows that the Sound switch silences them. The game is played by eye, so a screen reader gets the results but not enough to time a shout.
+The moments at which sounds come are tested, and so is the switch that silences them, but nobody has listened to them. The game is played by eye, so a screen reader gets the results but not enough to time a shout.
 
 ## The code
 

@@ -6,6 +6,9 @@ import ./controls { Controls, Settings }
 import ./crews { CrewCard, CrewPicker }
 import ./game
 import ./pit { Pit }
+import ./sound { BrowserSpeaker, Speaker }
+
+with Speaker = BrowserSpeaker {}
 
 view Page() {
   <main class="dark team-{game.team.name}" on.keydown={press_key(event)}>

@@ -15,14 +15,27 @@ table tone_for(cue: Cue) -> Tone {
   :engine => Tone { from: 90.0, to: 520.0, seconds: 1.3, volume: 0.12, is_buzzy: true }
 }
 
+// Every sound goes through this port, so that a test can listen.
+pub port Speaker {
+  sound(cue: Cue)
+}
+
+pub fn play(cue: Cue) {
+  if settings.wants_sound { Speaker.sound(cue) }
+}
+
+pub data BrowserSpeaker {}
+
+pub BrowserSpeaker is Speaker {
+  fn sound(self, cue: Cue) { play_tone(tone_for(cue)) }
+}
+
 // A browser allows sound only after a click or a key press, so this is made for the first one.
 var audio: AudioContext? = none
 
-pub fn play(cue: Cue) {
-  if not settings.wants_sound { return }
+fn play_tone(tone: Tone) {
   if @audio is none and window.supports("AudioContext") { @audio = AudioContext() }
   context = @audio else return
-  tone = tone_for(cue)
   (start, end) = (context.current_time, context.current_time + tone.seconds)
 
   oscillator = OscillatorNode(context, type: if tone.is_buzzy { :sawtooth } else { :triangle })
