@@ -31,12 +31,13 @@ These are proved, for any crew and any shouts:
 - **No dead ends** (stop.stet). Once all who were called have started, either the car has a time to leave or someone is poised. That this happens within the 10 s isn't promised, and that the page passes on each shout is only tested.
 - **The chain** (chain.stet, debrief.stet). Every finished stop has one, and working it out never panics. It's unbroken from the car stopping to the car leaving, and each link is a task that the next was last waiting for.
 - **The losses** (shouts.stet, debrief.stet). Every shout that somebody heard is listed once, in order, with the earliest moment at which the same people would have heard it and none fumbled. For a shout that was too early, that moment also spares everyone else who'd be poised by then. On the chain, a fumble counts as 0.30 s of fumble and as nothing else. Any other wait is a late shout for just as much as that shout could have come sooner, and a hold-up for the rest. No loss is negative, each total is the sum of its own kind, and with the 1.60 s of work they add up to the time on the clock. Cutting them into the chart's bars is only tested.
+- **The coach** (shouts.stet). The coach's stop is with the crew that it's given, and nobody in it fumbles. That the coach finishes is only tested.
 - **The logbook** (logbook.stet). Only a finished stop can be logged, with its own time, and it's clean only if nobody fumbled, on the chain or off it. Logging it never worsens that crew's best time or takes a star away, gives just the stars that it earned, and leaves every other crew's record alone. Which stop and crew the page passes in, whether it says that the rings were on, and saving the result are only tested.
 
 No proof covers the page's state or its views. These are only tested:
 
 - The finishing time agrees with a separate model that steps a hundredth at a time, on generated crews and shouts.
-- The coach never fumbles or shouts late, on generated crews, and gets under two seconds with each of the five.
+- The coach finishes and never shouts late, on generated crews, and gets under two seconds with each of the five.
 - The five crews' delays stay as they are, and a logbook in today's format can be read.
 - The sentences about each wait, including whom a hold-up is put down to.
 - The three paces, the 10 s limit, and when the rings and the delays show.

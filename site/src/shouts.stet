@@ -214,15 +214,30 @@ pub fn losses(stop: Stop, link: Link, shout: Shout) -> Losses {
   Losses { late, held_up: lost - late, fumble: 0 }
 }
 
+spec fn is_clean(stop: Stop) -> Bool {
+  every _, attempt in stop.attempts { attempt.arrived >= attempt.free }
+}
+
 // The coach shouts at every moment when nobody who's poised would fumble.
 pub fn coach_stop(crew: Crew) -> Stop {
+  claim result.crew == crew and is_clean(result)
+
   var stop = Stop(crew)
   for now in first_moment..=last_moment {
+    invariant stop.crew == crew and is_clean(stop)
+
     if stop.leaving_time() is not none { break }
-    if stop.poised(now).all(task => not stop.attempt_if_called(task, now).is_fumble()) {
-      stop.shout(now)
-    }
+    shout_if_safe(edit stop, now)
   }
 
   stop
+}
+
+fn shout_if_safe(edit stop: Stop, now: Time) {
+  proved require is_clean(stop)
+  claim stop.crew == old stop.crew and is_clean(stop)
+
+  if stop.poised(now).all(task => not stop.attempt_if_called(task, now).is_fumble()) {
+    stop.shout(now)
+  }
 }

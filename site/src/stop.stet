@@ -133,6 +133,11 @@ fn Stop.call(edit self, task: Task, now: Time) {
 
 // How a poised mechanic's task would go, if the shout came now.
 pub fn Stop.attempt_if_called(self, task: Task, now: Int) -> Attempt {
+  claim result.arrived == now + @crew.at(task.post()).delay and result.free >= 0
+  claim every need in task.needs() {
+    if @attempts.get(need) is some(before) { before.done <= result.free }
+  }
+
   arrived = now + @crew.at(task.post()).delay
   free = @free_time(task)
   started = if arrived < free { free + fumble_cost } else { arrived }
