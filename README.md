@@ -16,7 +16,7 @@ It's written in Stet, whose pages are experimental, and has been tried only in C
 - Whoever arrives before their wheel is free fumbles, and starts 0.30 s after it comes free. A shout that nobody hears costs nothing.
 - The work takes 1.60 s with any crew, so you have less than 0.40 s to lose. The clock runs from the car stopping to the last jack coming down. A stop that isn't fully called within 10 s on that clock is given up.
 - One finished stop reveals a crew's delays, and brings timing rings that turn green when it's safe to shout. Each of the five crews has three stars: for no fumbles, for under two seconds, and for under two without the rings. Any pace counts. Best times and settings are kept in the browser.
-- The coach shouts whenever nobody who's poised would fumble. That's a good stop to study, but isn't known to be the fastest.
+- The coach shouts whenever nobody who's poised would fumble. With these five crews, no stop is faster.
 
 The chart's chain runs back from the last jack to come down, each time to the work that freed that task last. Where two finished together, it shows one of them. Each wait on it is a **fumble**, a **late shout** (as much as that shout could have come sooner, with the same people hearing it and none fumbling), or a **hold-up** (the rest, from sharing a shout or from a long reaction).
 
@@ -37,7 +37,7 @@ These are proved, for any crew and any shouts:
 No proof covers the page's state or its views. These are only tested:
 
 - The finishing time agrees with a separate model that steps a hundredth at a time, on generated crews and shouts.
-- The coach finishes and never shouts late, on generated crews, and gets under two seconds with each of the five.
+- The coach finishes and never shouts late, on generated crews, and gets under two seconds with each of the five. A search of every way to shout finds nothing faster with any of them.
 - The five crews' delays stay as they are, and a logbook in today's format can be read.
 - The sentences about each wait, including whom a hold-up is put down to.
 - The three paces, the 10 s limit, and when the rings and the delays show.
