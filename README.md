@@ -45,7 +45,7 @@ No proof covers the page's state or its views. These are only tested:
 - A stop starts with the whole box and its button in view, in thirteen sizes of window, including phones on their sides.
 - All that's drawn and pressed. Page tests play whole stops, and compare the clock, the car, its tires, the chart's bars, the totals and the words with answers that were worked out by hand.
 
-These are checked at run time: a shout from outside −0.60 to 10.00 is ignored, and the page panics if the coach's stop has no end, or if a sentence asks what a task waited for and that task isn't in the stop.
+These are checked at run time: the page panics if a shout comes from outside −0.60 to 10.00, if a replayed stop or the coach's has no end, or if a sentence asks what a task waited for and that task isn't in the stop.
 
 The moments at which sounds come are tested, and so is the switch that silences them, but nobody has listened to them. The game is played by eye, so a screen reader gets the results but not enough to time a shout.
 

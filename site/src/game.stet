@@ -108,7 +108,7 @@ fn log(outcome: Outcome) {
 
 pub fn shout() {
   if @phase != :calling or @is_all_called { return }
-  @own_stop.shout(Time.of(tick(@clock)) else return)
+  @own_stop.shout(Time.of(tick(@clock)) else panic("a stop is given up once its time runs out"))
   sound.play(:voice)
 }
 
@@ -119,7 +119,7 @@ pub action replay() {
   @clock = F64(first_moment)
   await run_clock(1.0, beyond: driving_off)
   await sleep(500ms)
-  @clock = F64(@shown.leaving_time() else return)
+  @clock = F64(@shown.leaving_time() else panic("only a finished stop is replayed"))
 }
 
 pub fn seek(time: Int) {
