@@ -138,6 +138,9 @@ pub fn Stop.attempt_if_called(self, task: Task, now: Int) -> Attempt {
     if @attempts.get(need) is some(before) { before.done <= result.free }
   }
 
+  claim result.free == 0
+    or any need in task.needs() { @attempts.get(need)?.done == some(result.free) }
+
   arrived = now + @crew.at(task.post()).delay
   free = @free_time(task)
   started = if arrived < free { free + fumble_cost } else { arrived }
