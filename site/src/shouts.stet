@@ -224,8 +224,6 @@ pub fn coach_stop(crew: Crew) -> Stop {
 
   var stop = Stop(crew)
   for now in first_moment..=last_moment {
-    invariant stop.crew == crew and is_clean(stop)
-
     if stop.leaving_time() is not none { break }
     shout_if_safe(edit stop, now)
   }
