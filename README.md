@@ -9,6 +9,12 @@ A game in a web page. You call a pit crew through a tire change with one shout, 
 
 It's written in Stet, whose pages are experimental, and has been tried only in Chromium. Running it needs Node 22.15 or later.
 
+## Open questions for the owner
+
+- **Should the chain cross a shared shout?** It follows the work that each task waited for. If one shout waits for a straggler on another wheel, that's a hold-up, and the straggler is named in the words but isn't on the chain. So with Metronome, shouts at −0.16, 0.09, 0.63, 1.25 and 1.59 show "Fumbles 0.00" and "Held up 0.38", though the third was waiting for Hana's fumble. The chain could jump to the straggler instead, but then it wouldn't always be one wheel's work.
+- **Should a tie show both chains?** Where two tasks finish together the chart shows one, and speeding up just that one gains nothing.
+- **Should a double click on "Bring the car in" be a shout?** Its second press lands on "Go!", and all four jacks fumble. The spec says that each press shouts, so it does. The button could ignore the pointer for its first half second instead.
+
 ## How to play
 
 - **Space**, the big button or a press on the pit box shouts "go". **R** starts over.
@@ -30,7 +36,7 @@ These are proved, for any crew and any shouts:
 - **Who hears a shout** (stop.stet, stages.stet). It calls just those who haven't been called for that task and whose work ahead has all started, and changes nothing for anyone else. During a stop, those are the tasks whose stage is "poised". Making their mechanics glow is only tested, and so is who's poised in a replay.
 - **No dead ends** (stop.stet). Once all who were called have started, either the car has a time to leave or someone is poised. That this happens within the 10 s isn't promised, and that the page passes on each shout is only tested.
 - **The chain** (chain.stet, debrief.stet). Every finished stop has one, and working it out never panics. It's unbroken from the car stopping to the car leaving, and each link is a task that the next was last waiting for.
-- **The losses** (shouts.stet, debrief.stet). Every shout that somebody heard is listed once, in order, with the earliest moment at which the same people would have heard it and none fumbled. For a shout that was too early, that moment also spares everyone else who'd be poised by then. On the chain, a fumble counts as 0.30 s of fumble and as nothing else. Any other wait is a late shout for just as much as that shout could have come sooner, and a hold-up for the rest. No loss is negative, each total is the sum of its own kind, and with the 1.60 s of work they add up to the time on the clock. Cutting them into the chart's bars is only tested.
+- **The losses** (shouts.stet, debrief.stet). Every shout that somebody heard is listed once, in order, with the earliest moment at which all who heard it could have been called without a fumble. If it was too early, that's the first such moment which also spares everyone else who'd be poised by then. That an earlier shout would reach nobody new is only tested. On the chain, a fumble counts as 0.30 s of fumble and as nothing else. Any other wait is a late shout for just as much as that shout could have come sooner, and a hold-up for the rest. No loss is negative, each total is the sum of its own kind, and with the 1.60 s of work they add up to the time on the clock. Cutting them into the chart's bars is only tested.
 - **The coach** (shouts.stet). The coach's stop is with the crew that it's given, and nobody in it fumbles. That the coach finishes is only tested.
 - **The logbook** (logbook.stet). Only a finished stop can be logged, with its own time, and it's clean only if nobody fumbled, on the chain or off it. Logging it never worsens that crew's best time or takes a star away, gives just the stars that it earned, and leaves every other crew's record alone. Which stop and crew the page passes in, whether it says that the rings were on, and saving the result are only tested.
 
@@ -39,7 +45,7 @@ No proof covers the page's state or its views. These are only tested:
 - The finishing time agrees with a separate model that steps a hundredth at a time, on generated crews and shouts.
 - The coach finishes and never shouts late, on generated crews, and gets under two seconds with each of the five. A search of every way to shout finds nothing faster with any of them.
 - The five crews' delays stay as they are, and a logbook in today's format can be read.
-- The sentences about each wait, including whom a hold-up is put down to.
+- The sentences about each wait, including, on generated crews, whom a hold-up is put down to.
 - The three paces, the 10 s limit, and when the rings and the delays show.
 - After every event of every page test, the stop in the box is the chosen crew's, only a finished stop is reviewed or replayed, and only an unfinished one is given up, at 10.00. These are the four `tested claim`s in game.stet.
 - A stop starts with the whole box and its button in view, in thirteen sizes of window, including phones on their sides.
