@@ -1,7 +1,8 @@
 import ./crew { Crew, Team }
-import ./helpers { Gap, play, play_to_end }
+import ./helpers { Gap, play, play_to_end, varied_stops }
 import ./shouts { coach_stop }
-import ./stop { Time }
+import ./stop { Time, first_moment }
+import ./tasks { Jack, Task, all_tasks }
 
 // The time on the clock, and then the totals for late shouts, hold-ups and fumbles.
 fn figures(stop: Stop) -> (Int, Int, Int, Int) {
@@ -56,5 +57,90 @@ test "the spans cover the stop with no gap or overlap, and match the totals" (
   for cause in Cause.all {
     expect spans.filter(span => span.cause == cause).sum(span => span.length)
       == debrief.time_on(cause)
+  }
+}
+
+// A plain model of the rule in README.md. It reads only the attempts, and shares nothing with the
+// code that finds chains, judges shouts or traces.
+
+// The work that ended last of these, after all that led up to it.
+fn model_path(stop: Stop, tasks: [Task]) -> List<Task> {
+  last = tasks.sorted_by(task => -stop.attempts[task].done).first() else return []
+  model_path(stop, last.needs()) + [last]
+}
+
+fn model_poised(stop: Stop, task: Task) -> Int {
+  task.needs().map(need => stop.attempts[need].started).max() else first_moment
+}
+
+fn model_safe_from(stop: Stop, task: Task) -> Int {
+  attempt = stop.attempts[task]
+  max(model_poised(stop, task), attempt.called + attempt.free - attempt.arrived)
+}
+
+// Of all who heard this task's shout, the last who could safely be called.
+fn model_straggler(stop: Stop, task: Task) -> Task {
+  heard = all_tasks.filter(other => stop.attempts[other].called == stop.attempts[task].called)
+  heard.sorted_by(other => -model_safe_from(stop, other))[0]
+}
+
+fn model_untraced(stop: Stop, task: Task) -> Losses {
+  attempt = stop.attempts[task]
+  if attempt.arrived < attempt.free { return Losses { late: 0, held_up: 0, fumble: 30 } }
+  late = max(0, attempt.called - model_safe_from(stop, model_straggler(stop, task)))
+  Losses { late, held_up: attempt.started - attempt.free - late, fumble: 0 }
+}
+
+fn model_chain(stop: Stop) -> List<Task> {
+  model_path(stop, Jack.all.map(jack => Task.lower(jack)))
+}
+
+fn model_trail(stop: Stop, task: Task) -> List<Task> {
+  if model_poised(stop, task) == stop.attempts[task].called - model_untraced(stop, task).late {
+    return []
+  }
+
+  model_path(stop, model_straggler(stop, task).needs())
+}
+
+// A hold-up is handed out a hundredth at a time, to the first cause that's still owed one.
+fn model_charges(stop: Stop) -> List<Losses> {
+  var charges = List<Losses>()
+  for task in model_chain(stop) {
+    trail = model_trail(stop, task).map(step => model_untraced(stop, step))
+    var fumble_owed = trail.sum(it => it.fumble) - charges.sum(it => it.fumble)
+    var late_owed = trail.sum(it => it.late) - charges.sum(it => it.late)
+    var charge = model_untraced(stop, task)
+    while charge.held_up > 0 and (fumble_owed > 0 or late_owed > 0) {
+      charge.held_up -= 1
+      if fumble_owed > 0 {
+        fumble_owed -= 1
+        charge.fumble += 1
+      } else {
+        late_owed -= 1
+        charge.late += 1
+      }
+    }
+
+    charges.push(charge)
+  }
+
+  charges
+}
+
+fn drawn_losses(wait: Wait) -> Losses {
+  spans = wait.spans()
+  Losses {
+    late: spans.filter(span => span.cause == :late).sum(span => span.length),
+    held_up: spans.filter(span => span.cause == :held_up).sum(span => span.length),
+    fumble: spans.filter(span => span.cause == :fumble).sum(span => span.length),
+  }
+}
+
+test "each wait is put down to the causes that a plain model finds" (seed: u32) {
+  for stop in varied_stops(seed) {
+    debrief = debrief_of(stop) else panic("the stop wasn't finished")
+    expect debrief.waits.map(wait => wait.link.task) == model_chain(stop)
+    expect debrief.waits.map(drawn_losses) == model_charges(stop)
   }
 }
