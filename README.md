@@ -11,8 +11,6 @@ It's written in Stet, whose pages are experimental, and has been tried only in C
 
 ## Open questions for the owner
 
-- **Should the chain cross a shared shout?** It follows the work that each task waited for. If one shout waits for a straggler on another wheel, that's a hold-up, and the straggler is named in the words but isn't on the chain. So with Metronome, shouts at −0.16, 0.09, 0.63, 1.25 and 1.59 show "Fumbles 0.00" and "Held up 0.38", though the third was waiting for Hana's fumble. The chain could jump to the straggler instead, but then it wouldn't always be one wheel's work.
-- **Should a tie show both chains?** Where two tasks finish together the chart shows one, and speeding up just that one gains nothing.
 - **Should a double click on "Bring the car in" be a shout?** Its second press lands on "Go!", and all four jacks fumble. The spec says that each press shouts, so it does. The button could ignore the pointer for its first half second instead.
 
 ## How to play
@@ -25,6 +23,14 @@ It's written in Stet, whose pages are experimental, and has been tried only in C
 - The coach shouts whenever nobody who's poised would fumble. With these five crews, no stop is faster.
 
 The chart's chain runs back from the last jack to come down, each time to the work that freed that task last. Where two finished together, it shows one of them. Each wait on it is a **fumble**, a **late shout** (as much as that shout could have come sooner, with the same people hearing it and none fumbling), or a **hold-up** (the rest, from sharing a shout or from a long reaction).
+
+A hold-up from a shared shout is then traced. Its **straggler** is the last of those who heard the shout who could safely be called, and is named after "shared a shout with". The straggler's **trail** is the work that they waited for, and so on back to the car, found just as the chain is. The chain's links are taken in order, from the lift:
+
+- The trail's fumbles are added up, and so are its late shouts, with no further tracing.
+- If the trail lost more to fumbles than the chain's earlier links have been charged for fumbles, traced time included, the difference moves from the hold-up to Fumbles, up to the whole hold-up. The same is then done for late shouts, with what's left of the hold-up.
+- The totals and the colors of the chain's bars follow. The chain keeps its five links, and each wait keeps its length.
+
+Tracing follows one straggler, even where others were as slow or nearly so. It isn't a promise of what another try would save.
 
 ## The rules that it keeps
 

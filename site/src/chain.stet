@@ -42,6 +42,13 @@ spec fn is_chain(stop: Stop, chain: [Link]) -> Bool {
     }
 }
 
+// The work that a link waited for, and so on back to the car. It's listed from the lift onward.
+pub fn trail_of(stop: Stop, link: Link) -> List<Link> {
+  if link.task is :lift(_) { return [] }
+  before = link_before(stop, link)
+  trail_of(stop, before) + [before]
+}
+
 // The work that this link's wheel was last waiting for.
 pub fn link_before(stop: Stop, link: Link) -> Link {
   require stop.attempts.get(link.task) == some(link.attempt) and link.task is not :lift(_)

@@ -1,9 +1,10 @@
 // Puts a stop into words.
 import ./chain { Link, link_before }
 import ./debrief { Debrief, Wait, target }
-import ./shouts { Shout, poised_time }
+import ./shouts { Shout }
 import ./stop { Stop }
 import ./tasks { Task }
+import ./trace { straggler }
 import ./words { place, seconds, verb }
 
 pub fn headline(time: Int) -> Text {
@@ -81,15 +82,12 @@ fn fumble(stop: Stop, link: Link) -> Text {
   "{name(stop, link.task)} got there {early} before {ahead}, and fumbled."
 }
 
-// Sharing the shout cost nothing if, lateness aside, it came as soon as this mechanic could hear
-// it.
 fn hold_up(stop: Stop, wait: Wait) -> Text {
-  (task, limit) = (wait.link.task, wait.shout.limits[0])
+  task = wait.link.task
   who = name(stop, task)
   delay = seconds(stop.crew.at(task.post()).delay)
-  if poised_time(stop, task) == wait.shout.time - wait.losses.late {
-    return "{who} takes {delay} to react, and wasn't poised until {waited_for(stop, task)} had started."
-  }
+  limit = straggler(stop, wait.link, wait.shout, wait.losses)
+    else return "{who} takes {delay} to react, and wasn't poised until {waited_for(stop, task)} had started."
 
   "{who} takes {delay} to react, and shared a shout with {name(stop, limit)}, who had to wait for {waited_for(stop, limit)}."
 }

@@ -44,12 +44,22 @@ test "a clean stop of exactly two seconds wins only the first star" {
 }
 
 test "a fumble that isn't on the chain still costs the star for no fumbles" {
-  // Hana fumbles at the second shout, but the third is so late that she has caught up by then.
+  // Hana fumbles at the second shout. The chain passes her by, though the third had to wait for
+  // her.
   tab = open_game()
   run_stop(tab, ["−0.16", "0.09", "0.75", "1.40", "1.80"])
-  expect tab.texts(css(".final-time")) == ["2.19"] and tab.texts(css(".totals dd"))[3] == "0.00"
+  expect tab.texts(css(".final-time")) == ["2.19"] and tab.texts(css(".totals dd"))[3] == "0.30"
   expect tab.count(css(".attempt .fumble")) == 1
   expect tab.texts(css(".best"))[0] == "2.19" and tab.count(css(".goals li.is-won")) == 0
+}
+
+test "so does a fumble that cost no time" {
+  tab = open_game()
+  tab.click(css(".crews .team-crosswind"))
+  run_stop(tab, ["−0.08", "0.23", "0.30", "0.71", "1.66", "2.09"])
+  expect tab.texts(css(".final-time")) == ["2.52"] and tab.texts(css(".totals dd"))[3] == "0.00"
+  expect tab.count(css(".attempt .fumble")) == 1
+  expect tab.texts(css(".best"))[3] == "2.52" and tab.count(css(".goals li.is-won")) == 0
 }
 
 test "a first stop has no rings even with their switch on, so it can win all three stars" {

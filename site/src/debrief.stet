@@ -2,11 +2,22 @@
 import ./chain { Link, critical_chain, idle_time, working_time }
 import ./shouts { Losses, Shout, is_fair_split, is_shout_of, losses, shout_for, shouts_of }
 import ./stop { Stop, last_moment }
+import ./trace { Trace, trace_of }
 
 // A stop has to take less than this to count as a two-second stop.
 pub const target = 200
 
-pub data Wait { link: Link, shout: Shout, losses: Losses }
+// `losses` looks at the wait by itself, and `trace` then finds causes for some of its hold-up.
+pub data Wait { link: Link, shout: Shout, losses: Losses, trace: Trace }
+
+// What a wait adds to each of the totals.
+pub fn Wait.charge(self) -> Losses {
+  Losses {
+    late: @losses.late + @trace.late,
+    held_up: @losses.held_up - @trace.fumble - @trace.late,
+    fumble: @losses.fumble + @trace.fumble,
+  }
+}
 
 pub data Debrief { time: Int, shouts: List<Shout>, waits: List<Wait>, total: Losses }
 
@@ -25,15 +36,15 @@ pub fn debrief_of(stop: Stop) -> Debrief? {
 
   claim if result is some(it) {
     it.time_on(:work) == 160
-      and it.time_on(:late) == it.waits.sum(wait => wait.losses.late)
-      and it.time_on(:held_up) == it.waits.sum(wait => wait.losses.held_up)
-      and it.time_on(:fumble) == it.waits.sum(wait => wait.losses.fumble)
+      and it.time_on(:late) == it.waits.sum(wait => wait.charge().late)
+      and it.time_on(:held_up) == it.waits.sum(wait => wait.charge().held_up)
+      and it.time_on(:fumble) == it.waits.sum(wait => wait.charge().fumble)
   }
 
   // No wait is shown as a gain, so nobody is blamed for more than was lost.
   claim if result is some(it) {
     every wait in it.waits {
-      wait.losses.late >= 0 and wait.losses.held_up >= 0 and wait.losses.fumble >= 0
+      wait.charge().late >= 0 and wait.charge().held_up >= 0 and wait.charge().fumble >= 0
     }
   }
 
@@ -44,7 +55,9 @@ pub fn debrief_of(stop: Stop) -> Debrief? {
 
   shouts = shouts_of(stop)
   chain = try critical_chain(stop)
-  waits = chain.map(link => wait_at(stop, shouts, link))
+  var waits = List<Wait>()
+  for link in chain { waits.push(wait_at(stop, shouts, link, total_of(waits))) }
+
   prove waits.map(wait => wait.link) == chain
   proof causes_add_up(waits)
   Debrief { time: try stop.leaving_time(), shouts, waits, total: total_of(waits) }
@@ -52,14 +65,14 @@ pub fn debrief_of(stop: Stop) -> Debrief? {
 
 // Each cause has a share of the wait, which can't outlast the time for calling and a slow reaction.
 spec fn is_accounted_for(wait: Wait) -> Bool {
-  wait.losses.late >= 0
-    and wait.losses.held_up >= 0
-    and wait.losses.fumble >= 0
-    and wait.losses.late + wait.losses.held_up + wait.losses.fumble == idle_time(wait.link)
+  wait.charge().late >= 0
+    and wait.charge().held_up >= 0
+    and wait.charge().fumble >= 0
+    and wait.charge().late + wait.charge().held_up + wait.charge().fumble == idle_time(wait.link)
     and idle_time(wait.link) <= last_moment + 50
 }
 
-fn wait_at(stop: Stop, shouts: [Shout], link: Link) -> Wait {
+fn wait_at(stop: Stop, shouts: [Shout], link: Link, charged: Losses) -> Wait {
   proved require stop.attempts.get(link.task) == some(link.attempt)
   proved require every shout in shouts { is_shout_of(stop, shout) }
   proved require any shout in shouts { shout.time == link.attempt.called }
@@ -68,25 +81,30 @@ fn wait_at(stop: Stop, shouts: [Shout], link: Link) -> Wait {
   claim is_fair_split(stop, link.attempt, result.losses)
 
   shout = shout_for(shouts, link)
-  Wait { link, shout, losses: losses(stop, link, shout) }
+  Wait {
+    link,
+    shout,
+    losses: losses(stop, link, shout),
+    trace: trace_of(stop, shouts, link, charged),
+  }
 }
 
 fn total_of(waits: [Wait]) -> Losses {
-  proved require waits.size == 5 and every wait in waits { is_accounted_for(wait) }
+  proved require waits.size <= 5 and every wait in waits { is_accounted_for(wait) }
   claim never panics
 
   Losses {
-    late: waits.sum(wait => wait.losses.late),
-    held_up: waits.sum(wait => wait.losses.held_up),
-    fumble: waits.sum(wait => wait.losses.fumble),
+    late: waits.sum(wait => wait.charge().late),
+    held_up: waits.sum(wait => wait.charge().held_up),
+    fumble: waits.sum(wait => wait.charge().fumble),
   }
 }
 
 proof fn causes_add_up(waits: [Wait]) {
   require every wait in waits { is_accounted_for(wait) }
-  claim waits.sum(wait => wait.losses.late)
-      + waits.sum(wait => wait.losses.held_up)
-      + waits.sum(wait => wait.losses.fumble)
+  claim waits.sum(wait => wait.charge().late)
+      + waits.sum(wait => wait.charge().held_up)
+      + waits.sum(wait => wait.charge().fumble)
     == waits.map(wait => wait.link).sum(idle_time)
 
   if waits.size > 0 { causes_add_up(waits[..waits.size - 1]) }
@@ -112,11 +130,11 @@ pub data Span { cause: Cause, from: Int, length: Int }
 
 // The time from a wheel coming free until the work on it is done, in order and cut up by cause.
 pub fn Wait.spans(self) -> List<Span> {
-  attempt = @link.attempt
+  (attempt, charge) = (@link.attempt, @charge())
   spans: List<Span> = [
-    Span { cause: :fumble, from: attempt.free, length: @losses.fumble },
-    Span { cause: :held_up, from: attempt.free, length: @losses.held_up },
-    Span { cause: :late, from: attempt.free + @losses.held_up, length: @losses.late },
+    Span { cause: :held_up, from: attempt.free, length: charge.held_up },
+    Span { cause: :fumble, from: attempt.free + charge.held_up, length: charge.fumble },
+    Span { cause: :late, from: attempt.started - charge.late, length: charge.late },
     Span { cause: :work, from: attempt.started, length: attempt.done - attempt.started },
   ]
 
