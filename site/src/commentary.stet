@@ -60,7 +60,7 @@ pub fn title(stop: Stop, task: Task) -> Text {
 }
 
 // Says why the work on one link of the chain didn't start the moment that it could have.
-pub fn explanation(stop: Stop, wait: Wait) -> Text {
+pub fn explanation(stop: Stop, debrief: Debrief, wait: Wait) -> Text {
   var sentences = List<Text>()
   if wait.losses.fumble > 0 { sentences.push(fumble(stop, wait.link)) }
   if wait.losses.late > 0 {
@@ -68,6 +68,7 @@ pub fn explanation(stop: Stop, wait: Wait) -> Text {
   }
 
   if wait.losses.held_up > 0 { sentences.push(hold_up(stop, wait)) }
+  if wait.charge().held_up < wait.losses.held_up { sentences.push(tracing(stop, debrief, wait)) }
   if sentences.is_empty() { "Not a hundredth was lost." } else { sentences.join(" ") }
 }
 
@@ -90,6 +91,23 @@ fn hold_up(stop: Stop, wait: Wait) -> Text {
     else return "{who} takes {delay} to react, and wasn't poised until {waited_for(stop, task)} had started."
 
   "{who} takes {delay} to react, and shared a shout with {name(stop, limit)}, who had to wait for {waited_for(stop, limit)}."
+}
+
+fn tracing(stop: Stop, debrief: Debrief, wait: Wait) -> Text {
+  var shares = List<Text>()
+  if debrief.blamed_fumble(wait) is some(link) {
+    shares.push("{seconds(wait.trace.fumble)} is put down to {name(stop, link.task)}'s fumble")
+  }
+
+  if debrief.blamed_shout(wait) is some(shout) {
+    shares.push("{seconds(wait.trace.late)} is put down to shout {shout.number} being late")
+  }
+
+  held_up = wait.charge().held_up
+  if held_up > 0 { shares.push("{seconds(held_up)} is held up") }
+  last = shares.size - 1
+  if last > 0 { shares[last] = "and {shares[last]}" }
+  "Of this wait, {shares.join(", ")}."
 }
 
 fn waited_for(stop: Stop, task: Task) -> Text {

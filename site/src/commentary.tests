@@ -5,7 +5,10 @@ import ./shouts { coach_stop, shouts_of }
 
 fn finished(stop: Stop) -> Debrief { debrief_of(stop) else panic("the stop wasn't finished") }
 
-fn explain(stop: Stop, link: Int) -> Text { explanation(stop, finished(stop).waits[link]) }
+fn explain(stop: Stop, link: Int) -> Text {
+  debrief = finished(stop)
+  explanation(stop, debrief, debrief.waits[link])
+}
 
 test "two seconds exactly isn't under two" {
   expect [199, 200, 201].map(headline)
@@ -31,6 +34,35 @@ test "a slow reaction isn't blamed on someone who fumbled at the same shout" {
   expect explain(stop, 1) == "Tess takes 0.25 to react, and wasn't poised until Omar had started."
 }
 
+test "a traced wait says how much was traced, and to whose fumble" {
+  expect explain(play(Team.metronome.crew(), [-16, 9, 63, 125, 159]), 2)
+    == "Kofi takes 0.22 to react, and shared a shout with Lena, who had to wait for Hana. Of this wait, 0.30 is put down to Hana's fumble, and 0.01 is held up."
+
+  stop = play(Team.metronome.crew(), [-16, 10, 36, 125, 159])
+  expect explain(stop, 3)
+    == "Gus takes 0.15 to react, and shared a shout with Farah, who had to wait for Jun. Of this wait, 0.27 is put down to Jun's fumble."
+  expect explain(stop, 4)
+    == "Bruno takes 0.19 to react, and shared a shout with Ada, who had to wait for Farah. Of this wait, 0.03 is put down to Jun's fumble."
+}
+
+test "nothing is traced to a fumble that cost no more than the chain's own" {
+  expect explain(play(Team.metronome.crew(), [-16, 5, 63, 125, 159]), 2)
+    == "Kofi takes 0.22 to react, and shared a shout with Jun, who had to wait for Farah."
+}
+
+test "a wait is traced to the latest late shout that isn't the chain's own" {
+  // Shout 5 is later on the trail, and was late too, but it also called Tess, who's on the chain.
+  expect explain(play(Team.scratch.crew(), [7, 58, 87, 104, 186, 247]), 4)
+    == "Shout 6 could have come 0.15 sooner. Omar takes 0.31 to react, and shared a shout with Nia, who had to wait for Uri. Of this wait, 0.12 is put down to shout 4 being late, and 0.05 is held up."
+}
+
+test "one wait can be traced to both a fumble and a late shout" {
+  // The trail lost 0.88 to late shouts, and the chain's earlier links 0.82.
+  expect explain(play(Team.scratch.crew(), [43, 90, 122, 133, 179, 266]), 4).ends_with(
+    " Of this wait, 0.30 is put down to Uri's fumble, 0.06 is put down to shout 4 being late, and 0.16 is held up."
+  )
+}
+
 test "a jack can fumble before the car has stopped" {
   expect explain(play(Team.metronome.crew(), [-40, 40, 70, 140, 180]), 0)
     == "Bruno got there 0.21 before the car had stopped, and fumbled."
@@ -50,8 +82,9 @@ test "the advice fits what went wrong" {
 
 test "every wait can be explained" (crew: Crew, gaps: List<Gap>) {
   stop = play_to_end(crew, gaps)
-  for wait in finished(stop).waits {
-    expect (explanation(stop, wait) == "Not a hundredth was lost.")
+  debrief = finished(stop)
+  for wait in debrief.waits {
+    expect (explanation(stop, debrief, wait) == "Not a hundredth was lost.")
       == (wait.link.attempt.lost() == 0)
   }
 }
@@ -89,8 +122,9 @@ test "a hold-up is blamed on just what kept the shout back" (
   }
 
   stop = play_eagerly(crew, pauses)
-  for wait in finished(stop).waits.filter(it => it.losses.held_up > 0) {
-    (task, words) = (wait.link.task, explanation(stop, wait))
+  debrief = finished(stop)
+  for wait in debrief.waits.filter(it => it.losses.held_up > 0) {
+    (task, words) = (wait.link.task, explanation(stop, debrief, wait))
     sooner = wait.shout.time - wait.losses.late - 1
     if is_callable_alone(stop, task, sooner) {
       expect wait.shout.heard.any(other => {

@@ -126,6 +126,25 @@ pub fn Debrief.time_on(self, cause: Cause) -> Int {
   }
 }
 
+// If some of a wait was traced to fumbles, the latest on its trail that isn't the chain's own.
+pub fn Debrief.blamed_fumble(self, wait: Wait) -> Link? {
+  if wait.trace.fumble == 0 { return none }
+  wait.trace.trail
+      .filter(step => not @waits.any(own => own.link.task == step.task))
+      .last_where(step => step.attempt.is_fumble())
+    else panic("the trail has an extra fumble")
+}
+
+// The same for late shouts. A shout is the chain's own if anyone on the chain was called by it.
+pub fn Debrief.blamed_shout(self, wait: Wait) -> Shout? {
+  if wait.trace.late == 0 { return none }
+  wait.trace.trail
+      .map(step => shout_for(@shouts, step))
+      .filter(shout => not @waits.any(own => own.shout.number == shout.number))
+      .last_where(shout => shout.spare() > 0)
+    else panic("the trail has an extra late shout")
+}
+
 pub data Span { cause: Cause, from: Int, length: Int }
 
 // The time from a wheel coming free until the work on it is done, in order and cut up by cause.

@@ -144,3 +144,33 @@ test "each wait is put down to the causes that a plain model finds" (seed: u32) 
     expect debrief.waits.map(drawn_losses) == model_charges(stop)
   }
 }
+
+// The steps of a wait's trail that its traced fumbles and its traced lateness are put down to.
+fn model_culprits(stop: Stop, index: Int) -> (Task?, Task?) {
+  chain = model_chain(stop)
+  (charge, untraced) = (model_charges(stop)[index], model_untraced(stop, chain[index]))
+  chain_shouts = chain.map(task => stop.attempts[task].called)
+  var fumbler: Task? = none, latecomer: Task? = none
+  for step in model_trail(stop, chain[index]) {
+    lost = model_untraced(stop, step)
+    if charge.fumble > untraced.fumble and lost.fumble > 0 and not chain.has(step) {
+      fumbler = step
+    }
+
+    is_own_shout = chain_shouts.has(stop.attempts[step].called)
+    if charge.late > untraced.late and lost.late > 0 and not is_own_shout { latecomer = step }
+  }
+
+  (fumbler, latecomer)
+}
+
+test "traced time is blamed on the fumble and the shout that a plain model finds" (seed: u32) {
+  for stop in varied_stops(seed) {
+    debrief = debrief_of(stop) else panic("the stop wasn't finished")
+    for index, wait in debrief.waits {
+      (fumbler, latecomer) = model_culprits(stop, index)
+      expect debrief.blamed_fumble(wait)?.task == fumbler
+      expect debrief.blamed_shout(wait)?.time == latecomer.map(task => stop.attempts[task].called)
+    }
+  }
+}
