@@ -30,6 +30,7 @@ A hold-up from a shared shout is then traced. Its **straggler** is the last of t
 - If the trail lost more to fumbles than the chain's earlier links have been charged for fumbles, traced time included, the difference moves from the hold-up to Fumbles, up to the whole hold-up. The same is then done for late shouts, with what's left of the hold-up.
 - The totals and the colors of the chain's bars follow. The chain keeps its five links, and each wait keeps its length.
 - The words for that wait say how much was traced, and to whose fumble or to which shout: the latest on the trail that isn't the chain's own. A shout is the chain's own if it called any of the five links.
+- The chart picks out the trail from there onward, as a dashed branch that joins the chain at that wait. If both a fumble and a shout are named, it starts at the earlier.
 
 Tracing follows one straggler, even where others were as slow or nearly so. It isn't a promise of what another try would save.
 

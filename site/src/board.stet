@@ -74,6 +74,11 @@ view Review(debrief: Debrief) {
   <tabs.Panel id="callers" class="review">
     <Totals debrief={debrief}/>
     <Chart stop={game.shown} now={game.clock} debrief={debrief}/>
+    if debrief.waits.any(wait => not debrief.branch(wait).is_empty()) {
+      <p class="key">
+        "A dashed branch leads from a fumble or a late shout to a wait that's put down to it."
+      </p>
+    }
     <Waits stop={game.shown} debrief={debrief}/>
   </tabs.Panel>
 }

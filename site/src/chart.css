@@ -23,6 +23,9 @@ line { vector-effect: non-scaling-stroke }
 
 .chain rect { fill: var(--cause) }
 .handover { stroke: var(--ink); stroke-width: 1.5 }
+.branch { stroke: var(--cause); stroke-width: 1.5; stroke-dasharray: 4 3 }
+.branch rect { fill: var(--cause); fill-opacity: 0.14; vector-effect: non-scaling-stroke }
+.branch .join { stroke: var(--night); stroke-width: 5; stroke-dasharray: none; stroke-linecap: round }
 .verb { fill: var(--night); font-size: 11px; font-weight: 700 }
 .playhead { stroke: #5cc8ff; stroke-width: 2 }
 

@@ -1,6 +1,6 @@
 // A chart with a row for each mechanic. It's drawn as the stop goes on, and afterward it picks out
-// the chain of waits that set the time.
-import ./debrief { Debrief, Wait, target }
+// the chain of waits that set the time, and any branches that its hold-ups were traced to.
+import ./debrief { Cause, Debrief, Wait, target }
 import ./shouts { shouts_of }
 import ./stop { Attempt, Stop }
 import ./tasks { Post, Task, all_posts }
@@ -54,7 +54,10 @@ pub view Chart(stop: Stop, now: F64, debrief: read Debrief?) {
       for task, attempt in stop.attempts {
         <Bars task={task} attempt={attempt} until={@shown_until}/>
       }
-      if debrief is some(it) { <Chain waits={it.waits}/> }
+      if debrief is some(it) {
+        <Chain waits={it.waits}/>
+        for index, wait in it.waits key index { <Branch debrief={it} wait={wait}/> }
+      }
       if @scale.from <= now <= @scale.to {
         <line class="playhead" x1={now} x2={now} y1={rows_top - 4.0} y2={rows_bottom + 4.0}/>
       }
@@ -166,6 +169,35 @@ view Chain(waits: List<Wait>) {
       }
     }
   </g>
+}
+
+// A branch is hollow and dashed, where the chain is solid. It has the color of what it begins with.
+view Branch(debrief: Debrief, wait: Wait) {
+  live steps = debrief.branch(wait)
+
+  if @steps.first() is some(first) {
+    cause: Cause = if first.attempt.is_fumble() { :fumble } else { :late }
+    (join_x, join_y) = (wait.join_time(), row_y(wait.link.task.post()))
+    <g class="branch cause-{cause.name}">
+      for index, step in @steps key index {
+        y = row_y(step.task.post())
+        next = @steps.get(index + 1)
+        <rect
+          x={step.attempt.free}
+          width={step.attempt.done - step.attempt.free}
+          y={y - bar_height / 2.0}
+          height={bar_height}
+        />
+        <line
+          x1={step.attempt.done}
+          x2={next?.attempt.free else join_x}
+          y1={y}
+          y2={next.map(it => row_y(it.task.post())) else join_y}
+        />
+      }
+      <line class="join" x1={join_x} x2={join_x} y1={join_y} y2={join_y}/>
+    </g>
+  }
 }
 
 // Names the work on the chain, wherever there's room.

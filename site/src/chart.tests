@@ -43,6 +43,65 @@ test "the chain on the chart is the one that was worked out by hand" {
   expect bar(tab, "[data-task='tighten rear right'] .work") == "175+35"
 }
 
+// One branch's bars, each with its row, and then the row and the time at which it joins the chain.
+fn branch(tab: BrowserTab, number: Int) -> List<Text> {
+  group = ".chain{" + .branch".repeat(number)}"
+  bars = List.filled_by(tab.count(css("{group} rect")), index => {
+    selector = "{group} rect:nth-of-type({index + 1})"
+    "{name_at(tab, numbers(tab, selector, "y")[0] + 8.0)} {bar(tab, selector)}"
+  })
+
+  // The last bar's line leads to the dot.
+  (line, dot) = ("{group} line:nth-of-type({bars.size})", "{group} .join")
+  end = ["x2", "y2"].flat_map(name => numbers(tab, line, name))
+  expect end == ["x1", "y1"].flat_map(name => numbers(tab, dot, name))
+  bars + ["joins {name_at(tab, end[1])} at {end[0].to_fixed(0)}"]
+}
+
+fn name_at(tab: BrowserTab, y: F64) -> Text { tab.texts(css(".who[y='{y.to_fixed(0)}']"))[0] }
+
+const branch_key =
+  "A dashed branch leads from a fumble or a late shout to a wait that's put down to it."
+
+test "a branch runs from Hana's fumble to Kofi's wait, and the coach's stop has none" {
+  tab = open_game()
+  run_stop(tab, ["−0.16", "0.09", "0.63", "1.25", "1.59"])
+  expect tab.texts(css(".totals dd")) == ["1.60", "0.00", "0.08", "0.30"]
+  expect tab.texts(css(".waits .lost")) == ["+0.03", "+0.01", "+0.31", "+0.00", "+0.03"]
+  expect tab.texts(css(".waits p"))[2].contains("0.30 is put down to Hana's fumble")
+  expect bar(tab, ".chain .cause-held_up[y='294']") == "54+1"
+  expect bar(tab, ".chain .cause-fumble[y='294']") == "55+30"
+  expect tab.count(css(".branch")) == 1 and tab.count(css(".branch.cause-fumble")) == 1
+  expect branch(tab, 1) == ["Hana 23+60", "joins Kofi at 83"] and tab.is_visible(branch_key)
+
+  tab.click("The coach's stop")
+  expect tab.count(css(".branch")) == 0 and not tab.is_visible(branch_key)
+}
+
+test "one fumble can have a branch to each of two waits" {
+  // Jun is done at 141, just after Gus has started, so the first leans back to the end of his wait.
+  tab = open_game()
+  run_stop(tab, ["−0.16", "0.10", "0.36", "1.25", "1.59"])
+  expect tab.count(css(".branch")) == 2
+  expect branch(tab, 1) == ["Jun 56+85", "joins Gus at 140"]
+  expect branch(tab, 2) == ["Jun 56+85", "Farah 141+35", "joins Bruno at 176"]
+}
+
+test "a late shout's branch starts at the work that it called" {
+  tab = open_game()
+  tab.click(css(".crews .team-scratch"))
+  run_stop(tab, ["0.07", "0.58", "0.87", "1.04", "1.86", "2.47"])
+  expect tab.texts(css(".totals dd")) == ["1.60", "1.01", "0.37", "0.00"]
+  expect tab.count(css(".branch")) == 1 and tab.count(css(".branch.cause-late")) == 1
+  expect branch(tab, 1) == ["Zoe 121+67", "Uri 188+66", "joins Omar at 254"]
+}
+
+test "there's no branch where the fumble is on the chain already" {
+  tab = open_game()
+  run_stop(tab, ["−0.16", "0.05", "0.63", "1.25", "1.59"])
+  expect tab.count(css(".attempt .fumble")) == 4 and tab.count(css(".branch")) == 0
+}
+
 test "the axis, the shouts and the chain's joins line up with the bars" {
   tab = open_game()
   run_stop(tab, messy_stop)

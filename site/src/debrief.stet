@@ -145,6 +145,22 @@ pub fn Debrief.blamed_shout(self, wait: Wait) -> Shout? {
     else panic("the trail has an extra late shout")
 }
 
+// The part of a wait's trail that the chart picks out, from the first thing that's blamed onward.
+pub fn Debrief.branch(self, wait: Wait) -> List<Link> {
+  (fumble, shout) = (@blamed_fumble(wait), @blamed_shout(wait))
+  trail = wait.trace.trail
+  first = trail.find_where(step => fumble == some(step) or shout?.time == some(step.attempt.called))
+  trail[(first else trail.size)..]
+}
+
+// The moment at which a wait's branch joins it. That's within the part that was traced, and as near
+// as can be to the end of the trail.
+pub fn Wait.join_time(self) -> Int {
+  from = @link.attempt.free + @charge().held_up
+  end = @trace.trail.last() else panic("only a wait with a trail has a branch")
+  end.attempt.done.clamp(from, from + @trace.fumble + @trace.late)
+}
+
 pub data Span { cause: Cause, from: Int, length: Int }
 
 // The time from a wheel coming free until the work on it is done, in order and cut up by cause.

@@ -60,6 +60,11 @@ test "the spans cover the stop with no gap or overlap, and match the totals" (
   }
 }
 
+test "the coach's stop has no branch" {
+  debrief = debrief_of(coach_stop(each(Team.all).crew())) else panic("the coach didn't finish")
+  expect debrief.waits.all(wait => debrief.branch(wait).is_empty())
+}
+
 // A plain model of the rule in README.md. It reads only the attempts, and shares nothing with the
 // code that finds chains, judges shouts or traces.
 
@@ -164,13 +169,24 @@ fn model_culprits(stop: Stop, index: Int) -> (Task?, Task?) {
   (fumbler, latecomer)
 }
 
-test "traced time is blamed on the fumble and the shout that a plain model finds" (seed: u32) {
+test "the blame and the branch are those that a plain model finds" (seed: u32) {
   for stop in varied_stops(seed) {
     debrief = debrief_of(stop) else panic("the stop wasn't finished")
     for index, wait in debrief.waits {
       (fumbler, latecomer) = model_culprits(stop, index)
       expect debrief.blamed_fumble(wait)?.task == fumbler
       expect debrief.blamed_shout(wait)?.time == latecomer.map(task => stop.attempts[task].called)
+
+      var branch = List<Task>()
+      for step in model_trail(stop, wait.link.task) {
+        if branch.size > 0 or fumbler == step or latecomer == step { branch.push(step) }
+      }
+
+      expect debrief.branch(wait).map(step => step.task) == branch
+      if branch.size > 0 {
+        expect wait.link.attempt.free <= wait.join_time() <= wait.link.attempt.started
+        expect not branch.any(step => model_chain(stop).has(step))
+      }
     }
   }
 }
