@@ -80,6 +80,32 @@ test "the advice fits what went wrong" {
   expect five.fumbles() == 0 and advice(five, finished(five), 186).starts_with("Try an extra shout")
 }
 
+const shout_sooner =
+  "Shout while the dials are still filling, so that the crew arrive as they finish."
+
+test "a fumble that cost less than the late shouts doesn't get the tip" {
+  // This fumble cost nothing, and the late shouts cost 0.45.
+  free = play(Team.crosswind.crew(), [-8, 23, 30, 71, 166, 209])
+  expect advice(free, finished(free), 186) == "{shout_sooner} The coach takes 1.86."
+
+  // These cost 0.30, and the late shouts 0.37.
+  messy = play(Team.metronome.crew(), [-16, 30, 70, 100, 200])
+  expect advice(messy, finished(messy), 172) == "{shout_sooner} The coach takes 1.72."
+}
+
+test "a fumble gets the tip if it was traced, or if it cost just as much as the late shouts" {
+  traced = play(Team.metronome.crew(), [-16, 9, 63, 125, 159])
+  expect advice(traced, finished(traced), 172)
+    == "You had 1 fumble. Let the dials fill a little more before you shout. The coach takes 1.72."
+
+  tied = play(Team.metronome.crew(), [-16, 9, 63, 125, 189])
+  expect finished(tied).total.late == 30 and finished(tied).total.fumble == 30
+  expect advice(tied, finished(tied), 172).starts_with("You had 1 fumble.")
+
+  later = play(Team.metronome.crew(), [-16, 9, 63, 125, 190])
+  expect advice(later, finished(later), 172).starts_with(shout_sooner)
+}
+
 test "every wait can be explained" (crew: Crew, gaps: List<Gap>) {
   stop = play_to_end(crew, gaps)
   debrief = finished(stop)
