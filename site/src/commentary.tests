@@ -1,6 +1,6 @@
 import ./crew { Crew, Delay, Team }
 import ./debrief { debrief_of }
-import ./helpers { Gap, play, play_to_end }
+import ./helpers { Gap, play, play_to_end, varied_stops }
 import ./shouts { coach_stop, shouts_of }
 
 fn finished(stop: Stop) -> Debrief { debrief_of(stop) else panic("the stop wasn't finished") }
@@ -104,6 +104,21 @@ test "a fumble gets the tip if it was traced, or if it cost just as much as the 
 
   later = play(Team.metronome.crew(), [-16, 9, 63, 125, 190])
   expect advice(later, finished(later), 172).starts_with(shout_sooner)
+}
+
+test "the tip is about what cost the time" (seed: u32) {
+  for stop in varied_stops(seed) {
+    debrief = finished(stop)
+    (late, fumble) = (debrief.time_on(:late), debrief.time_on(:fumble))
+    for behind in [6, max(6, 2 * late), max(6, 2 * late + 1), 500] {
+      words = advice(stop, debrief, debrief.time - behind)
+      expect words.contains("Let the dials fill") == (fumble > 0 and fumble >= late)
+      expect words.contains("Try an extra shout") == (fumble == 0 and 2 * late < behind)
+      expect ["Let the dials fill", "Try an extra shout", shout_sooner].count(
+        tip => words.contains(tip)
+      ) == 1
+    }
+  }
 }
 
 test "every wait can be explained" (crew: Crew, gaps: List<Gap>) {
