@@ -34,6 +34,8 @@ A hold-up from a shared shout is then traced. Its **straggler** is the last of t
 
 Tracing follows one straggler, even where others were as slow or nearly so. It isn't a promise of what another try would save.
 
+A stop that's more than 0.05 behind the coach gets a tip, chosen by the totals. If Fumbles is above zero, the tip is about fumbles, unless Late shouts is larger, when it's to shout sooner. If Fumbles is zero, it's to shout sooner if Late shouts is at least half of the gap to the coach, and otherwise to try an extra shout.
+
 ## The rules that it keeps
 
 These are proved, for any crew and any shouts:

@@ -8,7 +8,7 @@ test "the board says where a messy stop lost its time" {
   run_stop(tab, messy_stop)
   expect tab.texts(css(".final-time")) == ["2.39"] and tab.is_visible("0.39 over the two")
   expect tab.texts(css(".advice")) == [
-    "You had 4 fumbles. Let the dials fill a little more before you shout. The coach takes 1.72.",
+    "Shout while the dials are still filling, so that the crew arrive as they finish. The coach takes 1.72.",
   ]
   expect tab.texts(css(".waits .lost")) == ["+0.03", "+0.22", "+0.17", "+0.30", "+0.07"]
   expect tab.texts(css(".waits button")) == [

@@ -25,9 +25,10 @@ pub fn advice(stop: Stop, debrief: Debrief, coach_time: Int) -> Text {
 
   if behind == 0 { return "That's as quick as the coach." }
   if behind <= 5 { return "That's only {seconds(behind)} behind the coach." }
-  tip = if stop.fumbles() > 0 {
+  (late, fumble) = (debrief.total.late, debrief.total.fumble)
+  tip = if fumble > 0 and fumble >= late {
     "You had {stop.fumbles().with_noun("fumble", "fumbles")}. Let the dials fill a little more before you shout."
-  } else if 2 * debrief.total.late >= behind {
+  } else if fumble > 0 or 2 * late >= behind {
     "Shout while the dials are still filling, so that the crew arrive as they finish."
   } else {
     "Try an extra shout, to send the slow ones off before the quick ones are poised."
