@@ -1,5 +1,5 @@
 import test_tabs { css, wait }
-import ./playing { open_game, clock, messy_stop, run_stop, shout_at, wait_until, who_is }
+import ./playing { open_game, clock, messy_stop, run_stop, shout_at, tidy_stop, wait_until, who_is }
 
 with test_tabs
 
@@ -58,6 +58,20 @@ test "a restart forgets the shouts so far, and Space then shouts and doesn't res
   wait_until(tab, "−0.10")
   tab.press("space")
   expect clock(tab) == "−0.10" and tab.is_visible("Shout 1: 0.06 late")
+}
+
+test "a double click on the big button starts a stop, and doesn't shout" {
+  set_time_limit(120s)
+  tab = open_game()
+  for label in ["Bring the car in", "Run it again"] {
+    tab.click(label)
+    wait(150ms)
+    tab.click("Go!")
+    expect tab.count(css(".shout")) == 0 and who_is(tab, "poised").size == 4
+    shout_at(tab, tidy_stop)
+    wait(5s)
+    expect tab.texts(css(".final-time")) == ["1.72"] and tab.count(css(".shouts li")) == 5
+  }
 }
 
 test "a click on the box during a replay isn't a shout" {
