@@ -1,4 +1,4 @@
-import test_tabs { css, wait }
+import test_tabs { BrowserTab, css, wait }
 import ./playing { open_game, clock, messy_stop, run_stop, shout_at, tidy_stop, wait_until, who_is }
 
 with test_tabs
@@ -72,6 +72,70 @@ test "a double click on the big button starts a stop, and doesn't shout" {
     wait(5s)
     expect tab.texts(css(".final-time")) == ["1.72"] and tab.count(css(".shouts li")) == 5
   }
+}
+
+type Start = big_button | restart_button | key
+
+fn start_by(tab: BrowserTab, start: Start) {
+  match start {
+    :big_button => {
+      tab.click(css(".crews .team-hare"))
+      tab.click(css(".crews .team-metronome"))
+      tab.click("Bring the car in")
+    }
+    :restart_button => tab.click("Restart")
+    :key => tab.press("r")
+  }
+}
+
+test "a click or a tap is a shout from half a second after any start, at any pace" {
+  set_time_limit(120s)
+  tab = open_game()
+  tab.type("Slow motion", "{each(3, 6, 10)}× slower")
+  for start in Start.all {
+    for target in ["Go!", css(".scene")] {
+      start_by(tab, start)
+      for pause in [0ms, 150ms, 340ms] {
+        wait(pause)
+        tab.click(target)
+        tab.tap(target)
+        expect tab.count(css(".shout")) == 0
+      }
+
+      wait(20ms)
+      if start == :key { tab.tap(target) } else { tab.click(target) }
+      expect tab.count(css(".shout")) == 1
+    }
+  }
+}
+
+test "the keyboard shouts at once, after any start" {
+  set_time_limit(120s)
+  pause = each(0ms, 150ms)
+  tab = open_game()
+  for start in Start.all {
+    for key in ["space", "enter"] {
+      start_by(tab, start)
+      wait(pause)
+      tab.press_in("Go!", key)
+      expect tab.count(css(".shout")) == 1
+    }
+  }
+}
+
+test "after “Run it again”, Space shouts at 0.15 s, and a click at 0.6 s" {
+  tab = open_game()
+  run_stop(tab, tidy_stop)
+  tab.click("Run it again")
+  wait(150ms)
+  if each(true, false) {
+    tab.press("space")
+  } else {
+    wait(450ms)
+    tab.click(css(".scene"))
+  }
+
+  expect tab.count(css(".shout")) == 1
 }
 
 test "a click on the box during a replay isn't a shout" {
