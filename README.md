@@ -9,13 +9,10 @@ A game in a web page. You call a pit crew through a tire change with one shout, 
 
 It's written in Stet, whose pages are experimental, and has been tried only in Chromium. Running it needs Node 22.15 or later.
 
-## Open questions for the owner
-
-- **Should a double click on "Bring the car in" be a shout?** Its second press lands on "Go!", and all four jacks fumble. The spec says that each press shouts, so it does. The button could ignore the pointer for its first half second instead.
-
 ## How to play
 
 - **Space**, the big button or a press on the pit box shouts "go". **R** starts over.
+- For the first half second of real time after a stop starts or restarts, at any pace, a click or a tap isn't a shout, so that a double click does no harm. The keyboard shouts at once.
 - Everyone who's poised hears it. A mechanic is poised once all the work just ahead of theirs has started, and the jacks are poised as the car rolls in.
 - Whoever arrives before their wheel is free fumbles, and starts 0.30 s after it comes free. A shout that nobody hears costs nothing.
 - The work takes 1.60 s with any crew, so you have less than 0.40 s to lose. The clock runs from the car stopping to the last jack coming down. A stop that isn't fully called within 10 s on that clock is given up.

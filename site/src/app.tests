@@ -104,6 +104,7 @@ test "Enter on the button shouts, and so does a click on the box" {
 test "the right button isn't a shout" {
   tab = open_game()
   tab.click("Bring the car in")
+  wait(1s)
   tab.right_click(css(".scene"))
   tab.right_click("Go!")
   expect who_is(tab, "poised").size == 4

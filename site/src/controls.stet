@@ -31,7 +31,7 @@ view GoButton() {
     class="big go"
     aria-disabled={game.is_all_called}
     autofocus
-    on.pointerdown={if event.button == 0 { game.shout() }}
+    on.pointerdown={game.press(event)}
     on.click={if event.click_count == 0 { game.shout() }}
   >
     if game.is_all_called { "That's everyone" } else { "Go!" }

@@ -23,9 +23,15 @@ pub table Caller | label: Str {
 const driving_off = 45
 const driving_off_slowdown = 3.0
 
+// For this long after a stop starts, a press may just be the second half of a double click.
+const double_click_time = 500ms
+
 pub var team = Team.metronome
 pub var phase = Phase.ready
 pub var own_stop = Stop(Team.metronome.crew())
+
+// When the latest stop started, in real time.
+var started_at = Clock.monotonic()
 
 // The rings are settled as a stop starts, so switching them off near the end can't win a star.
 pub var has_rings = false
@@ -71,6 +77,7 @@ pub action start() {
   @caller = :player
   @has_rings = settings.wants_rings and @record.knows_crew()
   @phase = :calling
+  @started_at = Clock.monotonic()
   @clock = F64(first_moment)
   show_box()
   await run_clock(settings.pace.slowdown)
@@ -110,6 +117,11 @@ pub fn shout() {
   if @phase != :calling or @is_all_called { return }
   @own_stop.shout(Time.of(tick(@clock)) else panic("a stop is given up once its time runs out"))
   sound.play(:voice)
+}
+
+// A pointer has come down on the big button or the box.
+pub fn press(event: PointerEvent) {
+  if event.button == 0 and Clock.monotonic() - @started_at >= double_click_time { shout() }
 }
 
 // Plays the stop at full speed, and then rests on the moment that the car was released.

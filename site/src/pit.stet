@@ -24,7 +24,7 @@ pub view Pit() {
     id="pit"
     class="pit"
     class.is-live={game.phase == :calling}
-    on.pointerdown={if event.button == 0 { game.shout() }}
+    on.pointerdown={game.press(event)}
   >
     if game.phase == :ready {
       <Box stop={game.coach} now={poster_moment}/>
