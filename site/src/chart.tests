@@ -157,3 +157,24 @@ test "the chart gives nothing away while the stop goes on" {
   expect tab.count(css("[data-task^=loosen] .work")) == 1
   expect numbers(tab, "[data-task^=loosen] .work", "width")[0] < 1.0
 }
+
+test "shouts that are a hundredth apart both have their numbers showing" {
+  set_time_limit(120s)
+  tab = open_game()
+  tab.click(css(".crews .team-scratch"))
+  run_stop(tab, ["−0.20", "0.10", "0.11", "0.60", "1.30", "2.00", "2.70"])
+  expect tab.texts(css(".final-time")) == ["3.21"]
+  expect tab.texts(css(".totals dd")) == ["1.60", "0.61", "0.70", "0.30"]
+  expect tab.texts(css(".shout")) == ["1", "2", "3", "4", "5", "6", "7"]
+  for window_width in [1280, 360] {
+    tab.resize(window_width, 800)
+    (circles, digits) =
+      (tab.bounding_boxes(css(".shout circle")), tab.bounding_boxes(css(".shout text")))
+    for one in 0..7 {
+      for other in 0..7 {
+        expect circles[one].overlaps(circles[other]) == (one == other)
+        expect circles[one].overlaps(digits[other]) == (one == other)
+      }
+    }
+  }
+}
