@@ -1,4 +1,5 @@
-import test_tabs { BrowserTab, css }
+import test_tabs { BrowserTab, css, wait }
+import ./crew { Team }
 import ./playing { messy_stop, numbers, open_game, run_stop, shout_at, wait_until }
 
 with test_tabs
@@ -177,4 +178,54 @@ test "shouts that are a hundredth apart both have their numbers showing" {
       }
     }
   }
+}
+
+// Each line is at its shout's time. Each number is whole, clear of the others, and either over its
+// own line or tied to the top of it. The numbers are in the lines' order, so no two ties cross.
+fn expect_readable_shouts(tab: BrowserTab, times: [Int]) {
+  [zero, _, scale, _] =
+    numbers(tab, ".chart > g[transform*=scale]", "transform") else panic("no scale")
+  expect tab.texts(css(".shout")) == List.filled_by(times.size, index => "{index + 1}")
+  var taken = 0.0
+  for index, time in times {
+    shout = ".tick{" + .shout".repeat(index + 1)}"
+    x = numbers(tab, shout, "transform")[0]
+    expect x.is_near(zero + F64(time) * scale, 0.001)
+
+    shift = numbers(tab, "{shout} circle", "cx").first() else 0.0
+    radius = numbers(tab, "{shout} circle", "r")[0]
+    expect x + shift - radius >= taken and x + shift + radius <= width
+    taken = x + shift + radius
+    if shift != 0.0 {
+      expect numbers(tab, "{shout} text", "x") == [shift]
+      expect ["x1", "x2"].flat_map(name => numbers(tab, "{shout} .tie", name)) == [shift, 0.0]
+      expect numbers(tab, "{shout} .tie", "y2") == numbers(tab, "{shout} line:not(.tie)", "y1")
+    }
+  }
+}
+
+// These have as many shouts as a search could find. A last shout at 9.99 squeezes the rest into the
+// left of the chart, and Hare & Hound's last three are up against its right edge.
+const crowded_stops: List<(Team, List<Int>)> = [
+  (:metronome, [-17, 10, 23, 26, 36, 50, 52, 83, 86, 110, 112, 173, 196]),
+  (:espresso, [-4, 5, 6, 7, 55, 56, 57, 115, 116, 117, 201, 202]),
+  (:scratch, [-2, 21, 22, 30, 54, 55, 72, 80, 114, 115, 132, 139, 200, 218, 225]),
+  (:crosswind, [-4, 13, 17, 22, 42, 63, 67, 70, 98, 101, 127, 129, 186, 213, 999]),
+  (:hare, [-4, 25, 27, 28, 75, 77, 78, 135, 137, 985, 991, 992]),
+]
+
+test "every shout's number can be read, during a crowded stop and after it" {
+  set_time_limit(120s)
+  (team, times) = each(crowded_stops)
+  tab = open_game()
+  tab.click(css(".crews .team-{team.name}"))
+  tab.click("Bring the car in")
+  for index, time in times {
+    shout_at(tab, [seconds(time)])
+    expect_readable_shouts(tab, times[..index + 1])
+  }
+
+  wait(10s)
+  expect tab.is_visible("Run it again")
+  expect_readable_shouts(tab, times)
 }
