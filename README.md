@@ -31,6 +31,8 @@ A hold-up from a shared shout is then traced. Its **straggler** is the last of t
 
 Tracing follows one straggler, even where others were as slow or nearly so. It isn't a promise of what another try would save.
 
+Each shout has a line on the chart at its true time. Where shouts are close, their numbers stand aside for each other, and each is tied to the top of its own line.
+
 A stop that's more than 0.05 behind the coach gets a tip, chosen by the totals. If Fumbles is above zero, the tip is about fumbles, unless Late shouts is larger, when it's to shout sooner. If Fumbles is zero, it's to shout sooner if Late shouts is at least half of the gap to the coach, and otherwise to try an extra shout.
 
 ## The rules that it keeps
@@ -68,8 +70,8 @@ It's all in site/src. Times are whole hundredths of a second.
 
 | Part | Files |
 |-|-|
-| The rules | tasks, crew, stop, chain, shouts, debrief, logbook |
-| From a stop and a moment to positions, words and sounds | stages, choreography, commentary, words, cues |
+| The rules | tasks, crew, stop, chain, shouts, trace, debrief, logbook |
+| From a stop and a moment to positions, words and sounds | stages, choreography, spacing, commentary, words, cues |
 | The state | game, settings, sound |
 | The views | app, pit, scene, drawings, controls, board, chart, crews |
 

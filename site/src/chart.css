@@ -12,6 +12,7 @@ line { vector-effect: non-scaling-stroke }
 .tick.is-target text { fill: var(--clear); font-weight: 700 }
 
 .shout line { stroke: #ffffff40; stroke-dasharray: 2 3 }
+.shout .tie { stroke: var(--faint); stroke-dasharray: none }
 .shout circle { fill: #39414f; stroke: var(--panel); stroke-width: 1.5 }
 .shout text { fill: var(--ink); font-size: 11px; font-weight: 700 }
 .shout.is-early circle { fill: #c22a3d }
@@ -34,4 +35,6 @@ line { vector-effect: non-scaling-stroke }
   .who { font-size: 18px }
   .where { display: none }
   .group { font-size: 13px }
+  .shout circle { r: 10px }
+  .shout text { font-size: 14px }
 }

@@ -2,6 +2,7 @@
 // the chain of waits that set the time, and any branches that its hold-ups were traced to.
 import ./debrief { Cause, Debrief, Wait, target }
 import ./shouts { shouts_of }
+import ./spacing { gap, spread }
 import ./stop { Attempt, Stop }
 import ./tasks { Post, Task, all_posts }
 import ./words { place, seconds, verb }
@@ -13,6 +14,11 @@ const row_height = 24.0
 const group_gap = 10.0
 const rows_bottom = rows_top + 12.0 * row_height + 2.0 * group_gap
 const bar_height = 16.0
+
+// The shouts' numbers are above the rows, with room under them to lean across to their lines.
+const chart_top = -14.0
+const numbers_y = -2.0
+const number_radius = 9.0
 
 // The times that the chart covers.
 data Scale { from: F64, to: F64 }
@@ -43,7 +49,7 @@ pub view Chart(stop: Stop, now: F64, debrief: read Debrief?) {
   <svg
     class="chart"
     class.has-chain={debrief is not none}
-    viewBox="0 0 {width} {rows_bottom + 24.0}"
+    viewBox="0 {chart_top} {width} {rows_bottom + 24.0 - chart_top}"
     role="img"
     aria-label="Who was reacting, working or fumbling, and when"
   >
@@ -91,16 +97,24 @@ view Axis(scale: Scale) {
   }
 }
 
+// Each line is at its shout's true time. Its number may have to stand aside, and is tied to its
+// top.
 view Shouts(stop: Stop, scale: Scale) {
-  for shout in shouts_of(stop) {
+  live shouts = shouts_of(stop)
+  live wanted = @shouts.map(shout => scale.x(F64(shout.time)).round().to_int_clamped())
+  live places = spread(@wanted, gap / 2, width.to_int_clamped() - gap / 2)
+
+  for index, shout in @shouts {
+    shift = @places[index] - @wanted[index]
     <g
       class="shout"
       class.is-early={shout.spare() < 0}
       transform="translate({scale.x(F64(shout.time))} 0)"
     >
-      <line y1="20" y2={rows_bottom}/>
-      <circle cy="12" r="9"/>
-      <text y="12">{shout.number}</text>
+      <line y1={rows_top - 2.0} y2={rows_bottom}/>
+      <line class="tie" x1={shift} y1={numbers_y + number_radius} x2="0" y2={rows_top - 2.0}/>
+      <circle cx={shift} cy={numbers_y} r={number_radius}/>
+      <text x={shift} y={numbers_y}>{shout.number}</text>
     </g>
   }
 }
