@@ -27,8 +27,19 @@ spec fn is_spaced(places: [Int]) -> Bool {
 }
 
 fn push_right(places: [Int], low: Int) -> List<Int> {
+  claim result.size == places.size and is_spaced(result)
+  claim every i, place in result { place >= low + i * gap }
+  claim if is_spaced(places) and (every place in places { low <= place }) { result == places }
+
   var pushed: List<Int> = places
   for i in 0..pushed.size {
+    invariant pushed.size == places.size
+    invariant every j in 0..i {
+      pushed[j] >= low + j * gap and (j == 0 or pushed[j - 1] + gap <= pushed[j])
+    }
+
+    invariant if is_spaced(places) and (every place in places { low <= place }) { pushed == places }
+
     pushed[i] = max(pushed[i], if i == 0 { low } else { pushed[i - 1] + gap })
   }
 
@@ -36,6 +47,12 @@ fn push_right(places: [Int], low: Int) -> List<Int> {
 }
 
 fn push_left(places: [Int], high: Int) -> List<Int> {
+  claim result.size == places.size and is_spaced(result)
+  claim every place in result { place <= high }
+  claim if is_spaced(places) {
+    every i, place in result { place == min(places[i], high - (places.size - 1 - i) * gap) }
+  }
+
   var pushed: List<Int> = places
   for i in reverse 0..pushed.size {
     pushed[i] = min(pushed[i], if i == pushed.size - 1 { high } else { pushed[i + 1] - gap })
