@@ -45,22 +45,25 @@ These are proved, for any crew and any shouts:
 - **Who hears a shout** (stop.stet, stages.stet). It calls just those who haven't been called for that task and whose work ahead has all started, and changes nothing for anyone else. During a stop, those are the tasks whose stage is "poised". Making their mechanics glow is only tested, and so is who's poised in a replay.
 - **No dead ends** (stop.stet). Once all who were called have started, either the car has a time to leave or someone is poised. That this happens within the 10 s isn't promised, and that the page passes on each shout is only tested.
 - **The chain** (chain.stet, debrief.stet). Every finished stop has one, and working it out never panics. It's unbroken from the car stopping to the car leaving, and each link is a task that the next was last waiting for.
-- **The losses** (shouts.stet, debrief.stet). Every shout that somebody heard is listed once, in order, with the earliest moment at which all who heard it could have been called without a fumble. If it was too early, that's the first such moment which also spares everyone else who'd be poised by then. That an earlier shout would reach nobody new is only tested. On the chain, a fumble counts as 0.30 s of fumble and as nothing else. Any other wait is a late shout for just as much as that shout could have come sooner, and a hold-up for the rest. No loss is negative, each total is the sum of its own kind, and with the 1.60 s of work they add up to the time on the clock. Cutting them into the chart's bars is only tested.
+- **The losses** (shouts.stet, debrief.stet). Every shout that somebody heard is listed once, in order, with the earliest moment at which all who heard it could have been called without a fumble. If it was too early, that's the first such moment which also spares everyone else who'd be poised by then. That an earlier shout would reach nobody new is only tested. Before any tracing, a fumble on the chain counts as 0.30 s of fumble and as nothing else. Any other wait is a late shout for just as much as that shout could have come sooner, and a hold-up for the rest. With tracing too, no loss is negative, each total is the sum of its own kind, and with the 1.60 s of work they add up to the time on the clock. Cutting them into the chart's bars is only tested.
+- **Tracing** (trace.stet, debrief.stet). It only moves time out of a wait's hold-up, into Fumbles or Late shouts. No loss is counted twice: Fumbles is at most 0.30 for each fumble in the stop, and Late shouts is at most the lateness of all its late shouts together. Those claims would allow tracing too little, so how much is traced, who's blamed and where the branch runs are only tested.
+- **The shouts' numbers** (spacing.stet). Their places stay in order and a fixed gap apart, and within the chart if there's room for them all. If none was crowded, none is moved. That the gap is wide enough, that there's room, and drawing them there are only tested.
 - **The coach** (shouts.stet). The coach's stop is with the crew that it's given, and nobody in it fumbles. That the coach finishes is only tested.
 - **The logbook** (logbook.stet). Only a finished stop can be logged, with its own time, and it's clean only if nobody fumbled, on the chain or off it. Logging it never worsens that crew's best time or takes a star away, gives just the stars that it earned, and leaves every other crew's record alone. Which stop and crew the page passes in, whether it says that the rings were on, and saving the result are only tested.
 
 No proof covers the page's state or its views. These are only tested:
 
 - The finishing time agrees with a separate model that steps a hundredth at a time, on generated crews and shouts.
+- Each wait's causes, the fumble or shout that's blamed and the branch agree with a plain model of the tracing rule, on generated crews and shouts. The tip fits the totals in those stops too.
 - The coach finishes and never shouts late, on generated crews, and gets under two seconds with each of the five. A search of every way to shout finds nothing faster with any of them.
 - The five crews' delays stay as they are, and a logbook in today's format can be read.
 - The sentences about each wait, including, on generated crews, whom a hold-up is put down to.
-- The three paces, the 10 s limit, and when the rings and the delays show.
+- The three paces, the 10 s limit, the half second in which a press isn't a shout, and when the rings and the delays show.
 - After every event of every page test, the stop in the box is the chosen crew's, only a finished stop is reviewed or replayed, and only an unfinished one is given up, at 10.00. These are the four `tested claim`s in game.stet.
 - A stop starts with the whole box and its button in view, in thirteen sizes of window, including phones on their sides.
 - All that's drawn and pressed. Page tests play whole stops, and compare the clock, the car, its tires, the chart's bars, the totals and the words with answers that were worked out by hand.
 
-These are checked at run time: the page panics if a shout comes from outside −0.60 to 10.00, if a replayed stop or the coach's has no end, or if a sentence asks what a task waited for and that task isn't in the stop.
+These are checked at run time: the page panics if a shout comes from outside −0.60 to 10.00, if a replayed stop or the coach's has no end, if a sentence asks what a task waited for and that task isn't in the stop, or if time was traced and its trail has no fumble or late shout to blame.
 
 The moments at which sounds come are tested, and so is the switch that silences them, but nobody has listened to them. The game is played by eye, so a screen reader gets the results but not enough to time a shout.
 
@@ -70,7 +73,7 @@ It's all in site/src. Times are whole hundredths of a second.
 
 | Part | Files |
 |-|-|
-| The rules | tasks, crew, stop, chain, shouts, trace, debrief, logbook |
+| The rules | tasks, crew, stop, chain, shouts, trace, debrief, logbook, and counting for their proofs |
 | From a stop and a moment to positions, words and sounds | stages, choreography, spacing, commentary, words, cues |
 | The state | game, settings, sound |
 | The views | app, pit, scene, drawings, controls, board, chart, crews |

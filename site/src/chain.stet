@@ -44,9 +44,45 @@ spec fn is_chain(stop: Stop, chain: [Link]) -> Bool {
 
 // The work that a link waited for, and so on back to the car. It's listed from the lift onward.
 pub fn trail_of(stop: Stop, link: Link) -> List<Link> {
-  if link.task is :lift(_) { return [] }
-  before = link_before(stop, link)
-  trail_of(stop, before) + [before]
+  require stop.attempts.get(link.task) == some(link.attempt)
+  claim never panics
+  claim is_trail(stop, result, link)
+
+  var trail = List<Link>(), first = link
+  while first.task is not :lift(_) {
+    invariant leads_to(stop, trail, link) and first == (trail + [link])[0]
+    invariant trail.size + depth(first.task) == depth(link.task)
+
+    first = link_before(stop, first)
+    trail.insert(0, first)
+  }
+
+  trail
+}
+
+// How many tasks come before this one on a chain.
+spec fn depth(task: Task) -> Int {
+  match task {
+    :lift(_) => 0
+    :loosen(_) => 1
+    :swap(_) => 2
+    :tighten(_) => 3
+    :lower(_) => 4
+  }
+}
+
+pub spec fn is_trail(stop: Stop, trail: [Link], end: Link) -> Bool {
+  trail.size == depth(end.task) and leads_to(stop, trail, end)
+}
+
+spec fn leads_to(stop: Stop, trail: [Link], end: Link) -> Bool {
+  stop.attempts.get(end.task) == some(end.attempt) and every i, step in trail {
+    next = (trail + [end])[i + 1]
+    stop.attempts.get(step.task) == some(step.attempt)
+      and is_just_ahead(step.task, next.task)
+      and step.attempt.done == next.attempt.free
+      and step.attempt.called < next.attempt.called
+  }
 }
 
 // The work that this link's wheel was last waiting for.
@@ -55,6 +91,7 @@ pub fn link_before(stop: Stop, link: Link) -> Link {
   claim never panics
   claim stop.attempts.get(result.task) == some(result.attempt)
   claim is_just_ahead(result.task, link.task) and result.attempt.done == link.attempt.free
+  claim result.attempt.called < link.attempt.called
 
   last_done(stop, link.task.needs(), link.attempt.free)
 }

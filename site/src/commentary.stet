@@ -69,7 +69,7 @@ pub fn explanation(stop: Stop, debrief: Debrief, wait: Wait) -> Text {
   }
 
   if wait.losses.held_up > 0 { sentences.push(hold_up(stop, wait)) }
-  if wait.charge().held_up < wait.losses.held_up { sentences.push(tracing(stop, debrief, wait)) }
+  if wait.charge.held_up < wait.losses.held_up { sentences.push(tracing(stop, debrief, wait)) }
   if sentences.is_empty() { "Not a hundredth was lost." } else { sentences.join(" ") }
 }
 
@@ -104,7 +104,7 @@ fn tracing(stop: Stop, debrief: Debrief, wait: Wait) -> Text {
     shares.push("{seconds(wait.trace.late)} is put down to shout {shout.number} being late")
   }
 
-  held_up = wait.charge().held_up
+  held_up = wait.charge.held_up
   if held_up > 0 { shares.push("{seconds(held_up)} is held up") }
   last = shares.size - 1
   if last > 0 { shares[last] = "and {shares[last]}" }

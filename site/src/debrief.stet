@@ -1,6 +1,9 @@
 // All that the page says about a finished stop: its time, its shouts and the waits on its chain.
 import ./chain { Link, critical_chain, idle_time, working_time }
-import ./shouts { Losses, Shout, is_fair_split, is_shout_of, losses, shout_for, shouts_of }
+import ./counting { all_is_counted, each_loss_is_new, lateness, was_lost_before }
+import ./shouts {
+  Losses, Shout, are_shouts_of, fits_in_waits, is_fair_split, losses, shout_for, shouts_of,
+}
 import ./stop { Stop, last_moment }
 import ./trace { Trace, trace_of }
 
@@ -8,16 +11,8 @@ import ./trace { Trace, trace_of }
 pub const target = 200
 
 // `losses` looks at the wait by itself, and `trace` then finds causes for some of its hold-up.
-pub data Wait { link: Link, shout: Shout, losses: Losses, trace: Trace }
-
-// What a wait adds to each of the totals.
-pub fn Wait.charge(self) -> Losses {
-  Losses {
-    late: @losses.late + @trace.late,
-    held_up: @losses.held_up - @trace.fumble - @trace.late,
-    fumble: @losses.fumble + @trace.fumble,
-  }
-}
+// `charge` is the outcome, which goes into the totals.
+pub data Wait { link: Link, shout: Shout, losses: Losses, trace: Trace, charge: Losses }
 
 pub data Debrief { time: Int, shouts: List<Shout>, waits: List<Wait>, total: Losses }
 
@@ -31,20 +26,20 @@ pub fn debrief_of(stop: Stop) -> Debrief? {
 
   // Each wait is put down to its real causes, and each total is of just that cause.
   claim if result is some(it) {
-    every wait in it.waits { is_fair_split(stop, wait.link.attempt, wait.losses) }
+    every wait in it.waits { is_accounted_for(stop, wait) }
   }
 
   claim if result is some(it) {
     it.time_on(:work) == 160
-      and it.time_on(:late) == it.waits.sum(wait => wait.charge().late)
-      and it.time_on(:held_up) == it.waits.sum(wait => wait.charge().held_up)
-      and it.time_on(:fumble) == it.waits.sum(wait => wait.charge().fumble)
+      and it.time_on(:late) == it.waits.sum(wait => wait.charge.late)
+      and it.time_on(:held_up) == it.waits.sum(wait => wait.charge.held_up)
+      and it.time_on(:fumble) == it.waits.sum(wait => wait.charge.fumble)
   }
 
   // No wait is shown as a gain, so nobody is blamed for more than was lost.
   claim if result is some(it) {
     every wait in it.waits {
-      wait.charge().late >= 0 and wait.charge().held_up >= 0 and wait.charge().fumble >= 0
+      wait.charge.late >= 0 and wait.charge.held_up >= 0 and wait.charge.fumble >= 0
     }
   }
 
@@ -53,61 +48,76 @@ pub fn debrief_of(stop: Stop) -> Debrief? {
     working_time + it.total.late + it.total.held_up + it.total.fumble == it.time
   }
 
+  // No loss is counted twice.
+  claim if result is some(it) {
+    it.total.fumble <= 30 * stop.fumbles() and it.total.late <= it.shouts.sum(lateness)
+  }
+
   shouts = shouts_of(stop)
   chain = try critical_chain(stop)
-  var waits = List<Wait>()
-  for link in chain { waits.push(wait_at(stop, shouts, link, total_of(waits))) }
+  var waits = List<Wait>(), total = Losses { late: 0, held_up: 0, fumble: 0 }
+  for index, link in chain {
+    invariant waits.map(wait => wait.link) == chain[..index]
+    invariant every wait in waits { is_accounted_for(stop, wait) }
+    invariant total.late == waits.sum(wait => wait.charge.late)
+      and total.held_up == waits.sum(wait => wait.charge.held_up)
+      and total.fumble == waits.sum(wait => wait.charge.fumble)
+    invariant total.late + total.held_up + total.fumble == chain[..index].sum(idle_time)
+    invariant fits_in_waits(total, index)
+    invariant was_lost_before(stop, shouts, total.fumble, total.late, call_time(chain, index))
 
-  prove waits.map(wait => wait.link) == chain
-  proof causes_add_up(waits)
-  Debrief { time: try stop.leaving_time(), shouts, waits, total: total_of(waits) }
+    wait = wait_at(stop, shouts, link, total)
+    proof each_loss_is_new(stop, shouts, link, wait.shout, call_time(chain, index + 1))
+    total = total.plus(wait.charge)
+    waits.push(wait)
+  }
+
+  proof all_is_counted(stop, shouts, last_moment + 1)
+  Debrief { time: try stop.leaving_time(), shouts, waits, total }
 }
 
-// Each cause has a share of the wait, which can't outlast the time for calling and a slow reaction.
-spec fn is_accounted_for(wait: Wait) -> Bool {
-  wait.charge().late >= 0
-    and wait.charge().held_up >= 0
-    and wait.charge().fumble >= 0
-    and wait.charge().late + wait.charge().held_up + wait.charge().fumble == idle_time(wait.link)
-    and idle_time(wait.link) <= last_moment + 50
+// When a link was called. Past the chain's end, it's a time that's later than any shout.
+spec fn call_time(chain: [Link], index: Int) -> Int {
+  chain.get(index)?.attempt.called else (last_moment + 1)
 }
 
+// Tracing only moves time out of the hold-up, and into the cause that it's traced to.
+spec fn is_accounted_for(stop: Stop, wait: Wait) -> Bool {
+  is_fair_split(stop, wait.link.attempt, wait.losses)
+    and wait.losses.late >= 0
+    and wait.losses.fumble >= 0
+    and wait.trace.fumble >= 0
+    and wait.trace.late >= 0
+    and wait.charge.fumble == wait.losses.fumble + wait.trace.fumble
+    and wait.charge.late == wait.losses.late + wait.trace.late
+    and wait.charge.held_up == wait.losses.held_up - wait.trace.fumble - wait.trace.late >= 0
+}
+
+// `charged` is the total for the chain's earlier links.
 fn wait_at(stop: Stop, shouts: [Shout], link: Link, charged: Losses) -> Wait {
-  proved require stop.attempts.get(link.task) == some(link.attempt)
-  proved require every shout in shouts { is_shout_of(stop, shout) }
-  proved require any shout in shouts { shout.time == link.attempt.called }
+  proved require stop.attempts.get(link.task) == some(link.attempt) and are_shouts_of(stop, shouts)
+  proved require fits_in_waits(charged, 4)
+  proved require was_lost_before(stop, shouts, charged.fumble, charged.late, link.attempt.called)
   claim never panics
-  claim result.link == link and is_accounted_for(result)
-  claim is_fair_split(stop, link.attempt, result.losses)
+  claim result.link == link and is_accounted_for(stop, result)
+  claim result.charge.late + result.charge.held_up + result.charge.fumble == idle_time(link)
+  claim fits_in_waits(result.charge, 1)
+  claim shouts.has(result.shout) and result.shout.time == link.attempt.called
+  claim result.losses.late <= lateness(result.shout)
+    and result.losses.fumble == 30 * Int(link.attempt.arrived < link.attempt.free)
+  claim was_lost_before(
+    stop,
+    shouts,
+    charged.fumble + result.trace.fumble,
+    charged.late + result.trace.late,
+    link.attempt.called,
+  )
 
   shout = shout_for(shouts, link)
-  Wait {
-    link,
-    shout,
-    losses: losses(stop, link, shout),
-    trace: trace_of(stop, shouts, link, charged),
-  }
-}
-
-fn total_of(waits: [Wait]) -> Losses {
-  proved require waits.size <= 5 and every wait in waits { is_accounted_for(wait) }
-  claim never panics
-
-  Losses {
-    late: waits.sum(wait => wait.charge().late),
-    held_up: waits.sum(wait => wait.charge().held_up),
-    fumble: waits.sum(wait => wait.charge().fumble),
-  }
-}
-
-proof fn causes_add_up(waits: [Wait]) {
-  require every wait in waits { is_accounted_for(wait) }
-  claim waits.sum(wait => wait.charge().late)
-      + waits.sum(wait => wait.charge().held_up)
-      + waits.sum(wait => wait.charge().fumble)
-    == waits.map(wait => wait.link).sum(idle_time)
-
-  if waits.size > 0 { causes_add_up(waits[..waits.size - 1]) }
+  split = losses(stop, link, shout)
+  trace = trace_of(stop, shouts, link, split, charged)
+  moved = Losses { late: trace.late, held_up: -trace.fumble - trace.late, fumble: trace.fumble }
+  Wait { link, shout, losses: split, trace, charge: split.plus(moved) }
 }
 
 pub table Cause | label: Str {
@@ -156,7 +166,7 @@ pub fn Debrief.branch(self, wait: Wait) -> List<Link> {
 // The moment at which a wait's branch joins it. That's within the part that was traced, and as near
 // as can be to the end of the trail.
 pub fn Wait.join_time(self) -> Int {
-  from = @link.attempt.free + @charge().held_up
+  from = @link.attempt.free + @charge.held_up
   end = @trace.trail.last() else panic("only a wait with a trail has a branch")
   end.attempt.done.clamp(from, from + @trace.fumble + @trace.late)
 }
@@ -165,7 +175,7 @@ pub data Span { cause: Cause, from: Int, length: Int }
 
 // The time from a wheel coming free until the work on it is done, in order and cut up by cause.
 pub fn Wait.spans(self) -> List<Span> {
-  (attempt, charge) = (@link.attempt, @charge())
+  (attempt, charge) = (@link.attempt, @charge)
   spans: List<Span> = [
     Span { cause: :held_up, from: attempt.free, length: charge.held_up },
     Span { cause: :fumble, from: attempt.free + charge.held_up, length: charge.fumble },

@@ -5,8 +5,8 @@ import ./stop { Attempt, Stop, Time, first_moment, last_moment }
 import ./tasks { Task, all_tasks, is_just_ahead }
 
 // A shout that somebody heard. `earliest` is the first moment at which it would have reached all of
-// those people with nobody fumbling, and `limits` are the last of them who could safely be called.
-pub data Shout { key number: Int, time: Int, heard: List<Task>, earliest: Int, limits: List<Task> }
+// those people with nobody fumbling, and `limit` is the last of them who could safely be called.
+pub data Shout { key number: Int, time: Int, heard: List<Task>, earliest: Int, limit: Task }
 
 // How much sooner the shout could have come. It's negative if the shout made someone fumble.
 pub fn Shout.spare(self) -> Int { @time - @earliest }
@@ -58,10 +58,17 @@ pub spec fn is_shout_of(stop: Stop, shout: Shout) -> Bool {
   (every task: Task {
     shout.heard.has(task) == (stop.attempts.get(task)?.called == some(shout.time))
   })
+    and shout.heard.has(shout.limit)
     and would_work(stop, shout.time, shout.earliest)
     and every time: Int {
       time >= shout.earliest or not would_work(stop, shout.time, time)
     }
+}
+
+pub spec fn are_shouts_of(stop: Stop, shouts: [Shout]) -> Bool {
+  (every shout in shouts { is_shout_of(stop, shout) }) and every _, attempt in stop.attempts {
+    any shout in shouts { shout.time == attempt.called }
+  }
 }
 
 pub fn shouts_of(stop: Stop) -> List<Shout> {
@@ -95,8 +102,8 @@ fn judge_shout(stop: Stop, time: Int, number: Int) -> Shout {
   claim is_shout_of(stop, result) and result.time == time and result.number == number
 
   heard = all_tasks.filter(task => stop.attempts.get(task)?.called == some(time))
-  ready = heard.map(task => earliest_call(stop, task)).max() else panic("nobody heard a shout")
-  limits = heard.filter(task => earliest_call(stop, task) == ready)
+  limit = heard.max_by(task => earliest_call(stop, task)) else panic("nobody heard a shout")
+  ready = earliest_call(stop, limit)
   earliest = if ready <= time { ready } else { first_safe_moment(stop, time, ready) }
 
   prove every task: Task { all_tasks.has(task) }
@@ -107,7 +114,7 @@ fn judge_shout(stop: Stop, time: Int, number: Int) -> Shout {
   prove every task in heard { is_safe_call(stop, task, earliest) }
   prove could_move(stop, time, earliest)
   prove every sooner: Int { sooner >= ready or not could_move(stop, time, sooner) }
-  Shout { number, time, heard, earliest, limits }
+  Shout { number, time, heard, earliest, limit }
 }
 
 // How long a shout has to be put off, if that's at least until `ready`. Waiting for one mechanic
@@ -182,6 +189,22 @@ fn earliest_call(stop: Stop, task: Task) -> Int {
 // someone who wasn't ready for it, or of a reaction that's longer than the work ahead.
 pub data Losses { late: Int, held_up: Int, fumble: Int }
 
+pub fn Losses.plus(self, other: Losses) -> Losses {
+  Losses {
+    late: @late + other.late,
+    held_up: @held_up + other.held_up,
+    fumble: @fumble + other.fumble,
+  }
+}
+
+// No wait can outlast the time for calling and a slow reaction, so adding up a few can't overflow.
+pub spec fn fits_in_waits(lost: Losses, count: Int) -> Bool {
+  lost.late >= 0
+    and lost.held_up >= 0
+    and lost.fumble >= 0
+    and lost.late + lost.held_up + lost.fumble <= count * (last_moment + 50)
+}
+
 // A fumble costs its 0.30 s, and nothing else is blamed for that wait. Otherwise the caller is
 // blamed for as much as the shout could have come sooner, and not a hundredth more or less.
 pub spec fn is_fair_split(stop: Stop, attempt: Attempt, split: Losses) -> Bool {
@@ -206,7 +229,9 @@ pub fn losses(stop: Stop, link: Link, shout: Shout) -> Losses {
   proved require is_shout_of(stop, shout) and shout.heard.has(link.task)
   claim is_fair_split(stop, link.attempt, result)
   claim result.late >= 0 and result.held_up >= 0 and result.fumble >= 0
-  claim result.late + result.held_up + result.fumble == idle_time(link)
+  claim result.late + result.held_up + result.fumble == idle_time(link) and fits_in_waits(result, 1)
+  claim result.late <= max(0, shout.time - shout.earliest)
+  claim result.fumble == if link.attempt.arrived < link.attempt.free { 30 } else { 0 }
 
   lost = link.attempt.lost()
   if link.attempt.is_fumble() { return Losses { late: 0, held_up: 0, fumble: lost } }

@@ -28,7 +28,7 @@ test "a late shout, a hold-up and a fumble are told apart" {
 test "the caller isn't blamed for a shout that had to wait for a slow mechanic" {
   // Nino's wheel isn't on until 123, so the other three stand idle until Gino can be called.
   stop = play(Team.espresso.crew(), [-8, 17, 48, 117, 152])
-  expect shouts_of(stop)[3].limits == [:tighten(:rear_left)]
+  expect shouts_of(stop)[3].limit == :tighten(:rear_left)
   expect chain_losses(stop).all(((late, _, fumble)) => late == 0 and fumble == 0)
 }
 
