@@ -44,25 +44,6 @@ pub proof fn each_loss_is_new(stop: Stop, shouts: [Shout], link: Link, shout: Sh
       + Int(link.attempt.arrived < link.attempt.free)
   claim lateness_before(shouts, later)
     >= lateness_before(shouts, link.attempt.called) + lateness(shout)
-
-  fumbles_grow(stop.attempts.values(), link.attempt, later)
-  lateness_grows(shouts, shout, later)
-}
-
-proof fn fumbles_grow(attempts: [Attempt], one: Attempt, later: Int) {
-  require one.called < later
-  claim fumbles_before(attempts, later)
-    >= fumbles_before(attempts, one.called) + Int(attempts.has(one) and one.arrived < one.free)
-
-  if attempts.size > 0 { fumbles_grow(attempts[..attempts.size - 1], one, later) }
-}
-
-proof fn lateness_grows(shouts: [Shout], one: Shout, later: Int) {
-  require one.time < later
-  claim lateness_before(shouts, later)
-    >= lateness_before(shouts, one.time) + if shouts.has(one) { lateness(one) } else { 0 }
-
-  if shouts.size > 0 { lateness_grows(shouts[..shouts.size - 1], one, later) }
 }
 
 // What came before a time is part of the whole stop.

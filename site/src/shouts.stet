@@ -131,6 +131,8 @@ fn first_safe_moment(stop: Stop, time: Int, ready: Int) -> Int {
   var safe = ready
   while all_tasks.first_where(task => risk(stop, task, time).covers(safe)) is some(task) {
     decreases Int.max_value() - safe
+
+    // Every moment that's been passed over would have made somebody fumble.
     invariant safe >= ready and every sooner in ready..safe {
       any other: Task { fumbles_if_put_off(stop, other, time, sooner) }
     }

@@ -33,13 +33,6 @@ fn push_right(places: [Int], low: Int) -> List<Int> {
 
   var pushed: List<Int> = places
   for i in 0..pushed.size {
-    invariant pushed.size == places.size
-    invariant every j in 0..i {
-      pushed[j] >= low + j * gap and (j == 0 or pushed[j - 1] + gap <= pushed[j])
-    }
-
-    invariant if is_spaced(places) and (every place in places { low <= place }) { pushed == places }
-
     pushed[i] = max(pushed[i], if i == 0 { low } else { pushed[i - 1] + gap })
   }
 
