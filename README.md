@@ -12,8 +12,8 @@ It's written in Stet, whose pages are experimental, and has been tried only in C
 ## How to play
 
 - **Space**, the big button or a press on the pit box shouts "go". **R** starts over.
-- For the first half second of real time after a stop starts or restarts, at any pace, a click or a tap isn't a shout, so that a double click does no harm. The keyboard shouts at once.
 - Everyone who's poised hears it. A mechanic is poised once all the work just ahead of theirs has started, and the jacks are poised as the car rolls in.
+- For the first half second of real time after a stop starts or restarts, at any pace, a click or a tap isn't a shout, so that a double click doesn't ruin it. The keyboard shouts at once.
 - Whoever arrives before their wheel is free fumbles, and starts 0.30 s after it comes free. A shout that nobody hears costs nothing.
 - The work takes 1.60 s with any crew, so you have less than 0.40 s to lose. The clock runs from the car stopping to the last jack coming down. A stop that isn't fully called within 10 s on that clock is given up.
 - One finished stop reveals a crew's delays, and brings timing rings that turn green when it's safe to shout. Each of the five crews has three stars: for no fumbles, for under two seconds, and for under two without the rings. Any pace counts. Best times and settings are kept in the browser.
@@ -21,7 +21,7 @@ It's written in Stet, whose pages are experimental, and has been tried only in C
 
 The chart's chain runs back from the last jack to come down, each time to the work that freed that task last. Where two finished together, it shows one of them. Each wait on it is a **fumble**, a **late shout** (as much as that shout could have come sooner, with the same people hearing it and none fumbling), or a **hold-up** (the rest, from sharing a shout or from a long reaction).
 
-A hold-up from a shared shout is then traced. Its **straggler** is the last of those who heard the shout who could safely be called, and is named after "shared a shout with". The straggler's **trail** is the work that they waited for, and so on back to the car, found just as the chain is. The chain's links are taken in order, from the lift:
+A hold-up from a shared shout is then traced. Of those who heard that shout, the **straggler** is the one who was last to be safe to call, and is named after "shared a shout with". The straggler's **trail** is the work that they waited for, and so on back to the car, found just as the chain is. The chain's links are taken in order, from the lift:
 
 - The trail's fumbles are added up, and so are its late shouts, with no further tracing.
 - If the trail lost more to fumbles than the chain's earlier links have been charged for fumbles, traced time included, the difference moves from the hold-up to Fumbles, up to the whole hold-up. The same is then done for late shouts, with what's left of the hold-up.
