@@ -35,6 +35,30 @@ Each shout has a line on the chart at its true time. Where shouts are close, the
 
 A stop that's more than 0.05 behind the coach gets a tip, chosen by the totals. If Fumbles is above zero, the tip is about fumbles, unless Late shouts is larger, when it's to shout sooner. If Fumbles is zero, it's to shout sooner if Late shouts is at least half of the gap to the coach, and otherwise to try an extra shout.
 
+### What each shout cost
+
+After a stop, each shout that somebody heard shows a par and a cost beside its verdict.
+
+- The coach can **take over** in place of any shout. The earlier shouts stand, and the coach goes on by the usual rule, from the hundredth after the last of them. A takeover that isn't fully called within the 10 s is left out.
+- A shout's **par** is the quickest of these: the stop as it was called, and a takeover in place of this shout or of any later one.
+- Its **cost** is the next shout's par less its own. For the last shout, it's the stop's time less its par.
+- The costliest is marked, the earliest on a tie, unless all cost nothing. A sentence says when the coach would have made that shout, and who would have heard it.
+
+Par can sometimes be beaten. The coach's rule isn't always the best way on from someone else's shouts: after a fumble, it can pay to shout when the coach wouldn't.
+
+A cost isn't one of the chart's totals. The totals split up all the time beyond the 1.60 s of work by what the chain was waiting for, and even the coach has hold-ups. A cost is what one shout gave up against the best of those ways to go on, so the costs add up to the stop's time less its first shout's par. A shout can be spot on for those who heard it and still cost time, if an earlier one would have sent some of them off sooner. A late one can cost nothing, if nothing was waiting on it.
+
+### Practice
+
+- Every shout but the first has a **Practice** button, in your stop, the coach's or a finished practice. It starts a stop that keeps the shouts before that one, and leaves the rest to you.
+- The clock starts 0.30 before the last kept shout, but never before −0.60, with the box and the chart as they stood then. Kept shouts make themselves at their exact times, fumbles and all. Until the last has been made you can't shout, and the big button says which one it's waiting for.
+- The pace, the rings, the half second for clicks and taps, and the 10 s limit work as in any stop.
+- Throughout a practice and its review, the box says which shout it's from, and the par which that shout had.
+- A finished practice is reviewed like any stop, with the kept shouts marked in its list. In place of the headline and the tip, its time is set beside that par and the time of the stop that it came from. The coach's tab still shows the coach's whole stop.
+- **Practice again** repeats it, with the same two times to compare. So do R and Restart, and Space wherever it would start a stop.
+- Once a practice has finished or been given up, **Whole stop** starts an ordinary stop. Choosing another crew or reloading also ends the practice.
+- A practice wins nothing and has no toast. Best times and stars come only from stops that you called from start to end.
+
 ## The rules that it keeps
 
 These are proved, for any crew and any shouts:
