@@ -245,12 +245,30 @@ spec fn is_clean(stop: Stop) -> Bool {
   every _, attempt in stop.attempts { attempt.arrived >= attempt.free }
 }
 
-// The coach shouts at every moment when nobody who's poised would fumble.
 pub fn coach_stop(crew: Crew) -> Stop {
   claim result.crew == crew and is_clean(result)
 
-  var stop = Stop(crew)
-  for now in first_moment..=last_moment {
+  coach_from(Stop(crew), first_moment)
+}
+
+// Whoever had been called stays as they were. The rest are called from a time on, and don't fumble.
+spec fn goes_on_cleanly(before: Stop, after: Stop, from: Int) -> Bool {
+  after.crew == before.crew and every task: Task {
+    if before.attempts.has(task) {
+      after.attempts.get(task) == before.attempts.get(task)
+    } else if after.attempts.get(task) is some(attempt) {
+      attempt.called >= from and attempt.arrived >= attempt.free
+    }
+  }
+}
+
+// From this time on, the coach shouts at every moment when nobody who's poised would fumble.
+pub fn coach_from(so_far: Stop, from: Int) -> Stop {
+  require from >= first_moment
+  claim goes_on_cleanly(so_far, result, from)
+
+  var stop = copy so_far
+  for now in from..=last_moment {
     if stop.leaving_time() is not none { break }
     shout_if_safe(edit stop, now)
   }
@@ -259,8 +277,7 @@ pub fn coach_stop(crew: Crew) -> Stop {
 }
 
 fn shout_if_safe(edit stop: Stop, now: Time) {
-  proved require is_clean(stop)
-  claim stop.crew == old stop.crew and is_clean(stop)
+  claim goes_on_cleanly(old stop, stop, now)
 
   if stop.poised(now).all(task => not stop.attempt_if_called(task, now).is_fumble()) {
     stop.shout(now)
