@@ -54,20 +54,3 @@
 }
 
 .lost { font-weight: 700; font-variant-numeric: tabular-nums }
-
-.shouts { display: flex; flex-wrap: wrap; gap: 6px; margin: 0; padding: 0; list-style: none }
-
-.shouts li {
-  margin: 0;
-  padding: 3px 10px;
-  border: 1px solid var(--edge);
-  border-radius: 99px;
-  font-size: 0.85rem;
-}
-
-.shouts b {
-  margin-right: 3px;
-  padding-right: 7px;
-  border-right: 1px solid var(--edge);
-  color: var(--ink);
-}

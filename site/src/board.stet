@@ -4,6 +4,7 @@ import ./chart { Chart }
 import ./commentary
 import ./debrief { Cause, Debrief, target }
 import ./game { Caller }
+import ./shout_list { ShoutList }
 import ./stop { Stop, fumble_cost }
 import ./words { seconds }
 
@@ -80,6 +81,7 @@ view Review(debrief: Debrief) {
       </p>
     }
     <Waits stop={game.shown} debrief={debrief}/>
+    if game.scorecard is some(card) { <ShoutList stop={game.shown} card={card}/> }
   </tabs.Panel>
 }
 
@@ -117,15 +119,6 @@ view Waits(stop: Stop, debrief: Debrief) {
           </button>
           <p>{commentary.explanation(stop, debrief, wait)}</p>
         </div>
-      </li>
-    }
-  </ol>
-  <h3>"The shouts"</h3>
-  <ol class="shouts">
-    for shout in debrief.shouts {
-      <li class="grade-{commentary.grade(shout).name}">
-        <b>{shout.number}</b>
-        " {commentary.judgment(shout)}"
       </li>
     }
   </ol>

@@ -1,5 +1,5 @@
 import test_tabs { css }
-import ./playing { open_game, messy_stop, run_stop }
+import ./playing { open_game, messy_stop, run_stop, shouts_column }
 
 with test_tabs
 
@@ -27,6 +27,7 @@ test "the board says where a messy stop lost its time" {
     "Shout 5 could have come 0.04 sooner. Bruno takes 0.19 to react, and shared a shout with Chen, who had to wait for Gus.",
   ]
 
-  expect tab.texts(css(".shouts li"))
-    == ["1 spot on", "2 0.20 late", "3 0.13 late", "4 0.32 too early", "5 0.04 late"]
+  expect shouts_column(tab, :number) == ["1", "2", "3", "4", "5"]
+  expect tab.texts(css(".shouts [class*=grade-]"))
+    == ["spot on", "0.20 late", "0.13 late", "0.32 too early", "0.04 late"]
 }

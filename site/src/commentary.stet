@@ -1,5 +1,6 @@
 // Puts a stop into words.
 import ./chain { Link, link_before }
+import ./costs { Scored }
 import ./debrief { Debrief, Wait, target }
 import ./shouts { Shout }
 import ./stop { Stop }
@@ -54,6 +55,20 @@ pub type Grade = early | sharp | late
 pub fn grade(shout: Shout) -> Grade {
   if shout.spare() < 0 { :early } else if shout.spare() <= 3 { :sharp } else { :late }
 }
+
+// Says what the coach would have done in place of the costliest shout.
+pub fn lesson(stop: Stop, worst: Scored) -> Text {
+  instead = worst.coachs_shout()
+  names = instead.heard.map(task => name(stop, task))
+  "Shout {worst.shout.number}, at {seconds(worst.shout.time)}, cost the most. The coach would have shouted at {seconds(instead.time)}, for {listed(names)}."
+}
+
+fn listed(names: [Text]) -> Text {
+  last = names.size - 1
+  if last == 0 { names[0] } else { "{names[..last].join(", ")} and {names[last]}" }
+}
+
+expect listed(["Sol", "Uri"]) == "Sol and Uri"
 
 pub fn title(stop: Stop, task: Task) -> Text {
   side = if task.post() is :jack(:left | :right) { " side" } else { "" }

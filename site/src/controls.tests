@@ -70,7 +70,7 @@ test "a double click on the big button starts a stop, and doesn't shout" {
     expect tab.count(css(".shout")) == 0 and who_is(tab, "poised").size == 4
     shout_at(tab, tidy_stop)
     wait(5s)
-    expect tab.texts(css(".final-time")) == ["1.72"] and tab.count(css(".shouts li")) == 5
+    expect tab.texts(css(".final-time")) == ["1.72"] and tab.count(css(".shouts tbody tr")) == 5
   }
 }
 
@@ -142,5 +142,5 @@ test "a click on the box during a replay isn't a shout" {
   tab = open_game()
   run_stop(tab, messy_stop)
   tab.click(css(".scene"))
-  expect tab.count(css(".shouts li")) == 5 and tab.texts(css(".final-time")) == ["2.39"]
+  expect tab.count(css(".shouts tbody tr")) == 5 and tab.texts(css(".final-time")) == ["2.39"]
 }

@@ -1,6 +1,7 @@
 // The state of the page: which crew is in the box, and how far its stop has got.
 import storage
 import widgets/toasts
+import ./costs { scorecard_of }
 import ./crew { Team }
 import ./cues { cues_between }
 import ./debrief { debrief_of }
@@ -49,6 +50,7 @@ pub live coach_time = @coach.leaving_time() else panic("the coach always finishe
 pub live shown = if @caller == :coach { @coach } else { @own_stop }
 pub live own_review = if @phase == :reviewing { debrief_of(@own_stop) } else { none }
 pub live review = if @caller == :coach { debrief_of(@coach) } else { @own_review }
+pub live scorecard = if @phase == :reviewing { scorecard_of(@shown) } else { none }
 pub live is_all_called = @own_stop.leaving_time() is not none
 pub live is_replaying = replay.running
 

@@ -43,6 +43,13 @@ pub fn who_is(tab: BrowserTab, stage: Str) -> List<Text> {
   tab.texts(css(".tag[data-stage={stage}] .name"))
 }
 
+pub type Column = number | verdict | par | cost
+
+// What one column of the list of shouts says, from the first shout to the last.
+pub fn shouts_column(tab: BrowserTab, column: Column) -> List<Text> {
+  tab.texts(css(".shouts tbody tr > :nth-child({Int(column) + 1})"))
+}
+
 // The numbers in an attribute, such as those of a transform.
 pub fn numbers(tab: BrowserTab, selector: Str, name: Str) -> List<F64> {
   text = (tab.attribute(css(selector), name) else "").replace("(", " ").replace(")", " ")
@@ -66,3 +73,14 @@ pub const messy_stop: List<Text> = ["−0.16", "0.30", "0.70", "1.00", "2.00"]
 
 // With Metronome, this is the coach's 1.72.
 pub const tidy_stop: List<Text> = ["−0.16", "0.10", "0.37", "0.99", "1.33"]
+
+// With Scratch, each of these is spot on, and yet the car leaves at 2.14.
+const spot_on_stop: List<Text> = ["−0.22", "0.11", "0.45", "1.17", "1.63"]
+
+// A game in which that stop has just been called.
+pub fn open_game_after_spot_on_stop() -> BrowserTab {
+  tab = open_game()
+  tab.click(css(".crews .team-scratch"))
+  run_stop(tab, spot_on_stop)
+  tab
+}

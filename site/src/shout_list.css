@@ -1,0 +1,13 @@
+.lesson { font-size: 0.9rem; line-height: 1.35 }
+.muted { font-size: 0.85rem; line-height: 1.35 }
+
+/* The columns are no wider than they need to be, so that a phone shows them all at once. */
+.shouts :global(table) { width: 100%; min-width: 0 !important; table-layout: auto }
+.shouts :global(col) { width: auto !important }
+.shouts :global(tr) { --row-background: var(--panel) }
+.shouts :global(tr:has(.costliest)) { --row-background: #33290f }
+.shouts :global(:is(th, td)) { width: auto !important; height: auto; padding: 5px 4px; white-space: normal }
+.shouts :global(th) { background: var(--panel) }
+.shouts :global(:is(th, td):first-child) { text-align: center }
+
+.costliest { color: var(--signal); font-size: 0.75rem; text-transform: uppercase }

@@ -1,0 +1,51 @@
+// The shouts of a finished stop, each with its verdict, its par and its cost.
+import fields
+import extra/data_table
+import ./commentary
+import ./costs { Scorecard, Scored }
+import ./stop { Stop }
+import ./words { seconds }
+
+data Line { number: Int, verdict: Text, par: Text, cost: Text }
+Line is fields.Fields
+
+fn line_for(scored: Scored) -> Line {
+  Line {
+    number: scored.shout.number,
+    verdict: commentary.judgment(scored.shout),
+    par: seconds(scored.par),
+    cost: seconds(scored.cost),
+  }
+}
+
+pub view ShoutList(stop: Stop, card: Scorecard) {
+  live columns = [
+    data_table.column("number", "Shout", sortable: false),
+    data_table.column("verdict", "Verdict", sortable: false),
+    data_table.column("par", "Par", sortable: false, numeric: true),
+    data_table.column("cost", "Cost", sortable: false, numeric: true),
+  ]
+  live table = data_table.table(card.shouts.map(line_for), line => "{line.number}", @columns)
+  live costliest = card.costliest()
+
+  <h3>"The shouts"</h3>
+  if @costliest is some(worst) { <p class="lesson">{commentary.lesson(stop, worst)}</p> }
+  <data_table.Table table={@table} label="The shouts" cards={false} class="shouts">
+    view cell(line, field) {
+      scored = card.shouts.get(line.number - 1) else return
+      match field {
+        "verdict" => {
+          <span class="grade-{commentary.grade(scored.shout).name}">{line.verdict}</span>
+          if @costliest?.shout.number == some(line.number) {
+            " "
+            <b class="costliest">"Costliest"</b>
+          }
+        }
+        else => "{@table.cell_text(line, field)}"
+      }
+    }
+  </data_table.Table>
+  <p class="muted">
+    "Par is the best time if the coach takes over at that shout or a later one, or not at all. A shout costs what it adds to par."
+  </p>
+}

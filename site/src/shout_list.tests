@@ -1,0 +1,42 @@
+import test_tabs { BrowserTab, css }
+import ./playing { open_game, open_game_after_spot_on_stop, run_stop, shouts_column }
+
+with test_tabs
+
+// The numbers of the shouts that have a mark.
+fn marked(tab: BrowserTab, mark: Str) -> List<Text> {
+  tab.texts(css(".shouts tr:has(.{mark}) > :first-child"))
+}
+
+test "the list says which of five spot-on shouts cost the time, and what the coach would have done" {
+  tab = open_game_after_spot_on_stop()
+  expect tab.texts(css(".final-time")) == ["2.14"]
+  expect tab.texts(css(".shouts th"))[..4] == ["Shout", "Verdict", "Par", "Cost"]
+  expect shouts_column(tab, :verdict)
+    == ["spot on", "spot on", "spot on Costliest", "spot on", "spot on"]
+  expect shouts_column(tab, :par) == ["1.84", "1.84", "1.84", "2.05", "2.05"]
+  expect shouts_column(tab, :cost) == ["0.00", "0.00", "0.21", "0.00", "0.09"]
+  expect tab.texts(css(".lesson"))
+    == ["Shout 3, at 0.45, cost the most. The coach would have shouted at 0.24, for Walt."]
+}
+
+test "the sentence names everyone who would have heard the coach" {
+  tab = open_game()
+  run_stop(tab, ["−0.16", "0.09", "0.63", "1.25", "1.59"])
+  expect shouts_column(tab, :par) == ["1.72", "1.72", "1.98", "1.98", "1.98"]
+  expect shouts_column(tab, :cost) == ["0.00", "0.26", "0.00", "0.00", "0.00"]
+  expect tab.texts(css(".lesson")) == [
+    "Shout 2, at 0.09, cost the most. The coach would have shouted at 0.10, for Emil, Farah, Gus and Hana.",
+  ]
+}
+
+test "one shout is marked on a tie, and none in the coach's stop" {
+  tab = open_game()
+  run_stop(tab, ["−0.16", "0.12", "0.41", "1.05", "1.41"])
+  expect shouts_column(tab, :cost) == ["0.00", "0.02", "0.02", "0.02", "0.02"]
+  expect marked(tab, "costliest") == ["2"] and tab.count(css(".lesson")) == 1
+  tab.click("The coach's stop")
+  expect shouts_column(tab, :par) == ["1.72", "1.72", "1.72", "1.72", "1.72"]
+  expect shouts_column(tab, :cost) == ["0.00", "0.00", "0.00", "0.00", "0.00"]
+  expect marked(tab, "costliest").is_empty() and tab.count(css(".lesson")) == 0
+}
