@@ -1,0 +1,95 @@
+// A practice keeps the first shouts of an earlier stop, and leaves the rest to the player.
+import ./costs { Scorecard }
+import ./crew { Crew }
+import ./stop { Stop, Time, first_moment }
+
+// The clock starts this long before the last kept shout, to let the player find the beat.
+const run_up = 30
+
+// `par` and `source_time` are the two times to compare with, both from the stop that it came from.
+pub type Practice {
+  pub readonly kept: List<Time>,
+  pub readonly par: Int,
+  pub readonly source_time: Int,
+}
+  claim not @kept.is_empty()
+
+pub fn practice_from(card: Scorecard, number: Int) -> Practice {
+  require 2 <= number <= card.shouts.size
+  claim result.first_own_shout() == number
+  claim every index, time in result.kept { time == card.shouts[index].shout.time }
+  claim result.par == card.shouts[number - 1].par and result.source_time == card.time
+
+  Practice {
+    kept: card.shouts[..number - 1].map(scored => Time(scored.shout.time)),
+    par: card.shouts[number - 1].par,
+    source_time: card.time,
+  }
+}
+
+pub fn Practice.first_own_shout(self) -> Int { @kept.size + 1 }
+
+// The stop that comes of these shouts, whoever makes them.
+spec fn stop_after(crew: Crew, shouts: [Time]) -> Stop {
+  last = shouts.last() else return Stop(crew)
+  var stop = stop_after(crew, shouts[..shouts.size - 1])
+  stop.shout(last)
+  stop
+}
+
+// One go at a stop, which is either a practice or an ordinary one. `shouts` has all that have been
+// made so far, heard or not.
+pub type Run { pub readonly stop: Stop, pub readonly practice: Practice?, shouts: List<Time> }
+  // A practice turns out exactly as the same shouts would if the player had called them all.
+  claim @stop == stop_after(@stop.crew, @shouts)
+  // The kept shouts come first, at their exact times.
+  claim every index, time in kept_by(@practice) { index >= @shouts.size or @shouts[index] == time }
+
+fn kept_by(practice: Practice?) -> List<Time> { practice?.kept else [] }
+
+pub fn Run.new(take crew: Crew, take practice: Practice? = none) -> Run {
+  claim result.stop.crew == old crew and result.practice == old practice
+  claim result.shouts.is_empty()
+
+  Run { stop: Stop(crew), practice, shouts: [] }
+}
+
+pub fn Run.start_time(self) -> Int {
+  last = @practice?.kept.last() else return first_moment
+  max(last - run_up, first_moment)
+}
+
+// The player can't shout while there's a kept shout still to come.
+pub fn Run.is_waiting(self) -> Bool { @shouts.size < kept_by(@practice).size }
+
+// Makes the kept shouts that are due, each at its own time however far the clock has jumped.
+pub fn Run.catch_up(edit self, now: Int) {
+  claim @practice == old @practice and @stop.crew == old @stop.crew
+  claim if not (old self).is_waiting() { @shouts == old @shouts }
+  claim old @shouts.size <= @shouts.size <= max(old @shouts.size, kept_by(@practice).size)
+
+  // None is made before its time, and the next isn't due yet.
+  claim every time in @shouts[old @shouts.size..] { time <= now }
+  claim if kept_by(@practice).get(@shouts.size) is some(next) { next > now }
+
+  while kept_by(@practice).get(@shouts.size) is some(time) and time <= now { @make(time) }
+}
+
+// The player's own shout. It returns false, and does nothing, if they can't shout yet.
+pub fn Run.shout(edit self, now: Time) -> Bool {
+  claim @practice == old @practice and @stop.crew == old @stop.crew
+  claim result == (old @shouts.size >= kept_by(@practice).size)
+  claim @shouts == if result { old @shouts + [now] } else { old @shouts }
+
+  if @is_waiting() { return false }
+  @make(now)
+  true
+}
+
+fn Run.make(edit self, time: Time) {
+  proved require kept_by(@practice).get(@shouts.size) is none
+    or kept_by(@practice)[@shouts.size] == time
+
+  @stop.shout(time)
+  @shouts.push(time)
+}
