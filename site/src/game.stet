@@ -6,11 +6,12 @@ import ./crew { Team }
 import ./cues { cues_between }
 import ./debrief { debrief_of }
 import ./logbook { Logbook, Outcome, outcome_of }
+import ./practice { Run }
 import ./settings
 import ./shouts { coach_stop }
 import ./sound
 import ./stages { tick }
-import ./stop { Stop, Time, first_moment, last_moment }
+import ./stop { Time, first_moment, last_moment }
 
 // A stop is `stalled` if it ran out of time before it had all been called.
 pub type Phase = ready | calling | reviewing | stalled
@@ -29,7 +30,8 @@ const double_click_time = 500ms
 
 pub var team = Team.metronome
 pub var phase = Phase.ready
-pub var own_stop = Stop(Team.metronome.crew())
+var run = Run(Team.metronome.crew())
+pub live own_stop = @run.stop
 
 // When the latest stop started, in real time.
 var started_at = Clock.monotonic()
@@ -75,7 +77,7 @@ pub action start() {
   restart if running
 
   replay.stop()
-  @own_stop = Stop(@team.crew())
+  @run = Run(@team.crew())
   @caller = :player
   @has_rings = settings.wants_rings and @record.knows_crew()
   @phase = :calling
@@ -83,13 +85,13 @@ pub action start() {
   @clock = F64(first_moment)
   show_box()
   await run_clock(settings.pace.slowdown)
-  outcome = outcome_of(@own_stop, @has_rings) else {
+  if not @is_all_called {
     @phase = :stalled
     return
   }
 
   // The time is logged at once, since the player may start again while the car is still in sight.
-  log(outcome)
+  if outcome_of(@run, @has_rings) is some(outcome) { log(outcome) }
   await run_clock(driving_off_slowdown, beyond: driving_off)
   @phase = :reviewing
   show_box()
@@ -117,8 +119,8 @@ fn log(outcome: Outcome) {
 
 pub fn shout() {
   if @phase != :calling or @is_all_called { return }
-  @own_stop.shout(Time.of(tick(@clock)) else panic("a stop is given up once its time runs out"))
-  sound.play(:voice)
+  now = Time.of(tick(@clock)) else panic("a stop is given up once its time runs out")
+  if @run.shout(now) { sound.play(:voice) }
 }
 
 // A pointer has come down on the big button or the box.

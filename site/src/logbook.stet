@@ -2,22 +2,23 @@
 import json { Json }
 import ./crew { Team }
 import ./debrief { target }
-import ./stop { Stop }
+import ./practice { Run }
 
 // Only `outcome_of` can make one of these, so the page can't log a time or a count of its own.
 pub type Outcome { pub readonly time: Int, pub readonly fumbles: Int, pub readonly had_rings: Bool }
 
-// This is none for a stop that wasn't finished.
-pub fn outcome_of(stop: Stop, had_rings: Bool) -> Outcome? {
-  claim result?.time == stop.leaving_time()
+// This is none for a stop that wasn't finished, and for a practice, which wins nothing.
+pub fn outcome_of(run: Run, had_rings: Bool) -> Outcome? {
+  claim result?.time == if run.practice is none { run.stop.leaving_time() } else { none }
   claim if result is some(it) { it.had_rings == had_rings }
 
   // A stop is clean only if nobody at all was early, whether or not that cost any time.
   claim if result is some(it) {
-    (it.fumbles == 0) == every _, attempt in stop.attempts { attempt.arrived >= attempt.free }
+    (it.fumbles == 0) == every _, attempt in run.stop.attempts { attempt.arrived >= attempt.free }
   }
 
-  Outcome { time: try stop.leaving_time(), fumbles: stop.fumbles(), had_rings }
+  if run.practice is not none { return none }
+  Outcome { time: try run.stop.leaving_time(), fumbles: run.stop.fumbles(), had_rings }
 }
 
 // Each of these is the best time of its kind.

@@ -1,8 +1,22 @@
+import ./costs { scorecard_of }
 import ./helpers { play }
+import ./practice { practice_from }
 import ./stop { Time }
 
 fn outcome(shouts: [Time], had_rings: Bool) -> Outcome {
-  outcome_of(play(Team.metronome.crew(), shouts), had_rings) else panic("the stop wasn't finished")
+  var run = Run(Team.metronome.crew())
+  for time in shouts { expect run.shout(time) }
+
+  outcome_of(run, had_rings) else panic("the stop wasn't finished")
+}
+
+test "a practice has nothing to log, however quick it was" {
+  crew = Team.metronome.crew()
+  card = scorecard_of(play(crew, [-16, 10, 37, 99, 200])) else panic("the stop wasn't finished")
+  var run = Run(crew, practice_from(card, 5))
+  run.catch_up(99)
+  expect run.shout(133) and run.stop.leaving_time() == some(172)
+  expect outcome_of(run, false) is none
 }
 
 test "a quick stop with rings and a slow one without don't add up to the third star" {
