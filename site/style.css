@@ -13,6 +13,7 @@
   --clear: #3ddc84;
   --late: #ffa62b;
   --fumble: #ff5468;
+  --practice: #8fd3ff;
   --racing: "Helvetica Neue", "Liberation Sans", Arial, sans-serif;
   background: var(--night);
 }

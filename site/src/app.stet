@@ -38,7 +38,7 @@ fn press_key(event: KeyEvent) {
   if event.key == " " {
     press_space(event)
   } else if @listener.press(event, [restart]) is not none {
-    game.start()
+    game.start_again()
   }
 }
 
@@ -52,6 +52,6 @@ fn press_space(event: KeyEvent) {
     game.shout()
   } else if event.target_is_self {
     event.prevent_default()
-    game.start()
+    game.start_again()
   }
 }

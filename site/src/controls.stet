@@ -11,13 +11,22 @@ pub view Controls() {
   <div id="controls" class="controls">
     if game.review is some(debrief) { <Replay until={debrief.time}/> }
     if game.phase == :calling {
-      <button class="side" aria-label="Restart" on.click={game.start()}>
+      <button class="side" aria-label="Restart" on.click={game.start_again()}>
         "Restart"<span class="wide-only"><shortcuts.KeyCaps keys="r"/></span>
       </button>
       <GoButton/>
     } else {
-      <button id="start" class="big" autofocus on.click={game.start()}>
-        if game.phase == :ready { "Bring the car in" } else { "Run it again" }
+      if game.practice is not none {
+        <button class="side" on.click={game.start(none)}>"Whole stop"</button>
+      }
+      <button id="start" class="big" autofocus on.click={game.start_again()}>
+        if game.phase == :ready {
+          "Bring the car in"
+        } else if game.practice is none {
+          "Run it again"
+        } else {
+          "Practice again"
+        }
       </button>
     }
   </div>
@@ -29,12 +38,18 @@ pub view Controls() {
 view GoButton() {
   <button
     class="big go"
-    aria-disabled={game.is_all_called}
+    aria-disabled={game.is_all_called or game.is_waiting}
     autofocus
     on.pointerdown={game.press(event)}
     on.click={if event.click_count == 0 { game.shout() }}
   >
-    if game.is_all_called { "That's everyone" } else { "Go!" }
+    if game.practice is some(practice) and game.is_waiting {
+      "Wait for shout {practice.kept.size}"
+    } else if game.is_all_called {
+      "That's everyone"
+    } else {
+      "Go!"
+    }
   </button>
 }
 

@@ -6,7 +6,7 @@ import ./crew { Team }
 import ./cues { cues_between }
 import ./debrief { debrief_of }
 import ./logbook { Logbook, Outcome, outcome_of }
-import ./practice { Run }
+import ./practice { Practice, Run }
 import ./settings
 import ./shouts { coach_stop }
 import ./sound
@@ -32,6 +32,8 @@ pub var team = Team.metronome
 pub var phase = Phase.ready
 var run = Run(Team.metronome.crew())
 pub live own_stop = @run.stop
+pub live practice = @run.practice
+pub live is_waiting = @run.is_waiting()
 
 // When the latest stop started, in real time.
 var started_at = Clock.monotonic()
@@ -61,28 +63,34 @@ tested claim @phase == :ready or @own_stop.crew == @team.crew()
 tested claim @phase == :reviewing or (@caller == :player and not @is_replaying)
 tested claim if @phase == :reviewing { @is_all_called }
 tested claim if @phase == :stalled { not @is_all_called and @clock == 1000.0 }
+tested claim if @phase == :ready { @practice is none }
 
-// Choosing another crew gives up any stop that's under way.
+// Choosing another crew gives up any stop that's under way, and ends any practice.
 pub fn choose(chosen: Team) {
   if chosen == @team { return }
   start.stop()
   replay.stop()
   @team = chosen
+  @run = Run(chosen.crew())
   @caller = :player
   @phase = :ready
   Window.focus("start")
 }
 
-pub action start() {
+// Repeats the practice if there is one, and otherwise starts an ordinary stop.
+pub fn start_again() { start(@practice) }
+
+pub action start(wanted: Practice?) {
   restart if running
 
   replay.stop()
-  @run = Run(@team.crew())
+  @run = Run(@team.crew(), wanted)
   @caller = :player
   @has_rings = settings.wants_rings and @record.knows_crew()
   @phase = :calling
   @started_at = Clock.monotonic()
-  @clock = F64(first_moment)
+  @clock = F64(@run.start_time())
+  @run.catch_up(tick(@clock))
   show_box()
   await run_clock(settings.pace.slowdown)
   if not @is_all_called {
@@ -157,6 +165,7 @@ fn run_clock(slowdown: F64, beyond: Int = 0) {
     // Frame times are in milliseconds. A hidden tab gets no frames, so a long gap is cut short.
     hundredths = min(frame - last_frame, 100.0) / 10.0
     next = min(@clock + hundredths / slowdown, end_time(beyond))
+    if @is_waiting { @run.catch_up(tick(next)) }
     for cue in cues_between(@shown, @clock, next) { sound.play(cue) }
     @clock = next
     last_frame = frame

@@ -1,8 +1,9 @@
 /* In a short window the box shrinks, to leave room for its clock and the button under it. */
 .pit {
+  --flag-height: 0px;
   position: relative;
   width: 100%;
-  max-width: max(260px, (100dvh - 140px) * 900 / 580);
+  max-width: max(260px, (100dvh - 140px - var(--flag-height)) * 900 / 580);
   margin-inline: auto;
   overflow: hidden;
   border: 1px solid var(--edge);
@@ -12,6 +13,19 @@
 }
 
 .pit.is-live { cursor: pointer; touch-action: none }
+.pit.is-practice { --flag-height: 24px }
+
+.practice-flag {
+  display: flex;
+  align-items: center;
+  justify-content: space-between;
+  height: var(--flag-height);
+  margin: 0;
+  padding-inline: 16px;
+  background: var(--practice);
+  color: var(--night);
+  font: italic 700 0.9rem / 1 var(--racing);
+}
 
 .gantry {
   display: flex;
@@ -60,7 +74,7 @@
 }
 
 @media (max-width: 600px), (max-height: 480px) {
-  .gantry { padding-inline: 10px }
+  .gantry, .practice-flag { padding-inline: 10px }
   .clock { font-size: 1.6rem }
   .latest-shout { font-size: 0.85rem }
   .tight-count { position: absolute; clip-path: inset(50%) }

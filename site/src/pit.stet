@@ -24,8 +24,15 @@ pub view Pit() {
     id="pit"
     class="pit"
     class.is-live={game.phase == :calling}
+    class.is-practice={game.practice is not none}
     on.pointerdown={game.press(event)}
   >
+    if game.practice is some(practice) {
+      <p class="practice-flag">
+        <span>"Practice from shout {practice.first_own_shout()}"</span>
+        <span>"Par {seconds(practice.par)}"</span>
+      </p>
+    }
     if game.phase == :ready {
       <Box stop={game.coach} now={poster_moment}/>
     } else {

@@ -23,17 +23,18 @@ fn hundredths(time: Str) -> Int {
   time.replace("−", "-").replace(".", "").to_int() else panic("{time} isn't a time")
 }
 
-pub fn wait_until(tab: BrowserTab, time: Str) {
+// `frame` has to be shorter than a hundredth is at the chosen pace.
+pub fn wait_until(tab: BrowserTab, time: Str, frame: Duration = 50ms) {
   while clock(tab) != time {
     left = hundredths(time) - hundredths(clock(tab))
     expect left > 0
-    wait(50ms * left)
+    wait(frame * left)
   }
 }
 
-pub fn shout_at(tab: BrowserTab, times: [Str]) {
+pub fn shout_at(tab: BrowserTab, times: [Str], frame: Duration = 50ms) {
   for time in times {
-    wait_until(tab, time)
+    wait_until(tab, time, frame: frame)
     tab.press("space")
   }
 }
@@ -59,9 +60,14 @@ pub fn numbers(tab: BrowserTab, selector: Str, name: Str) -> List<F64> {
 // Starts a stop, shouts at the given times and waits for the car to go.
 pub fn run_stop(tab: BrowserTab, times: [Str]) {
   tab.click(css(".big:not(.go)"))
-  shout_at(tab, times)
+  finish(tab, times)
+}
+
+// The same, for a stop or a practice that's under way.
+pub fn finish(tab: BrowserTab, times: [Str], frame: Duration = 50ms) {
+  shout_at(tab, times, frame: frame)
   for _ in 0..20 {
-    if tab.is_visible("Run it again") { return }
+    if tab.is_visible("Full speed") { return }
     wait(1s)
   }
 

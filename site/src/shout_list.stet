@@ -1,8 +1,10 @@
-// The shouts of a finished stop, each with its verdict, its par and its cost.
+// The shouts of a finished stop, each with its verdict, its par, its cost and a way to practice it.
 import fields
 import extra/data_table
 import ./commentary
 import ./costs { Scorecard, Scored }
+import ./game
+import ./practice { practice_from }
 import ./stop { Stop }
 import ./words { seconds }
 
@@ -24,6 +26,7 @@ pub view ShoutList(stop: Stop, card: Scorecard) {
     data_table.column("verdict", "Verdict", sortable: false),
     data_table.column("par", "Par", sortable: false, numeric: true),
     data_table.column("cost", "Cost", sortable: false, numeric: true),
+    data_table.actions_column("Practice"),
   ]
   live table = data_table.table(card.shouts.map(line_for), line => "{line.number}", @columns)
   live costliest = card.costliest()
@@ -40,6 +43,15 @@ pub view ShoutList(stop: Stop, card: Scorecard) {
             " "
             <b class="costliest">"Costliest"</b>
           }
+        }
+        "actions" => if line.number > 1 {
+          <button
+            class="small"
+            aria-label="Practice from shout {line.number}"
+            on.click={game.start(practice_from(card, line.number))}
+          >
+            "Practice"
+          </button>
         }
         else => "{@table.cell_text(line, field)}"
       }

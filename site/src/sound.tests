@@ -1,5 +1,5 @@
 import test_tabs { open_tab, wait }
-import ./playing { shout_at, tidy_stop, wait_until }
+import ./playing { run_stop, shout_at, tidy_stop, wait_until }
 
 type Listener {}
 
@@ -28,4 +28,26 @@ test "the Sound switch silences the shouts, the work and the replay, until it's 
   tab.click("Full speed")
   wait(5s)
   expect heard()[2..].count(cue => cue == :voice) == 5 and heard().last() == some(:engine)
+}
+
+fn voices() -> Int { heard().count(cue => cue == :voice) }
+
+// Nobody is poised this early, so only the voice tells whether a press was a shout.
+test "in a practice, a kept shout sounds once, and a press that isn't a shout is silent" {
+  tab = open_tab("/")
+  tab.set_frame_rate(20)
+  run_stop(tab, ["−0.57", "0.50", "0.90", "1.60", "2.00"])
+  tab.click("Practice from shout 2")
+  before = voices()
+  tab.press("space")
+  expect voices() == before
+  wait(400ms)
+  expect voices() == before + 1 and tab.is_visible("Go!")
+
+  // The half second for clicks runs from the start of the practice.
+  tab.click("Go!")
+  expect voices() == before + 1
+  wait(110ms)
+  tab.click("Go!")
+  expect voices() == before + 2
 }
