@@ -43,6 +43,12 @@
 .is-under .final-time, .is-under h2 { color: var(--clear) }
 .advice { color: var(--faint); font-size: 0.9rem; line-height: 1.35 }
 
+.comparison { display: flex; flex-wrap: wrap; gap: 4px 24px; margin: 0; color: var(--faint) }
+.comparison dt, .comparison dd { margin: 0; color: inherit; font-size: 0.85rem }
+.comparison b { color: var(--ink); font: italic 800 1.25rem / 1.2 var(--racing) }
+.comparison .is-beaten { color: var(--clear) }
+.no-prize { color: var(--practice); font-size: 0.85rem; line-height: 1.35 }
+
 .waits { display: grid; gap: 9px; margin: 0; padding: 0; list-style: none }
 .waits li { display: grid; grid-template-columns: 3.4rem 1fr; margin: 0; font-size: 0.9rem }
 .waits p { color: var(--faint); line-height: 1.35 }

@@ -4,6 +4,7 @@ import ./chart { Chart }
 import ./commentary
 import ./debrief { Cause, Debrief, target }
 import ./game { Caller }
+import ./practice { Practice }
 import ./shout_list { ShoutList }
 import ./stop { Stop, fumble_cost }
 import ./words { seconds }
@@ -11,7 +12,13 @@ import ./words { seconds }
 pub view Board() {
   <section class="board panel" aria-label="Timing board">
     <div role="status">
-      if game.own_review is some(debrief) { <Verdict debrief={debrief}/> }
+      if game.own_review is some(debrief) {
+        if game.practice is some(practice) {
+          <Comparison time={debrief.time} practice={practice}/>
+        } else {
+          <Verdict debrief={debrief}/>
+        }
+      }
       if game.phase == :stalled {
         <h2>"The car is still in the box"</h2>
         <p class="muted">
@@ -19,6 +26,9 @@ pub view Board() {
         </p>
       }
     </div>
+    if game.practice is not none {
+      <p class="no-prize">"A practice wins nothing. Best times and stars come from whole stops."</p>
+    }
     if game.phase == :ready {
       <Briefing/>
     } else if game.review is some(debrief) {
@@ -81,7 +91,7 @@ view Review(debrief: Debrief) {
       </p>
     }
     <Waits stop={game.shown} debrief={debrief}/>
-    if game.scorecard is some(card) { <ShoutList stop={game.shown} card={card}/> }
+    if game.scorecard is some(card) { <ShoutList stop={game.shown} card={card} kept={game.shown_kept}/> }
   </tabs.Panel>
 }
 
@@ -92,6 +102,23 @@ view Verdict(debrief: Debrief) {
       <h2>{commentary.headline(debrief.time)}</h2>
       <p class="advice">{commentary.advice(game.own_stop, debrief, game.coach_time)}</p>
     </div>
+  </div>
+}
+
+view Comparison(time: Int, practice: Practice) {
+  <div class="verdict">
+    <p class="final-time">{seconds(time)}</p>
+    <dl class="comparison">
+      <Yardstick label="Par" mark={practice.par} time={time}/>
+      <Yardstick label="The stop it came from" mark={practice.source_time} time={time}/>
+    </dl>
+  </div>
+}
+
+view Yardstick(label: Str, mark: Int, time: Int) {
+  <div>
+    <dt>{label}</dt>
+    <dd class.is-beaten={time < mark}><b>{seconds(mark)}</b>" {commentary.margin(time, mark)}"</dd>
   </div>
 }
 

@@ -38,6 +38,17 @@ pub fn advice(stop: Stop, debrief: Debrief, coach_time: Int) -> Text {
   "{tip} The coach takes {seconds(coach_time)}."
 }
 
+// How a practice did against one of the times that it's set beside.
+pub fn margin(time: Int, mark: Int) -> Text {
+  if time == mark {
+    "matched"
+  } else if time < mark {
+    "beaten by {seconds(mark - time)}"
+  } else {
+    "missed by {seconds(time - mark)}"
+  }
+}
+
 pub fn judgment(shout: Shout) -> Text {
   spare = shout.spare()
   if spare == 0 {

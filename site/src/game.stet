@@ -55,6 +55,7 @@ pub live shown = if @caller == :coach { @coach } else { @own_stop }
 pub live own_review = if @phase == :reviewing { debrief_of(@own_stop) } else { none }
 pub live review = if @caller == :coach { debrief_of(@coach) } else { @own_review }
 pub live scorecard = if @phase == :reviewing { scorecard_of(@shown) } else { none }
+pub live shown_kept = if @caller == :coach { 0 } else { @practice?.kept.size else 0 }
 pub live is_all_called = @own_stop.leaving_time() is not none
 pub live is_replaying = replay.running
 

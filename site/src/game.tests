@@ -1,7 +1,7 @@
 // Practices, played on the page.
 import test_tabs { BrowserTab, css, wait }
 import ./playing {
-  clock, finish, open_game, open_game_after_spot_on_stop, run_stop, shout_at, shouts_column,
+  clock, finish, marked, open_game, open_game_after_spot_on_stop, run_stop, shout_at, shouts_column,
   tidy_stop, wait_until, who_is,
 }
 
@@ -9,6 +9,7 @@ with test_tabs
 
 fn flag(tab: BrowserTab) -> List<Text> { tab.texts(css(".practice-flag span")) }
 fn totals(tab: BrowserTab) -> List<Text> { tab.texts(css(".totals dd"))[1..] }
+fn comparison(tab: BrowserTab) -> List<Text> { tab.texts(css(".comparison dd")) }
 fn shouts_on_chart(tab: BrowserTab) -> Int { tab.count(css(".shout")) }
 
 // The times of the shouts so far, read from where the chart's reactions begin.
@@ -56,6 +57,26 @@ test "a practice starts as things stood, and makes its kept shouts before the pl
   expect flag(tab) == ["Practice from shout 3", "Par 1.84"] and tab.is_visible("Replay")
 }
 
+test "a practice's review compares its time, marks its kept shouts and leaves the coach's alone" {
+  tab = open_game_after_spot_on_stop()
+  expect tab.count(css(".verdict h2, .advice")) == 2 and tab.count(css(".no-prize, .kept")) == 0
+  tab.click("Practice from shout 3")
+  expect tab.is_visible("A practice wins nothing. Best times and stars come from whole stops.")
+  finish(tab, better_ending)
+  expect tab.texts(css(".comparison dt")) == ["Par", "The stop it came from"]
+  expect comparison(tab) == ["1.84 missed by 0.06", "2.14 beaten by 0.24"]
+  expect tab.count(css(".verdict h2, .advice")) == 0 and tab.count(css(".no-prize")) == 1
+  expect marked(tab, "kept") == ["1", "2"] and shouts_column(tab, :number).size == 7
+
+  tab.click("The coach's stop")
+  expect clock(tab) == "−0.60" and flag(tab) == ["Practice from shout 3", "Par 1.84"]
+  wait(5s)
+  expect clock(tab) == "1.84" and shout_times(tab) == [-22, 0, 11, 24, 40, 96, 125, 142]
+  expect marked(tab, "kept").is_empty() and tab.texts(css(".final-time")) == ["1.90"]
+  tab.click("Your stop")
+  expect marked(tab, "kept") == ["1", "2"]
+}
+
 test "a practice under two seconds wins nothing" {
   tab = open_game_after_spot_on_stop()
   before = tab.stored(:local, "two-second-stop.logbook")
@@ -91,6 +112,9 @@ test "the big button, R, Restart and Space all repeat the same practice" {
     wait_until(tab, "0.20")
     expect shout_times(tab) == [-22, 11]
   }
+
+  finish(tab, better_ending)
+  expect comparison(tab) == ["1.84 missed by 0.06", "2.14 beaten by 0.24"]
 }
 
 test "a practice can be practiced in turn" {
@@ -99,6 +123,9 @@ test "a practice can be practiced in turn" {
   expect clock(tab) == "0.16" and flag(tab) == ["Practice from shout 5", "Par 1.90"]
   wait_until(tab, "1.00")
   expect shout_times(tab) == [-22, 11, 25, 46]
+  finish(tab, better_ending[2..])
+  expect comparison(tab) == ["1.90 matched", "1.90 matched"]
+  expect marked(tab, "kept") == ["1", "2", "3", "4"]
 }
 
 test "a whole stop with a practice's shouts turns out the same, and counts" {
@@ -129,6 +156,7 @@ test "the coach's shouts are kept at their exact times, at ten frames a second" 
   tab.set_frame_rate(40)
   finish(tab, ["0.42", "0.98", "1.27", "1.45"], frame: 25ms)
   expect tab.texts(css(".final-time")) == ["1.87"] and totals(tab) == ["0.03", "0.24", "0.00"]
+  expect comparison(tab) == ["1.84 missed by 0.03", "1.84 missed by 0.03"]
 }
 
 test "a kept fumble happens again, and par can be beaten from there" {
@@ -140,6 +168,7 @@ test "a kept fumble happens again, and par can be beaten from there" {
   expect who_is(tab, "fumbling") == ["Chen"]
   finish(tab, ["0.24", "0.36", "0.59", "1.21", "1.55"])
   expect tab.texts(css(".final-time")) == ["1.94"]
+  expect comparison(tab) == ["2.01 beaten by 0.07", "2.01 beaten by 0.07"]
   expect tab.texts(css(".best"))[0] == "2.01" and tab.count(css(".star.is-won")) == 0
 }
 

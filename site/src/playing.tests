@@ -51,6 +51,11 @@ pub fn shouts_column(tab: BrowserTab, column: Column) -> List<Text> {
   tab.texts(css(".shouts tbody tr > :nth-child({Int(column) + 1})"))
 }
 
+// The numbers of the shouts that have a mark.
+pub fn marked(tab: BrowserTab, mark: Str) -> List<Text> {
+  tab.texts(css(".shouts tr:has(.{mark}) > :first-child"))
+}
+
 // The numbers in an attribute, such as those of a transform.
 pub fn numbers(tab: BrowserTab, selector: Str, name: Str) -> List<F64> {
   text = (tab.attribute(css(selector), name) else "").replace("(", " ").replace(")", " ")

@@ -10,4 +10,6 @@
 .shouts :global(th) { background: var(--panel) }
 .shouts :global(:is(th, td):first-child) { text-align: center }
 
-.costliest { color: var(--signal); font-size: 0.75rem; text-transform: uppercase }
+.kept, .costliest { font-size: 0.75rem; text-transform: uppercase }
+.kept { color: var(--practice) }
+.costliest { color: var(--signal) }

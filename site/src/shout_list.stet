@@ -20,7 +20,8 @@ fn line_for(scored: Scored) -> Line {
   }
 }
 
-pub view ShoutList(stop: Stop, card: Scorecard) {
+// `kept` is how many of them a practice took from an earlier stop.
+pub view ShoutList(stop: Stop, card: Scorecard, kept: Int) {
   live columns = [
     data_table.column("number", "Shout", sortable: false),
     data_table.column("verdict", "Verdict", sortable: false),
@@ -39,6 +40,10 @@ pub view ShoutList(stop: Stop, card: Scorecard) {
       match field {
         "verdict" => {
           <span class="grade-{commentary.grade(scored.shout).name}">{line.verdict}</span>
+          if line.number <= kept {
+            " "
+            <b class="kept">"Kept"</b>
+          }
           if @costliest?.shout.number == some(line.number) {
             " "
             <b class="costliest">"Costliest"</b>

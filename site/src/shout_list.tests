@@ -1,12 +1,7 @@
-import test_tabs { BrowserTab, css }
-import ./playing { open_game, open_game_after_spot_on_stop, run_stop, shouts_column }
+import test_tabs { css }
+import ./playing { marked, open_game, open_game_after_spot_on_stop, run_stop, shouts_column }
 
 with test_tabs
-
-// The numbers of the shouts that have a mark.
-fn marked(tab: BrowserTab, mark: Str) -> List<Text> {
-  tab.texts(css(".shouts tr:has(.{mark}) > :first-child"))
-}
 
 test "the list says which of five spot-on shouts cost the time, and what the coach would have done" {
   tab = open_game_after_spot_on_stop()
