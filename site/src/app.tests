@@ -1,5 +1,8 @@
 import test_tabs { BrowserTab, css, wait }
-import ./playing { clock, numbers, open_game, run_stop, shout_at, tidy_stop, wait_until, who_is }
+import ./playing {
+  clock, numbers, open_game, open_game_after_spot_on_stop, run_stop, shout_at, tidy_stop,
+  wait_until, who_is,
+}
 
 with test_tabs
 
@@ -200,6 +203,22 @@ test "a stop starts with the box and its button in view, in any window and from 
       expect is_in_view(tab, ".pit", height) and is_in_view(tab, ".go", height)
       expect not tab.overflows_horizontally(css("html"))
     }
+  }
+}
+
+test "so does a practice, from its button far down the page, and no toast covers the box" {
+  set_time_limit(120s)
+  tab = open_game_after_spot_on_stop()
+  tab.resize(667, 331)
+  expect tab.is_visible("★ A stop with no fumbles.")
+  tab.press_in("Practice from shout 3", "enter")
+  expect is_in_view(tab, ".pit", 331) and not tab.is_visible("★ A stop with no fumbles.")
+  for (width, height) in windows {
+    tab.resize(width, height)
+    tab.scroll_by(css("main"), 0.0, 5000.0)
+    tab.press("r")
+    expect is_in_view(tab, ".pit.is-practice", height) and is_in_view(tab, ".go", height)
+    expect not tab.overflows_horizontally(css("html"))
   }
 }
 

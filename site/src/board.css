@@ -43,8 +43,9 @@
 .is-under .final-time, .is-under h2 { color: var(--clear) }
 .advice { color: var(--faint); font-size: 0.9rem; line-height: 1.35 }
 
-.comparison { display: flex; flex-wrap: wrap; gap: 4px 24px; margin: 0; color: var(--faint) }
-.comparison dt, .comparison dd { margin: 0; color: inherit; font-size: 0.85rem }
+.verdict:has(.comparison) { flex-wrap: wrap; row-gap: 6px }
+.comparison { display: flex; flex: 1; flex-wrap: wrap; gap: 4px 24px; margin: 0 }
+.comparison dt, .comparison dd { margin: 0; color: var(--faint); font-size: 0.85rem; white-space: nowrap }
 .comparison b { color: var(--ink); font: italic 800 1.25rem / 1.2 var(--racing) }
 .comparison .is-beaten { color: var(--clear) }
 .no-prize { color: var(--practice); font-size: 0.85rem; line-height: 1.35 }

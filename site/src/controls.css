@@ -24,3 +24,6 @@
 .settings select { width: auto }
 .settings label { margin: 0 }
 .big.go[aria-disabled=true] { background: var(--edge); color: var(--ink); font-size: 1.35rem }
+
+/* These words have to fit where "Go!" does, or the button would move just as it's needed. */
+.big.go.is-waiting { opacity: 1; color: var(--practice); font-size: 1rem }

@@ -38,6 +38,7 @@ pub view Controls() {
 view GoButton() {
   <button
     class="big go"
+    class.is-waiting={game.is_waiting}
     aria-disabled={game.is_all_called or game.is_waiting}
     autofocus
     on.pointerdown={game.press(event)}

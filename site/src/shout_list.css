@@ -6,10 +6,25 @@
 .shouts :global(col) { width: auto !important }
 .shouts :global(tr) { --row-background: var(--panel) }
 .shouts :global(tr:has(.costliest)) { --row-background: #33290f }
-.shouts :global(:is(th, td)) { width: auto !important; height: auto; padding: 5px 4px; white-space: normal }
+
+.shouts :global(:is(th, td)) {
+  width: auto !important;
+  max-width: none;
+  height: auto;
+  padding: 5px 4px;
+  white-space: normal;
+}
+
 .shouts :global(th) { background: var(--panel) }
 .shouts :global(:is(th, td):first-child) { text-align: center }
 
 .kept, .costliest { font-size: 0.75rem; text-transform: uppercase }
 .kept { color: var(--practice) }
 .costliest { color: var(--signal) }
+
+@media (max-width: 380px) {
+  .shouts :global(:is(th, td)) { padding-inline: 3px; font-size: 0.8rem }
+  .shouts :global(:is(th, td):first-child) { padding-left: 0 }
+  .shouts button { padding-inline: 6px }
+  .kept, .costliest { font-size: 0.7rem }
+}

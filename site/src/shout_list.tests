@@ -1,4 +1,4 @@
-import test_tabs { css }
+import test_tabs { BrowserTab, css, wait }
 import ./playing { marked, open_game, open_game_after_spot_on_stop, run_stop, shouts_column }
 
 with test_tabs
@@ -34,4 +34,40 @@ test "one shout is marked on a tie, and none in the coach's stop" {
   expect shouts_column(tab, :par) == ["1.72", "1.72", "1.72", "1.72", "1.72"]
   expect shouts_column(tab, :cost) == ["0.00", "0.00", "0.00", "0.00", "0.00"]
   expect marked(tab, "costliest").is_empty() and tab.count(css(".lesson")) == 0
+}
+
+// Shouting all the time makes for many shouts, and the longest verdicts.
+fn shout_to_the_end(tab: BrowserTab) {
+  for _ in 0..100 {
+    if tab.is_visible("Full speed") { return }
+    tab.press("space")
+    wait(200ms)
+  }
+}
+
+test "a phone shows every column of a long list, and the Go button stays put in a practice" {
+  set_time_limit(120s)
+  tab = open_game()
+  tab.resize(340, 740)
+  tab.set_frame_rate(10)
+  tab.type("Slow motion", "3× slower")
+  tab.click(css(".crews .team-crosswind"))
+  tab.click("Bring the car in")
+  wait(1700ms)
+  shout_to_the_end(tab)
+  tab.click("Practice from shout 9")
+  waiting = tab.bounding_box(css(".go.is-waiting"))
+  wait(1100ms)
+  expect tab.bounding_box("Go!") == waiting
+
+  shout_to_the_end(tab)
+  expect marked(tab, "kept").size == 8 and marked(tab, "costliest").size == 1
+  for width in [320, 360, 390] {
+    tab.resize(width, 740)
+    expect not tab.overflows_horizontally(css("html"))
+    list = tab.bounding_box(css(".shouts table"))
+    buttons = tab.bounding_boxes(css(".shouts button"))
+    expect buttons.size >= 8 and list.x + list.width <= F64(width) - 30.0
+    expect buttons.all(button => button.x + button.width <= list.x + list.width)
+  }
 }
