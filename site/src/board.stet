@@ -91,7 +91,9 @@ view Review(debrief: Debrief) {
       </p>
     }
     <Waits stop={game.shown} debrief={debrief}/>
-    if game.scorecard is some(card) { <ShoutList stop={game.shown} card={card} kept={game.shown_kept}/> }
+    if game.scorecard is some(card) {
+      <ShoutList stop={game.shown} card={card} kept={game.shown_kept}/>
+    }
   </tabs.Panel>
 }
 

@@ -28,6 +28,12 @@ pub fn scorecard_of(stop: Stop) -> Scorecard? {
   shouts = shouts_of(stop)
   var scores = List<Scored>(), next_par = time
   for index, shout in reverse shouts {
+    invariant next_par == first_par(scores, time) and is_par(next_par, time, scores)
+    invariant every at, scored in scores {
+      is_par(scored.par, time, scores[at..])
+        and scored.cost == first_par(scores[at + 1..], time) - scored.par
+    }
+
     takeover = takeover_after(stop, shouts[..index])
     par = min(next_par, takeover.leaving_time() else next_par)
     scores.insert(0, Scored { shout, takeover, par, cost: next_par - par })

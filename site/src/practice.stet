@@ -30,10 +30,15 @@ pub fn practice_from(card: Scorecard, number: Int) -> Practice {
 pub fn Practice.first_own_shout(self) -> Int { @kept.size + 1 }
 
 // The stop that comes of these shouts, whoever makes them.
-spec fn stop_after(crew: Crew, shouts: [Time]) -> Stop {
+spec fn stop_after(crew: Crew, shouts: [Time]) -> Stop? {
   last = shouts.last() else return Stop(crew)
-  var stop = stop_after(crew, shouts[..shouts.size - 1])
-  stop.shout(last)
+  after_shout(try stop_after(crew, shouts[..shouts.size - 1]), last)
+}
+
+// A spec function can only call code that edits a stop through an optional such as this.
+fn after_shout(before: Stop, time: Time) -> Stop? {
+  var stop = copy before
+  stop.shout(time)
   stop
 }
 
@@ -41,7 +46,7 @@ spec fn stop_after(crew: Crew, shouts: [Time]) -> Stop {
 // made so far, heard or not.
 pub type Run { pub readonly stop: Stop, pub readonly practice: Practice?, shouts: List<Time> }
   // A practice turns out exactly as the same shouts would if the player had called them all.
-  claim @stop == stop_after(@stop.crew, @shouts)
+  claim identical(stop_after(@stop.crew, @shouts), some(@stop))
   // The kept shouts come first, at their exact times.
   claim every index, time in kept_by(@practice) { index >= @shouts.size or @shouts[index] == time }
 
