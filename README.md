@@ -44,7 +44,7 @@ After a stop, each shout that somebody heard shows a par and a cost beside its v
 - Its **cost** is the next shout's par less its own. For the last shout, it's the stop's time less its par.
 - The costliest is marked, the earliest on a tie, unless all cost nothing. A sentence says when the coach would have made that shout, and who would have heard it.
 
-Par can sometimes be beaten. The coach's rule isn't always the best way on from someone else's shouts: after a fumble, it can pay to shout when the coach wouldn't.
+Par can sometimes be beaten, since the coach's rule isn't always the best way on from someone else's shouts. With Metronome, after a first shout at −0.17 makes Chen fumble, a practice with a par of 2.01 can be called in 1.94.
 
 A cost isn't one of the chart's totals. The totals split up all the time beyond the 1.60 s of work by what the chain was waiting for, and even the coach has hold-ups. A cost is what one shout gave up against the best of those ways to go on, so the costs add up to the stop's time less its first shout's par. A shout can be spot on for those who heard it and still cost time, if an earlier one would have sent some of them off sooner. A late one can cost nothing, if nothing was waiting on it.
 
@@ -57,7 +57,7 @@ A cost isn't one of the chart's totals. The totals split up all the time beyond 
 - A finished practice is reviewed like any stop, with the kept shouts marked in its list. In place of the headline and the tip, its time is set beside that par and the time of the stop that it came from. The coach's tab still shows the coach's whole stop.
 - **Practice again** repeats it, with the same two times to compare. So do R and Restart, and Space wherever it would start a stop.
 - Once a practice has finished or been given up, **Whole stop** starts an ordinary stop. Choosing another crew or reloading also ends the practice.
-- A practice wins nothing and has no toast. Best times and stars come only from stops that you called from start to end.
+- A practice wins nothing and has no toast. Best times and stars come only from stops that you called from start to end. A toast from the stop before is hidden while a practice is being called, since it would cover the box.
 
 ## The rules that it keeps
 
@@ -72,22 +72,25 @@ These are proved, for any crew and any shouts:
 - **The losses** (shouts.stet, debrief.stet). Every shout that somebody heard is listed once, in order, with the earliest moment at which all who heard it could have been called without a fumble. If it was too early, that's the first such moment which also spares everyone else who'd be poised by then. That an earlier shout would reach nobody new is only tested. Before any tracing, a fumble on the chain counts as 0.30 s of fumble and as nothing else. Any other wait is a late shout for just as much as that shout could have come sooner, and a hold-up for the rest. With tracing too, no loss is negative, each total is the sum of its own kind, and with the 1.60 s of work they add up to the time on the clock. Cutting them into the chart's bars is only tested.
 - **Tracing** (trace.stet, debrief.stet). It only moves time out of a wait's hold-up, into Fumbles or Late shouts. No loss is counted twice: Fumbles is at most 0.30 for each fumble in the stop, and Late shouts is at most the lateness of all its late shouts together. Those claims would allow tracing too little, so how much is traced, who's blamed and where the branch runs are only tested.
 - **The shouts' numbers** (spacing.stet). Their places stay in order and a fixed gap apart, and within the chart if there's room for them all. If none was crowded, none is moved. That the gap is wide enough, that there's room, and drawing them there are only tested.
-- **The coach** (shouts.stet). The coach's stop is with the crew that it's given, and nobody in it fumbles. That the coach finishes is only tested.
-- **The logbook** (logbook.stet). Only a finished stop can be logged, with its own time, and it's clean only if nobody fumbled, on the chain or off it. Logging it never worsens that crew's best time or takes a star away, gives just the stars that it earned, and leaves every other crew's record alone. Which stop and crew the page passes in, whether it says that the rings were on, and saving the result are only tested.
+- **The coach** (shouts.stet). The coach's stop is with the crew that it's given, and nobody in it fumbles. Taking over, the coach changes nothing for those who've been called, and makes nobody else fumble. That the coach finishes is only tested.
+- **Pars and costs** (costs.stet). Every shout that somebody heard has both. A par is the quickest of the stop's time and the finished takeovers from that shout on, and a cost is the step to the next par. No cost is negative, and a stop's costs add up to its time less its first shout's par. The costliest is the earliest of those that cost most, and there's none if all cost nothing. Playing out each takeover, and so the time that it takes, is only tested.
+- **Practice** (practice.stet). It takes the earlier shouts' times, the par and the time from the stop that it came from. Those shouts are made first, at their exact times and once the clock has reached them, however far it jumps. The player's shouts are refused until then, and never afterward. In a practice or not, the stop is just what comes of making its shouts in order, so a practice turns out as the same shouts would if you'd called them all. When the clock starts, and that the page passes in the clock and the right stop, are only tested.
+- **The logbook** (logbook.stet). A practice can't be logged, so it never changes a best time or a star. Only a finished stop can be, with its own time, and it's clean only if nobody fumbled, on the chain or off it. Logging it never worsens that crew's best time or takes a star away, gives just the stars that it earned, and leaves every other crew's record alone. Which stop and crew the page passes in, whether it says that the rings were on, and saving the result are only tested.
 
 No proof covers the page's state or its views. These are only tested:
 
 - The finishing time agrees with a separate model that steps a hundredth at a time, on generated crews and shouts.
 - Each wait's causes, the fumble or shout that's blamed and the branch agree with a plain model of the tracing rule, on generated crews and shouts. The tip fits the totals in those stops too.
+- The pars, the costs, and when and to whom the coach would have shouted agree with a plain model, on generated crews and shouts.
 - The coach finishes and never shouts late, on generated crews, and gets under two seconds with each of the five. A search of every way to shout finds nothing faster with any of them.
 - The five crews' delays stay as they are, and a logbook in today's format can be read.
 - The sentences about each wait, including, on generated crews, whom a hold-up is put down to.
 - The three paces, the 10 s limit, the half second in which a press isn't a shout, and when the rings and the delays show.
-- After every event of every page test, the stop in the box is the chosen crew's, only a finished stop is reviewed or replayed, and only an unfinished one is given up, at 10.00. These are the four `tested claim`s in game.stet.
-- A stop starts with the whole box and its button in view, in thirteen sizes of window, including phones on their sides.
+- After every event of every page test, the stop in the box is the chosen crew's, only a finished stop is reviewed or replayed, only an unfinished one is given up, at 10.00, and no practice outlasts a change of crew. These are the five `tested claim`s in game.stet.
+- A stop or a practice starts with the whole box and its button in view, in thirteen sizes of window, including phones on their sides. A long list of shouts fits a phone that's 320 pixels wide.
 - All that's drawn and pressed. Page tests play whole stops, and compare the clock, the car, its tires, the chart's bars, the totals and the words with answers that were worked out by hand.
 
-These are checked at run time: the page panics if a shout comes from outside −0.60 to 10.00, if a replayed stop or the coach's has no end, if a sentence asks what a task waited for and that task isn't in the stop, or if time was traced and its trail has no fumble or late shout to blame.
+These are checked at run time: the page panics if a shout comes from outside −0.60 to 10.00, if a replayed stop or the coach's has no end, if a sentence asks what a task waited for and that task isn't in the stop, if time was traced and its trail has no fumble or late shout to blame, if the coach has no shout in place of the costliest, or if a practice is asked for from the first shout or one that isn't there.
 
 The moments at which sounds come are tested, and so is the switch that silences them, but nobody has listened to them. The game is played by eye, so a screen reader gets the results but not enough to time a shout.
 
@@ -97,9 +100,9 @@ It's all in site/src. Times are whole hundredths of a second.
 
 | Part | Files |
 |-|-|
-| The rules | tasks, crew, stop, chain, shouts, trace, debrief, logbook, and counting for their proofs |
+| The rules | tasks, crew, stop, chain, shouts, trace, debrief, costs, practice, logbook, and counting for their proofs |
 | From a stop and a moment to positions, words and sounds | stages, choreography, spacing, commentary, words, cues |
 | The state | game, settings, sound |
-| The views | app, pit, scene, drawings, controls, board, chart, crews |
+| The views | app, pit, scene, drawings, controls, board, shout_list, chart, crews |
 
-It uses Stet's look, icons, tabs, toasts and shortcuts. Space is handled by hand and not by widgets/shortcuts, since what it does depends on the focus. extra/data_table is left out, since the crew's delays are three short lists of bars with nothing to sort or search.
+It uses Stet's look, icons, tabs, toasts and shortcuts, and extra/data_table for the list of shouts. Space is handled by hand and not by widgets/shortcuts, since what it does depends on the focus. The crew's delays aren't a data table, since they're three short lists of bars with nothing to sort or search.
