@@ -11,13 +11,14 @@ It's written in Stet, whose pages are experimental, and has been tried only in C
 
 ## How to play
 
-- **Space**, the big button or a press on the pit box shouts "go". **R** starts over.
+- **Space**, the big button or a press on the pit box shouts "go". **R** starts over, and **C** hands the stop to the coach.
 - Everyone who's poised hears it. A mechanic is poised once all the work just ahead of theirs has started, and the jacks are poised as the car rolls in.
-- For the first half second of real time after a stop starts or restarts, at any pace, a click or a tap isn't a shout, so that a double click doesn't ruin it. The keyboard shouts at once.
+- For the first half second of real time after a stop starts or restarts, at any pace, a click or a tap doesn't shout or hand the stop over, so that a double click doesn't ruin it. The keyboard works at once.
 - Whoever arrives before their wheel is free fumbles, and starts 0.30 s after it comes free. A shout that nobody hears costs nothing.
 - The work takes 1.60 s with any crew, so you have less than 0.40 s to lose. The clock runs from the car stopping to the last jack coming down. A stop that isn't fully called within 10 s on that clock is given up.
 - One finished stop reveals a crew's delays, and brings timing rings that turn green when it's safe to shout. Each of the five crews has three stars: for no fumbles, for under two seconds, and for under two without the rings. Any pace counts. Best times and settings are kept in the browser.
 - The coach shouts whenever nobody who's poised would fumble. With these five crews, no stop is faster.
+- Wherever the board stands beside the box, a stop or a practice ends with its result, the box and the big button in view. That goes for one that's given up too.
 
 The chart's chain runs back from the last jack to come down, each time to the work that freed that task last. Where two finished together, it shows one of them. Each wait on it is a **fumble**, a **late shout** (as much as that shout could have come sooner, with the same people hearing it and none fumbling), or a **hold-up** (the rest, from sharing a shout or from a long reaction).
 
@@ -58,6 +59,16 @@ A cost isn't one of the chart's totals. The totals split up all the time beyond 
 - **Practice again** repeats it, with the same two times to compare. So do R and Restart, and Space wherever it would start a stop.
 - Once a practice has finished or been given up, **Whole stop** starts an ordinary stop. Choosing another crew or reloading also ends the practice.
 - A practice wins nothing and has no toast. Best times and stars come only from stops that you called from start to end. A toast from the stop before is hidden while a practice is being called, since it would cover the box.
+
+### Handing over to the coach
+
+- During a stop or a practice, **Coach, finish it** or **C** hands it over. It does nothing while kept shouts are still to come, or once everyone has been called.
+- The shouts so far stand. The coach goes on by the usual rule, from the hundredth after the one that the clock shows.
+- The clock runs on at the chosen pace, and the coach's shouts make themselves at their exact times. You can't shout any more, and the big button says that the coach has it. R, Restart and the 10 s limit work as in any stop, so a stop that's handed over too late is given up.
+- It has the usual replay and review, with the coach's shouts marked "Coach" in its list. In place of the tip, a sentence says which was the coach's first. A practice has that sentence under its two times.
+- The coach's first shout can be late, and can cost time, since the moment for it may have passed before you handed over.
+- Once the car has left, the crew's delays and rings are revealed for good. But you didn't call it from start to end, so it wins no best time or star, and has no toast. The list of crews says "new" until you have a time of your own.
+- The next stop or practice is yours to call again. A practice keeps the coach's shouts as it would yours, and marks them only as kept.
 
 ## The rules that it keeps
 
