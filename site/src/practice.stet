@@ -1,7 +1,9 @@
-// A practice keeps the first shouts of an earlier stop, and leaves the rest to the player.
+// Who makes a stop's shouts. A practice keeps the first shouts of an earlier stop and leaves the
+// rest to the player, who can hand any stop over for the coach to finish.
 import ./costs { Scorecard }
 import ./crew { Crew }
-import ./stop { Stop, Time, first_moment }
+import ./shouts { shouts_of, would_coach_shout }
+import ./stop { Stop, Time, first_moment, last_moment }
 
 // The clock starts this long before the last kept shout, to let the player find the beat.
 const run_up = 30
@@ -42,10 +44,23 @@ fn after_shout(before: Stop, time: Time) -> Stop? {
   stop
 }
 
+// The coach `found` the stop like this, and has had every hundredth that's `from` one time and
+// before the `next`.
+pub type Handover { found: Stop, from: Int, next: Int }
+
+// The number of the coach's first shout, counting only those that somebody heard.
+pub fn Handover.first_shout(self) -> Int { shouts_of(@found).size + 1 }
+
 // One go at a stop, which is either a practice or an ordinary one. `shouts` has all that have been
 // made so far, heard or not.
-pub type Run { pub readonly stop: Stop, pub readonly practice: Practice?, shouts: List<Time> }
-  // A practice turns out exactly as the same shouts would if the player had called them all.
+pub type Run {
+  pub readonly stop: Stop,
+  pub readonly practice: Practice?,
+  pub readonly handover: Handover?,
+  shouts: List<Time>,
+}
+  // A practice, or a stop that's handed over, turns out exactly as the same shouts would if the
+  // player had called them all.
   claim identical(stop_after(@stop.crew, @shouts), some(@stop))
   // The kept shouts come first, at their exact times.
   claim every index, time in kept_by(@practice) { index >= @shouts.size or @shouts[index] == time }
@@ -54,9 +69,9 @@ fn kept_by(practice: Practice?) -> List<Time> { practice?.kept else [] }
 
 pub fn Run.new(take crew: Crew, take practice: Practice? = none) -> Run {
   claim result.stop.crew == old crew and result.practice == old practice
-  claim result.shouts.is_empty()
+  claim result.shouts.is_empty() and result.handover is none
 
-  Run { stop: Stop(crew), practice, shouts: [] }
+  Run { stop: Stop(crew), practice, handover: none, shouts: [] }
 }
 
 pub fn Run.start_time(self) -> Int {
@@ -67,8 +82,25 @@ pub fn Run.start_time(self) -> Int {
 // The player can't shout while there's a kept shout still to come.
 pub fn Run.is_waiting(self) -> Bool { @shouts.size < kept_by(@practice).size }
 
-// Makes the kept shouts that are due, each at its own time however far the clock has jumped.
+// Whether the next shout is up to the player.
+pub fn Run.is_players_turn(self) -> Bool {
+  not @is_waiting() and @handover is none and @stop.leaving_time() is none
+}
+
+// Leaves the rest to the coach, from the next hundredth on.
+pub fn Run.hand_over(edit self, now: Time) {
+  if @is_players_turn() {
+    @handover = Handover { found: @stop, from: now + 1, next: now + 1 }
+  }
+}
+
+// Makes the shouts that are due, each at its own time however far the clock has jumped.
 pub fn Run.catch_up(edit self, now: Int) {
+  @make_kept_shouts(now)
+  @make_coachs_shouts(now)
+}
+
+fn Run.make_kept_shouts(edit self, now: Int) {
   claim @practice == old @practice and @stop.crew == old @stop.crew
   claim if not (old self).is_waiting() { @shouts == old @shouts }
   claim old @shouts.size <= @shouts.size <= max(old @shouts.size, kept_by(@practice).size)
@@ -80,13 +112,21 @@ pub fn Run.catch_up(edit self, now: Int) {
   while kept_by(@practice).get(@shouts.size) is some(time) and time <= now { @make(time) }
 }
 
-// The player's own shout. It returns false, and does nothing, if they can't shout yet.
+fn Run.make_coachs_shouts(edit self, now: Int) {
+  while @handover?.next is some(time) and time <= min(now, last_moment) {
+    if would_coach_shout(@stop, time) { @make(time) }
+    if edit @handover is some(handover) { handover.next = time + 1 }
+  }
+}
+
+// The player's own shout. It returns false, and does nothing, if they can't shout yet, or have
+// handed over.
 pub fn Run.shout(edit self, now: Time) -> Bool {
   claim @practice == old @practice and @stop.crew == old @stop.crew
-  claim result == (old @shouts.size >= kept_by(@practice).size)
+  claim result == (old @shouts.size >= kept_by(@practice).size and old @handover is none)
   claim @shouts == if result { old @shouts + [now] } else { old @shouts }
 
-  if @is_waiting() { return false }
+  if @is_waiting() or @handover is not none { return false }
   @make(now)
   true
 }

@@ -279,7 +279,11 @@ pub fn coach_from(so_far: Stop, from: Int) -> Stop {
 fn shout_if_safe(edit stop: Stop, now: Time) {
   claim goes_on_cleanly(old stop, stop, now)
 
-  if stop.poised(now).all(task => not stop.attempt_if_called(task, now).is_fumble()) {
-    stop.shout(now)
-  }
+  if would_coach_shout(stop, now) { stop.shout(now) }
+}
+
+// The coach's rule: somebody is poised, and nobody who's poised would fumble.
+pub fn would_coach_shout(stop: Stop, now: Time) -> Bool {
+  poised = stop.poised(now)
+  not poised.is_empty() and poised.all(task => not stop.attempt_if_called(task, now).is_fumble())
 }
