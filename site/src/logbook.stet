@@ -7,9 +7,12 @@ import ./practice { Run }
 // Only `outcome_of` can make one of these, so the page can't log a time or a count of its own.
 pub type Outcome { pub readonly time: Int, pub readonly fumbles: Int, pub readonly had_rings: Bool }
 
-// This is none for a stop that wasn't finished, and for a practice, which wins nothing.
+// This is none for a stop that wasn't finished. It's also none for a practice and for a stop that
+// was handed over, since the player didn't call those from start to end, and they win nothing.
 pub fn outcome_of(run: Run, had_rings: Bool) -> Outcome? {
-  claim result?.time == if run.practice is none { run.stop.leaving_time() } else { none }
+  claim result?.time
+    == if run.practice is none and run.handover is none { run.stop.leaving_time() } else { none }
+
   claim if result is some(it) { it.had_rings == had_rings }
 
   // A stop is clean only if nobody at all was early, whether or not that cost any time.
@@ -17,12 +20,19 @@ pub fn outcome_of(run: Run, had_rings: Bool) -> Outcome? {
     (it.fumbles == 0) == every _, attempt in run.stop.attempts { attempt.arrived >= attempt.free }
   }
 
-  if run.practice is not none { return none }
+  if run.practice is not none or run.handover is not none { return none }
   Outcome { time: try run.stop.leaving_time(), fumbles: run.stop.fumbles(), had_rings }
 }
 
-// Each of these is the best time of its kind.
-pub data Record { best: Int? = none, best_clean: Int? = none, best_by_eye: Int? = none }
+// Each time is the best of its kind. A crew `was_coached` once the coach has finished a stop for
+// the player.
+pub data Record {
+  best: Int? = none,
+  best_clean: Int? = none,
+  best_by_eye: Int? = none,
+  was_coached: Bool = false,
+}
+
 pub Record is Json
 
 // The records are listed by team name.
@@ -44,7 +54,7 @@ pub fn Record.has(self, star: Star) -> Bool {
 }
 
 // A crew's delays are known once the player has seen a whole stop.
-pub fn Record.knows_crew(self) -> Bool { @best is not none }
+pub fn Record.knows_crew(self) -> Bool { @best is not none or @was_coached }
 
 pub fn Record.stars(self) -> List<Star> {
   claim every star: Star { result.has(star) == @has(star) }
@@ -86,4 +96,9 @@ pub fn Logbook.add(edit self, team: Team, outcome: Outcome) {
   }
 
   @records.get_or_insert(team.name, Record {}).add(outcome)
+}
+
+// A stop that the coach finished reveals the crew's delays, and that's all.
+pub fn Logbook.add_coached(edit self, team: Team) {
+  @records.get_or_insert(team.name, Record {}).was_coached = true
 }

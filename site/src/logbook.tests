@@ -19,6 +19,26 @@ test "a practice has nothing to log, however quick it was" {
   expect outcome_of(run, false) is none
 }
 
+test "nor has a stop that was handed over, even for its last shout alone" {
+  var run = Run(Team.metronome.crew())
+  for time in [-16, 10, 37, 99] { expect run.shout(time) }
+
+  run.hand_over(132)
+  run.catch_up(133)
+  expect run.stop.leaving_time() == some(172) and outcome_of(run, false) is none
+}
+
+test "a stop that the coach finished makes a crew known, and leaves the times and stars alone" {
+  var logbook = Logbook {}
+  logbook.add_coached(:metronome)
+  expect Team.all.filter(team => logbook.record(team).knows_crew()) == [:metronome]
+  expect logbook.record(:metronome).best is none and logbook.record(:metronome).stars().is_empty()
+  logbook.add(:metronome, outcome([-16, 10, 37, 99, 161], true))
+  logbook.add_coached(:metronome)
+  expect logbook.record(:metronome).best == some(200)
+  expect logbook.record(:metronome).stars() == [:clean]
+}
+
 test "a quick stop with rings and a slow one without don't add up to the third star" {
   var logbook = Logbook {}
   logbook.add(:metronome, outcome([-16, 10, 37, 99, 133], true))
@@ -44,4 +64,5 @@ test "a logbook that's already in a player's browser is still read" {
   records = Team.all.map(team => logbook.record(team))
   expect records.filter_map(record => record.best) == [172, 180, 199, 200, 1038]
   expect records.map(record => record.stars().size) == [3, 2, 2, 1, 0]
+  expect records.all(record => record.knows_crew())
 }
