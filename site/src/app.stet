@@ -33,12 +33,21 @@ view Page() {
 
 var listener = shortcuts.Listener()
 
+type Shortcut = start_again | hand_over
+
+const commands = [
+  shortcuts.Command { id: Shortcut.start_again, label: "Restart", keys: "r" },
+  shortcuts.Command { id: Shortcut.hand_over, label: "Coach, finish it", keys: "c" },
+]
+
 fn press_key(event: KeyEvent) {
-  restart = shortcuts.Command { id: (), label: "Restart", keys: "r" }
   if event.key == " " {
     press_space(event)
-  } else if @listener.press(event, [restart]) is not none {
-    game.start_again()
+  } else if @listener.press(event, commands) is some(shortcut) {
+    match shortcut {
+      :start_again => game.start_again()
+      :hand_over => game.hand_over()
+    }
   }
 }
 

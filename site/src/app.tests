@@ -222,6 +222,29 @@ test "so does a practice, from its button far down the page, and no toast covers
   }
 }
 
+test "the coach's button fits any window, and the buttons stay put whoever's turn it is" {
+  set_time_limit(120s)
+  tab = open_game_after_spot_on_stop()
+  tab.type("Slow motion", "3× slower")
+  tab.set_frame_rate(10)
+  tab.press_in("Practice from shout 3", "enter")
+  for (width, height) in windows {
+    tab.resize(width, height)
+    tab.scroll_by(css("main"), 0.0, 5000.0)
+    tab.press("r")
+    expect is_in_view(tab, ".hand-over", height)
+    buttons = tab.bounding_boxes(css(".controls button"))
+    expect tab.is_visible("Wait for shout 2") and buttons.size == 3
+    expect buttons.all(button => button.x >= 0.0 and button.x + button.width <= F64(width))
+    wait(1100ms)
+    expect tab.is_visible("Go!") and tab.bounding_boxes(css(".controls button")) == buttons
+    tab.press("c")
+    expect tab.is_visible("The coach has it")
+    expect tab.bounding_boxes(css(".controls button")) == buttons
+    expect not tab.overflows_horizontally(css(".go"))
+  }
+}
+
 test "the replay starts with the box in view on a phone on its side" {
   set_time_limit(120s)
   tab = open_game()

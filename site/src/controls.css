@@ -27,3 +27,16 @@
 
 /* These words have to fit where "Go!" does, or the button would move just as it's needed. */
 .big.go.is-waiting { opacity: 1; color: var(--practice); font-size: 1rem }
+
+/* A phone has no room for the coach's button beside "Go!", so it gets a row of its own. */
+@media (max-width: 460px) {
+  .hand-over { flex-basis: 100%; height: 44px }
+}
+
+/* Beside the board the box stays put as the page scrolls, so in a short window a second row of
+   controls would be out of reach. */
+@media (min-width: 901px) and (max-height: 620px) {
+  .controls { flex-wrap: nowrap; gap: 8px }
+  .side { padding-inline: 10px }
+  .big { min-width: 0 }
+}

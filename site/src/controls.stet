@@ -15,6 +15,7 @@ pub view Controls() {
         "Restart"<span class="wide-only"><shortcuts.KeyCaps keys="r"/></span>
       </button>
       <GoButton/>
+      <CoachButton/>
     } else {
       if game.practice is not none {
         <button class="side" on.click={game.start(none)}>"Whole stop"</button>
@@ -34,23 +35,38 @@ pub view Controls() {
 
 // A shout goes out as the pointer comes down, since waiting for it to come up would spoil the
 // timing. A click with no count is from a keyboard or a screen reader, and had no pointer before
-// it.
+// it. After a handover, the next stop takes the focus back from the coach's button.
 view GoButton() {
   <button
     class="big go"
-    class.is-waiting={game.is_waiting}
-    aria-disabled={game.is_all_called or game.is_waiting}
-    autofocus
+    class.is-waiting={game.is_waiting or game.is_handed_over}
+    aria-disabled={not game.is_players_turn}
+    autofocus={not game.is_handed_over}
     on.pointerdown={game.press(event)}
     on.click={if event.click_count == 0 { game.shout() }}
   >
     if game.practice is some(practice) and game.is_waiting {
       "Wait for shout {practice.kept.size}"
+    } else if game.is_handed_over {
+      "The coach has it"
     } else if game.is_all_called {
       "That's everyone"
     } else {
       "Go!"
     }
+  </button>
+}
+
+// It's there for the whole stop, so that "Go!" stays put. It appears where a button that starts a
+// stop may have been, so the second half of a double click mustn't work it.
+view CoachButton() {
+  <button
+    class="side hand-over"
+    aria-label="Coach, finish it"
+    aria-disabled={not game.is_players_turn}
+    on.click={if event.click_count == 0 or not game.has_just_started() { game.hand_over() }}
+  >
+    "Coach, finish it"<span class="wide-only"><shortcuts.KeyCaps keys="c"/></span>
   </button>
 }
 

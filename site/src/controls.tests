@@ -144,3 +144,20 @@ test "a click on the box during a replay isn't a shout" {
   tab.click(css(".scene"))
   expect tab.count(css(".shouts tbody tr")) == 5 and tab.texts(css(".final-time")) == ["2.39"]
 }
+
+test "the coach's button ignores a click for half a second, but not the keyboard" {
+  tab = open_game()
+  tab.click("Bring the car in")
+  wait(490ms)
+  tab.click("Coach, finish it")
+  expect tab.is_visible("Go!")
+  wait(20ms)
+  tab.click("Coach, finish it")
+  expect tab.is_visible("The coach has it")
+
+  // Enter has to shout in the next stop, and not hand that over too.
+  tab.press("r")
+  expect tab.is_focused("Go!")
+  tab.press_in("Coach, finish it", "enter")
+  expect tab.is_visible("The coach has it")
+}

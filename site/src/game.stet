@@ -34,6 +34,8 @@ var run = Run(Team.metronome.crew())
 pub live own_stop = @run.stop
 pub live practice = @run.practice
 pub live is_waiting = @run.is_waiting()
+pub live is_handed_over = @run.handover is not none
+pub live is_players_turn = @phase == :calling and @run.is_players_turn()
 
 // When the latest stop started, in real time.
 var started_at = Clock.monotonic()
@@ -64,7 +66,7 @@ tested claim @phase == :ready or @own_stop.crew == @team.crew()
 tested claim @phase == :reviewing or (@caller == :player and not @is_replaying)
 tested claim if @phase == :reviewing { @is_all_called }
 tested claim if @phase == :stalled { not @is_all_called and @clock == 1000.0 }
-tested claim if @phase == :ready { @practice is none }
+tested claim if @phase == :ready { @practice is none and not @is_handed_over }
 
 // Choosing another crew gives up any stop that's under way, and ends any practice.
 pub fn choose(chosen: Team) {
@@ -101,6 +103,7 @@ pub action start(wanted: Practice?) {
 
   // The time is logged at once, since the player may start again while the car is still in sight.
   if outcome_of(@run, @has_rings) is some(outcome) { log(outcome) }
+  if @is_handed_over and @practice is none { log_coached(@team) }
   await run_clock(driving_off_slowdown, beyond: driving_off)
   @phase = :reviewing
   show_box()
@@ -126,15 +129,25 @@ fn log(outcome: Outcome) {
   if not news.is_empty() { toasts.show(news.join(" "), kind: :success) }
 }
 
+fn log_coached(for_team: Team) { @saved.change(it => it.add_coached(for_team)) }
+
 pub fn shout() {
-  if @phase != :calling or @is_all_called { return }
-  now = Time.of(tick(@clock)) else panic("a stop is given up once its time runs out")
-  if @run.shout(now) { sound.play(:voice) }
+  if @is_players_turn and @run.shout(time_shown()) { sound.play(:voice) }
 }
+
+pub fn hand_over() {
+  if @is_players_turn { @run.hand_over(time_shown()) }
+}
+
+fn time_shown() -> Time {
+  Time.of(tick(@clock)) else panic("a stop is given up once its time runs out")
+}
+
+pub fn has_just_started() -> Bool { Clock.monotonic() - @started_at < double_click_time }
 
 // A pointer has come down on the big button or the box.
 pub fn press(event: PointerEvent) {
-  if event.button == 0 and Clock.monotonic() - @started_at >= double_click_time { shout() }
+  if event.button == 0 and not has_just_started() { shout() }
 }
 
 // Plays the stop at full speed, and then rests on the moment that the car was released.
@@ -166,7 +179,7 @@ fn run_clock(slowdown: F64, beyond: Int = 0) {
     // Frame times are in milliseconds. A hidden tab gets no frames, so a long gap is cut short.
     hundredths = min(frame - last_frame, 100.0) / 10.0
     next = min(@clock + hundredths / slowdown, end_time(beyond))
-    if @is_waiting { @run.catch_up(tick(next)) }
+    if @is_waiting or (@is_handed_over and not @is_all_called) { @run.catch_up(tick(next)) }
     for cue in cues_between(@shown, @clock, next) { sound.play(cue) }
     @clock = next
     last_frame = frame

@@ -1,4 +1,4 @@
-// Practices, played on the page.
+// Practices and handovers, played on the page.
 import test_tabs { BrowserTab, css, wait }
 import ./playing {
   clock, finish, marked, open_game, open_game_after_spot_on_stop, run_stop, shout_at, shouts_column,
@@ -209,4 +209,163 @@ test "a practice starts from the keyboard, and the key that starts it isn't a sh
   run_stop(tab, ["−0.60", "0.50", "0.90", "1.60", "2.00"])
   tab.press_in("Practice from shout 2", each("space", "enter"))
   expect clock(tab) == "−0.60" and shouts_on_chart(tab) == 1 and tab.is_focused("Go!")
+}
+
+fn final_time(tab: BrowserTab) -> Text { tab.texts(css(".final-time")).join("") }
+
+fn open_game_after_tidy_stop() -> BrowserTab {
+  tab = open_game()
+  run_stop(tab, tidy_stop)
+  tab
+}
+
+fn hand_over_at(tab: BrowserTab, time: Str, frame: Duration = 50ms) {
+  wait_until(tab, time, frame: frame)
+  tab.press("c")
+}
+
+// Starts a stop, makes some shouts and hands it over.
+fn start_and_hand_over(tab: BrowserTab, shouts: [Str], time: Str) {
+  tab.click(css(".big:not(.go)"))
+  shout_at(tab, shouts)
+  hand_over_at(tab, time)
+}
+
+test "the coach's shouts make themselves as the clock reaches them, and the player's don't count" {
+  tab = open_game_after_tidy_stop()
+  start_and_hand_over(tab, ["−0.16", "0.10"], "0.50")
+  expect tab.texts(css(".go[aria-disabled=true]")) == ["The coach has it"]
+  expect tab.is_disabled("Coach, finish it") and shouts_on_chart(tab) == 2
+  wait_until(tab, "0.51")
+  expect shout_times(tab) == [-16, 10, 51]
+
+  wait_until(tab, "1.00")
+  tab.press("space")
+  tab.press("enter")
+  tab.click(css(".scene"))
+  tab.press("c")
+  wait_until(tab, "1.12")
+  expect who_is(tab, "poised") == ["Emil", "Farah", "Gus", "Hana"] and shouts_on_chart(tab) == 3
+  wait_until(tab, "1.60")
+  expect tab.is_visible("The coach has it") and shout_times(tab) == [-16, 10, 51, 113, 147]
+  finish(tab, [])
+  expect final_time(tab) == "1.86" and totals(tab) == ["0.14", "0.12", "0.00"]
+  expect tab.is_visible("Replay")
+}
+
+test "the coach's shouts come at their exact times, at ten frames a second" {
+  tab = open_game_after_tidy_stop()
+  tab.type("Slow motion", "3× slower")
+  tab.set_frame_rate(40)
+  tab.click("Run it again")
+  shout_at(tab, ["−0.16", "0.10"], frame: 25ms)
+  hand_over_at(tab, "0.50", frame: 25ms)
+  tab.set_frame_rate(10)
+  wait(3300ms)
+  expect "1.55" < clock(tab) < "1.65" and shout_times(tab) == [-16, 10, 51, 113, 147]
+  finish(tab, [])
+  expect final_time(tab) == "1.86" and totals(tab) == ["0.14", "0.12", "0.00"]
+}
+
+test "the coach goes on from the hundredth after the one that the clock shows" {
+  (time, shouts, total) = each(("0.36", [37, 99, 133], "1.72"), ("0.37", [38, 100, 134], "1.73"))
+  tab = open_game_after_tidy_stop()
+  start_and_hand_over(tab, ["−0.16", "0.10"], time)
+  wait_until(tab, "1.50")
+  expect shout_times(tab)[2..] == shouts
+  finish(tab, [])
+  expect final_time(tab) == total
+}
+
+test "a stop that's handed over reveals a new crew for good, and wins nothing" {
+  tab = open_game()
+  start_and_hand_over(tab, [], "−0.40")
+  wait_until(tab, "1.71")
+  expect tab.count(css(".notebook, .delay")) == 0
+  finish(tab, [])
+  expect final_time(tab) == "1.72" and tab.count(css(".notebook li")) == 12
+  expect tab.texts(css(".best"))[0] == "new" and tab.count(css(".toast, .is-won")) == 0
+
+  tab.reload()
+  tab.click("Bring the car in")
+  expect tab.count(css(".timing-ring")) == 4 and tab.count(css(".delay")) == 12
+  finish(tab, tidy_stop)
+  expect tab.is_visible("★ A stop with no fumbles. ★ Under two seconds.")
+}
+
+test "it doesn't better the player's own best time, either" {
+  tab = open_game_after_spot_on_stop()
+  start_and_hand_over(tab, [], "−0.40")
+  finish(tab, [])
+  expect final_time(tab) == "1.84" and tab.texts(css(".crews .team-scratch .best")) == ["2.14"]
+  expect tab.count(css(".goals li.is-won")) == 1 and tab.count(css(".toast")) == 0
+}
+
+test "the coach can finish with a shout at 10.00" {
+  set_time_limit(120s)
+  tab = open_game_after_tidy_stop()
+  start_and_hand_over(tab, ["−0.16"], "8.76")
+  wait_until(tab, "10.20")
+  expect shout_times(tab) == [-16, 877, 904, 966, 1000]
+  finish(tab, [])
+  expect final_time(tab) == "10.39"
+}
+
+test "a stop that's handed over a hundredth later is given up, and reveals nothing" {
+  set_time_limit(120s)
+  tab = if each(true, false) { open_game_after_tidy_stop() } else { open_game() }
+  before = tab.stored(:local, "two-second-stop.logbook")
+  start_and_hand_over(tab, ["−0.16"], "8.77")
+  wait(10s)
+  expect clock(tab) == "10.00" and tab.is_visible("The car is still in the box")
+  expect tab.stored(:local, "two-second-stop.logbook") == before
+}
+
+test "R takes a stop back from the coach, and C does nothing once everyone has been called" {
+  tab = open_game_after_tidy_stop()
+  start_and_hand_over(tab, ["−0.16", "0.10"], "0.50")
+  wait_until(tab, "0.80")
+  tab.press("r")
+  expect clock(tab) == "−0.60" and tab.texts(css(".go[aria-disabled=false]")) == ["Go!"]
+  wait_until(tab, "0.60")
+  expect shouts_on_chart(tab) == 0
+
+  tab.press("r")
+  shout_at(tab, tidy_stop)
+  hand_over_at(tab, "1.40")
+  expect tab.is_visible("That's everyone") and tab.is_disabled("Coach, finish it")
+  finish(tab, [])
+  expect final_time(tab) == "1.72" and tab.is_visible("That's as quick as the coach.")
+}
+
+test "C does nothing between stops, and Ctrl+C is the browser's" {
+  tab = open_game()
+  tab.press("c")
+  tab.click("Bring the car in")
+  tab.press("ctrl+c")
+  expect tab.is_visible("Go!")
+  tab.press("c")
+  tab.click(css(".crews .team-hare"))
+  tab.click("Bring the car in")
+  expect tab.is_visible("Go!")
+}
+
+test "a practice can be handed over once its kept shouts have been made" {
+  tab = open_game_after_spot_on_stop()
+  before = tab.stored(:local, "two-second-stop.logbook")
+  tab.click("Practice from shout 3")
+  hand_over_at(tab, "0.05")
+  expect tab.is_visible("Wait for shout 2") and tab.is_disabled("Coach, finish it")
+  wait_until(tab, "0.15")
+  expect tab.is_visible("Go!") and not tab.is_disabled("Coach, finish it")
+  tab.press("c")
+  wait_until(tab, "1.50")
+  expect shout_times(tab) == [-22, 11, 24, 40, 45, 96, 125, 142]
+  finish(tab, [])
+  expect final_time(tab) == "1.84" and comparison(tab) == ["1.84 matched", "2.14 beaten by 0.30"]
+  expect tab.stored(:local, "two-second-stop.logbook") == before
+
+  tab.click("Practice again")
+  wait_until(tab, "1.00")
+  expect shout_times(tab) == [-22, 11] and tab.is_visible("Go!")
 }

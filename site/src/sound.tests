@@ -51,3 +51,14 @@ test "in a practice, a kept shout sounds once, and a press that isn't a shout is
   tab.click("Go!")
   expect voices() == before + 2
 }
+
+test "each of the coach's shouts sounds once, and Space is then silent" {
+  tab = open_tab("/")
+  tab.set_frame_rate(20)
+  tab.click("Bring the car in")
+  tab.press("c")
+  tab.press("space")
+  expect voices() == 0
+  wait_until(tab, "1.70")
+  expect voices() == 5
+}
