@@ -43,6 +43,7 @@
 .is-under .final-time, .is-under h2 { color: var(--clear) }
 .advice { color: var(--faint); font-size: 0.9rem; line-height: 1.35 }
 
+.verdict + .advice { padding-top: 6px }
 .verdict:has(.comparison) { flex-wrap: wrap; row-gap: 6px }
 .comparison { display: flex; flex: 1; flex-wrap: wrap; gap: 4px 24px; margin: 0 }
 .comparison dt, .comparison dd { margin: 0; color: var(--faint); font-size: 0.85rem; white-space: nowrap }

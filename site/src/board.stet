@@ -28,6 +28,8 @@ pub view Board() {
     </div>
     if game.practice is not none {
       <p class="no-prize">"A practice wins nothing. Best times and stars come from whole stops."</p>
+    } else if game.is_handed_over {
+      <p class="no-prize">"Best times and stars come only from stops that you call to the end."</p>
     }
     if game.phase == :ready {
       <Briefing/>
@@ -92,7 +94,12 @@ view Review(debrief: Debrief) {
     }
     <Waits stop={game.shown} debrief={debrief}/>
     if game.scorecard is some(card) {
-      <ShoutList stop={game.shown} card={card} kept={game.shown_kept}/>
+      <ShoutList
+        stop={game.shown}
+        card={card}
+        kept={game.shown_kept}
+        first_coached={game.shown_first_coached}
+      />
     }
   </tabs.Panel>
 }
@@ -102,7 +109,11 @@ view Verdict(debrief: Debrief) {
     <p class="final-time">{seconds(debrief.time)}</p>
     <div>
       <h2>{commentary.headline(debrief.time)}</h2>
-      <p class="advice">{commentary.advice(game.own_stop, debrief, game.coach_time)}</p>
+      if game.first_coached is some(number) {
+        <p class="advice">{commentary.handover(number)}</p>
+      } else {
+        <p class="advice">{commentary.advice(game.own_stop, debrief, game.coach_time)}</p>
+      }
     </div>
   </div>
 }
@@ -115,6 +126,7 @@ view Comparison(time: Int, practice: Practice) {
       <Yardstick label="The stop it came from" mark={practice.source_time} time={time}/>
     </dl>
   </div>
+  if game.first_coached is some(number) { <p class="advice">{commentary.handover(number)}</p> }
 }
 
 view Yardstick(label: Str, mark: Int, time: Int) {

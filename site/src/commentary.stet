@@ -38,6 +38,9 @@ pub fn advice(stop: Stop, debrief: Debrief, coach_time: Int) -> Text {
   "{tip} The coach takes {seconds(coach_time)}."
 }
 
+// This stands in for the tip, in a stop that was handed over.
+pub fn handover(first_shout: Int) -> Text { "Shout {first_shout} was the coach's first." }
+
 // How a practice did against one of the times that it's set beside.
 pub fn margin(time: Int, mark: Int) -> Text {
   if time == mark {

@@ -58,6 +58,8 @@ pub live own_review = if @phase == :reviewing { debrief_of(@own_stop) } else { n
 pub live review = if @caller == :coach { debrief_of(@coach) } else { @own_review }
 pub live scorecard = if @phase == :reviewing { scorecard_of(@shown) } else { none }
 pub live shown_kept = if @caller == :coach { 0 } else { @practice?.kept.size else 0 }
+pub live first_coached = @run.handover?.first_shout()
+pub live shown_first_coached = if @caller == :coach { none } else { @first_coached }
 pub live is_all_called = @own_stop.leaving_time() is not none
 pub live is_replaying = replay.running
 

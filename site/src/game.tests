@@ -284,6 +284,9 @@ test "a stop that's handed over reveals a new crew for good, and wins nothing" {
   expect tab.count(css(".notebook, .delay")) == 0
   finish(tab, [])
   expect final_time(tab) == "1.72" and tab.count(css(".notebook li")) == 12
+  expect marked(tab, "coached") == ["1", "2", "3", "4", "5"]
+  expect tab.texts(css(".advice")) == ["Shout 1 was the coach's first."]
+  expect tab.is_visible("Best times and stars come only from stops that you call to the end.")
   expect tab.texts(css(".best"))[0] == "new" and tab.count(css(".toast, .is-won")) == 0
 
   tab.reload()
@@ -336,6 +339,7 @@ test "R takes a stop back from the coach, and C does nothing once everyone has b
   expect tab.is_visible("That's everyone") and tab.is_disabled("Coach, finish it")
   finish(tab, [])
   expect final_time(tab) == "1.72" and tab.is_visible("That's as quick as the coach.")
+  expect tab.count(css(".coached, .no-prize")) == 0
 }
 
 test "C does nothing between stops, and Ctrl+C is the browser's" {
@@ -363,9 +367,50 @@ test "a practice can be handed over once its kept shouts have been made" {
   expect shout_times(tab) == [-22, 11, 24, 40, 45, 96, 125, 142]
   finish(tab, [])
   expect final_time(tab) == "1.84" and comparison(tab) == ["1.84 matched", "2.14 beaten by 0.30"]
+  expect marked(tab, "kept") == ["1", "2"]
+  expect marked(tab, "coached") == ["3", "4", "5", "6", "7", "8"]
+  expect tab.texts(css(".advice")) == ["Shout 3 was the coach's first."]
   expect tab.stored(:local, "two-second-stop.logbook") == before
 
   tab.click("Practice again")
   wait_until(tab, "1.00")
   expect shout_times(tab) == [-22, 11] and tab.is_visible("Go!")
+}
+
+test "the review marks the coach's shouts, and is otherwise that of the same shouts made by hand" {
+  tab = open_game_after_tidy_stop()
+  start_and_hand_over(tab, ["−0.16", "0.10"], "0.50")
+  finish(tab, [])
+  expect shouts_column(tab, :verdict)
+    == ["spot on", "spot on", "0.14 late Coach Costliest", "spot on Coach", "spot on Coach"]
+  expect shouts_column(tab, :cost) == ["0.00", "0.00", "0.14", "0.00", "0.00"]
+  expect tab.texts(css(".verdict h2, .advice"))
+    == ["Under two seconds!", "Shout 3 was the coach's first."]
+
+  figures = css(".totals, .waits li, .lesson, .shouts td:nth-child(n + 3)")
+  handed_over = tab.texts(figures)
+  tab.click("The coach's stop")
+  expect marked(tab, "coached").is_empty() and tab.is_visible("Shout 3 was the coach's first.")
+  run_stop(tab, ["−0.16", "0.10", "0.51", "1.13", "1.47"])
+  expect tab.texts(figures) == handed_over and marked(tab, "coached").is_empty()
+}
+
+test "a fumble stands when the coach takes over, and the coach's shouts can be kept" {
+  tab = open_game_after_tidy_stop()
+  tab.click("Run it again")
+  shout_at(tab, ["−0.16", "0.09"])
+  wait_until(tab, "0.20")
+  tab.click("Coach, finish it")
+  wait_until(tab, "2.28")
+  expect shout_times(tab) == [-16, 9, 36, 98, 160, 190] and tab.count(css(".attempt .fumble")) == 1
+  finish(tab, [])
+  expect final_time(tab) == "2.29" and totals(tab) == ["0.00", "0.39", "0.30"]
+  expect shouts_column(tab, :cost)[1] == "0.57"
+
+  tab.click("Practice from shout 4")
+  expect clock(tab) == "0.06"
+  wait_until(tab, "1.00")
+  expect shout_times(tab) == [-16, 9, 36] and tab.is_visible("Go!")
+  finish(tab, ["1.00", "1.62", "1.92"])
+  expect marked(tab, "kept") == ["1", "2", "3"] and tab.count(css(".coached, .advice")) == 0
 }

@@ -18,13 +18,13 @@
 .shouts :global(th) { background: var(--panel) }
 .shouts :global(:is(th, td):first-child) { text-align: center }
 
-.kept, .costliest { font-size: 0.75rem; text-transform: uppercase }
-.kept { color: var(--practice) }
+.kept, .coached, .costliest { font-size: 0.75rem; text-transform: uppercase }
+.kept, .coached { color: var(--practice) }
 .costliest { color: var(--signal) }
 
 @media (max-width: 380px) {
   .shouts :global(:is(th, td)) { padding-inline: 3px; font-size: 0.8rem }
   .shouts :global(:is(th, td):first-child) { padding-left: 0 }
   .shouts button { padding-inline: 6px }
-  .kept, .costliest { font-size: 0.7rem }
+  .kept, .coached, .costliest { font-size: 0.7rem }
 }

@@ -20,8 +20,9 @@ fn line_for(scored: Scored) -> Line {
   }
 }
 
-// `kept` is how many of them a practice took from an earlier stop.
-pub view ShoutList(stop: Stop, card: Scorecard, kept: Int) {
+// `kept` is how many of them a practice took from an earlier stop, and `first_coached` is the
+// number of the coach's first, if the stop was handed over.
+pub view ShoutList(stop: Stop, card: Scorecard, kept: Int, first_coached: Int?) {
   live columns = [
     data_table.column("number", "Shout", sortable: false),
     data_table.column("verdict", "Verdict", sortable: false),
@@ -43,6 +44,10 @@ pub view ShoutList(stop: Stop, card: Scorecard, kept: Int) {
           if line.number <= kept {
             " "
             <b class="kept">"Kept"</b>
+          }
+          if first_coached is some(first) and line.number >= first {
+            " "
+            <b class="coached">"Coach"</b>
           }
           if @costliest?.shout.number == some(line.number) {
             " "
