@@ -99,6 +99,7 @@ h1 em { color: var(--signal) }
 /* News of the stop before would cover the words that say which practice this is. */
 main:has(.is-practice.is-live) .toasts { display: none }
 
+/* game.stet has this width too. */
 @media (max-width: 900px) {
   main { padding-inline: 12px }
   .floor { grid-template-columns: minmax(0, 1fr) }

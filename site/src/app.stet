@@ -12,7 +12,7 @@ with Speaker = BrowserSpeaker {}
 
 view Page() {
   <main class="dark team-{game.team.name}" on.keydown={press_key(event)}>
-    <header class="masthead">
+    <header id="masthead" class="masthead">
       <h1>"The " <em>"Two-Second"</em> " Stop"</h1>
       <CrewPicker/>
     </header>

@@ -1,7 +1,7 @@
 import test_tabs { BrowserTab, css, wait }
 import ./playing {
-  clock, numbers, open_game, open_game_after_spot_on_stop, run_stop, shout_at, tidy_stop,
-  wait_until, who_is,
+  better_ending, clock, finish, numbers, open_game, open_game_after_spot_on_stop,
+  open_game_with_metronome_timed, run_stop, shout_at, tidy_stop, wait_until, who_is,
 }
 
 with test_tabs
@@ -259,6 +259,64 @@ test "the replay starts with the box in view on a phone on its side" {
 
   wait(3s)
   expect tab.is_visible("Replay") and is_in_view(tab, ".pit", 331)
+}
+
+fn expect_end_in_view(tab: BrowserTab, window_height: Int) {
+  for selector in [".board > [role=status]", ".pit", "#start"] {
+    expect is_in_view(tab, selector, window_height)
+  }
+
+  expect not tab.overflows_horizontally(css(".controls"))
+}
+
+test "on a laptop, a practice from far down the page ends with its result in view, as does a stop" {
+  set_time_limit(180s)
+  (width, height) = each((1536, 730), (1366, 650))
+  tab = open_game_after_spot_on_stop()
+  tab.resize(width, height)
+  tab.scroll_by(css("main"), 0.0, 5000.0)
+  tab.click("Practice from shout 3")
+  finish(tab, better_ending)
+  expect tab.texts(css(".final-time, .comparison b")) == ["1.90", "1.84", "2.14"]
+  expect_end_in_view(tab, height)
+
+  tab.click("Whole stop")
+  tab.press("c")
+  tab.set_frame_rate(10)
+  tab.scroll_by(css("main"), 0.0, 5000.0)
+  finish(tab, [])
+  expect tab.texts(css(".final-time")) == ["1.84"]
+  expect_end_in_view(tab, height)
+}
+
+// A practice's review has the most controls, and the tallest result if it was handed over.
+test "so does a practice in the smallest windows that have the board beside the box" {
+  set_time_limit(180s)
+  (width, height) = each((901, 340), (901, 621), (1024, 500))
+  tab = open_game_after_spot_on_stop()
+  tab.resize(width, height)
+  tab.type("Slow motion", "3× slower")
+  tab.set_frame_rate(10)
+  tab.press_in("Practice from shout 5", "enter")
+  wait(1100ms)
+  tab.press("c")
+  tab.scroll_by(css("main"), 0.0, 5000.0)
+  finish(tab, [])
+  expect_end_in_view(tab, height)
+  expect tab.bounding_box("Moment of the stop").width >= 60.0
+}
+
+test "and so does a stop that's given up" {
+  set_time_limit(180s)
+  tab = open_game_with_metronome_timed()
+  tab.resize(1280, 560)
+  tab.type("Slow motion", "3× slower")
+  tab.set_frame_rate(10)
+  tab.click("Bring the car in")
+  tab.scroll_by(css("main"), 0.0, 5000.0)
+  wait(33s)
+  expect tab.is_visible("The car is still in the box")
+  expect_end_in_view(tab, 560)
 }
 
 test "a hidden tab holds the stop where it was" {

@@ -39,4 +39,6 @@
   .controls { flex-wrap: nowrap; gap: 8px }
   .side { padding-inline: 10px }
   .big { min-width: 0 }
+  .replay { gap: 8px; min-width: 0 }
+  .replay ~ .big { flex: 1 0 auto; padding-inline: 10px; font-size: 1.1rem }
 }

@@ -28,6 +28,9 @@ const driving_off_slowdown = 3.0
 // For this long after a stop starts, a press may just be the second half of a double click.
 const double_click_time = 500ms
 
+// style.css puts the board under the box in these windows, and beside it in the rest.
+const one_column = "(max-width: 900px)"
+
 pub var team = Team.metronome
 pub var phase = Phase.ready
 var run = Run(Team.metronome.crew())
@@ -100,6 +103,7 @@ pub action start(wanted: Practice?) {
   await run_clock(settings.pace.slowdown)
   if not @is_all_called {
     @phase = :stalled
+    show_box()
     return
   }
 
@@ -113,10 +117,15 @@ pub action start(wanted: Practice?) {
 }
 
 // The big button is scrolled to as it takes the focus, which can push the box out of the window.
+// Beside the board the box stays in view however far down the page is, but a result is at the top.
 action show_box() {
   restart if running
 
   await next_draw()
+  if @phase != :calling and not Window.matches_media(one_column) {
+    Window.scroll_into_view("masthead")
+  }
+
   Window.scroll_into_view("controls")
   Window.scroll_into_view("pit")
 }

@@ -1,7 +1,7 @@
 // Practices and handovers, played on the page.
 import test_tabs { BrowserTab, css, wait }
 import ./playing {
-  clock, finish, marked, open_game, open_game_after_spot_on_stop, run_stop, shout_at, shouts_column,
+  better_ending, clock, finish, marked, open_game, open_game_after_spot_on_stop, run_stop, shout_at, shouts_column,
   tidy_stop, wait_until, who_is,
 }
 
@@ -21,9 +21,6 @@ fn shout_times(tab: BrowserTab) -> List<Int> {
 
   Set.of(starts).keys().sorted()
 }
-
-// From shout 3 of the spot-on stop, these take 1.90.
-const better_ending: List<Text> = ["0.25", "0.46", "1.02", "1.31", "1.48"]
 
 fn open_game_after_practice() -> BrowserTab {
   tab = open_game_after_spot_on_stop()

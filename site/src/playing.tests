@@ -88,7 +88,10 @@ pub const tidy_stop: List<Text> = ["−0.16", "0.10", "0.37", "0.99", "1.33"]
 // With Scratch, each of these is spot on, and yet the car leaves at 2.14.
 const spot_on_stop: List<Text> = ["−0.22", "0.11", "0.45", "1.17", "1.63"]
 
-// A game in which that stop has just been called.
+// From shout 3 of the spot-on stop, these take 1.90.
+pub const better_ending: List<Text> = ["0.25", "0.46", "1.02", "1.31", "1.48"]
+
+// A game in which the spot-on stop has just been called.
 pub fn open_game_after_spot_on_stop() -> BrowserTab {
   tab = open_game()
   tab.click(css(".crews .team-scratch"))
