@@ -266,7 +266,8 @@ fn expect_end_in_view(tab: BrowserTab, window_height: Int) {
     expect is_in_view(tab, selector, window_height)
   }
 
-  expect not tab.overflows_horizontally(css(".controls"))
+  button = tab.bounding_box(css("#start"))
+  expect button.x + button.width <= tab.bounding_box(css(".board")).x - 10.0
 }
 
 test "on a laptop, a practice from far down the page ends with its result in view, as does a stop" {

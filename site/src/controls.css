@@ -36,7 +36,7 @@
 /* Beside the board the box stays put as the page scrolls, so in a short window a second row of
    controls would be out of reach. */
 @media (min-width: 901px) and (max-height: 620px) {
-  .controls { flex-wrap: nowrap; gap: 8px }
+  .controls { flex-wrap: nowrap; gap: 8px; min-width: 0 }
   .side { padding-inline: 10px }
   .big { min-width: 0 }
   .replay { gap: 8px; min-width: 0 }
