@@ -1,8 +1,8 @@
 // Practices and handovers, played on the page.
 import test_tabs { BrowserTab, css, wait }
 import ./playing {
-  better_ending, clock, finish, marked, open_game, open_game_after_spot_on_stop, run_stop, shout_at, shouts_column,
-  tidy_stop, wait_until, who_is,
+  better_ending, clock, finish, marked, open_game, open_game_after_spot_on_stop, run_stop, shout_at,
+  shouts_column, tidy_stop, wait_until, who_is,
 }
 
 with test_tabs

@@ -100,5 +100,12 @@ pub fn Logbook.add(edit self, team: Team, outcome: Outcome) {
 
 // A stop that the coach finished reveals the crew's delays, and that's all.
 pub fn Logbook.add_coached(edit self, team: Team) {
+  claim @record(team).knows_crew()
+  claim @record(team) == Record { ..(old self).record(team), was_coached: true }
+  claim every other: Team { other == team or @record(other) == (old self).record(other) }
+  claim every name: Text {
+    name == team.name or @records.get(name) == (old @records).get(name)
+  }
+
   @records.get_or_insert(team.name, Record {}).was_coached = true
 }

@@ -1,7 +1,7 @@
 // Judges the shouts of a stop, and says how much of each wait was the caller's doing.
 import ./chain { Link, idle_time }
 import ./crew { Crew }
-import ./stop { Attempt, Stop, Time, first_moment, last_moment }
+import ./stop { Attempt, Stop, Time, first_moment, last_moment, would_hear }
 import ./tasks { Task, all_tasks, is_just_ahead }
 
 // A shout that somebody heard. `earliest` is the first moment at which it would have reached all of
@@ -252,7 +252,7 @@ pub fn coach_stop(crew: Crew) -> Stop {
 }
 
 // Whoever had been called stays as they were. The rest are called from a time on, and don't fumble.
-spec fn goes_on_cleanly(before: Stop, after: Stop, from: Int) -> Bool {
+pub spec fn goes_on_cleanly(before: Stop, after: Stop, from: Int) -> Bool {
   after.crew == before.crew and every task: Task {
     if before.attempts.has(task) {
       after.attempts.get(task) == before.attempts.get(task)
@@ -282,8 +282,21 @@ fn shout_if_safe(edit stop: Stop, now: Time) {
   if would_coach_shout(stop, now) { stop.shout(now) }
 }
 
+// Whether the car has stopped, and all the work just ahead of a task is done.
+spec fn is_free_at(stop: Stop, task: Task, time: Int) -> Bool {
+  time >= 0 and every ahead: Task {
+    if is_just_ahead(ahead, task) { stop.attempts.get(ahead) is some(work) and work.done <= time }
+  }
+}
+
 // The coach's rule: somebody is poised, and nobody who's poised would fumble.
 pub fn would_coach_shout(stop: Stop, now: Time) -> Bool {
+  claim result
+    == ((any task: Task { would_hear(stop, task, now) }) and every task: Task {
+      not would_hear(stop, task, now)
+        or is_free_at(stop, task, now + stop.crew.at(task.post()).delay)
+    })
+
   poised = stop.poised(now)
   not poised.is_empty() and poised.all(task => not stop.attempt_if_called(task, now).is_fumble())
 }
