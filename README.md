@@ -85,23 +85,26 @@ These are proved, for any crew and any shouts:
 - **The shouts' numbers** (spacing.stet). Their places stay in order and a fixed gap apart, and within the chart if there's room for them all. If none was crowded, none is moved. That the gap is wide enough, that there's room, and drawing them there are only tested.
 - **The coach** (shouts.stet). The coach's stop is with the crew that it's given, and nobody in it fumbles. Taking over, the coach changes nothing for those who've been called, and makes nobody else fumble. That the coach finishes is only tested.
 - **Pars and costs** (costs.stet). Every shout that somebody heard has both. A par is the quickest of the stop's time and the finished takeovers from that shout on, and a cost is the step to the next par. No cost is negative, and a stop's costs add up to its time less its first shout's par. The costliest is the earliest of those that cost most, and there's none if all cost nothing. Playing out each takeover, and so the time that it takes, is only tested.
-- **Practice** (practice.stet). It takes the earlier shouts' times, the par and the time from the stop that it came from. Those shouts are made first, at their exact times and once the clock has reached them, however far it jumps. The player's shouts are refused until then, and never afterward. In a practice or not, the stop is just what comes of making its shouts in order, so a practice turns out as the same shouts would if you'd called them all. When the clock starts, and that the page passes in the clock and the right stop, are only tested.
-- **The logbook** (logbook.stet). A practice can't be logged, so it never changes a best time or a star. Only a finished stop can be, with its own time, and it's clean only if nobody fumbled, on the chain or off it. Logging it never worsens that crew's best time or takes a star away, gives just the stars that it earned, and leaves every other crew's record alone. Which stop and crew the page passes in, whether it says that the rings were on, and saving the result are only tested.
+- **Practice** (practice.stet). It takes the earlier shouts' times, the par and the time from the stop that it came from. Those shouts are made first, at their exact times and once the clock has reached them, however far it jumps. The player's shouts are refused until then, and afterward only if the stop has been handed over. In a practice or not, the stop is just what comes of making its shouts in order, so a practice turns out as the same shouts would if you'd called them all. When the clock starts, and that the page passes in the clock and the right stop, are only tested.
+- **Handing over** (practice.stet, shouts.stet). A stop is handed over just when no kept shout is still to come, somebody hasn't been called, and the coach doesn't have it already. From the next hundredth, up to the clock or 10.00, the coach shouts at just those hundredths when somebody is poised and nobody who's poised would fumble. So how the clock jumps, and so the pace, makes no difference, and the stop turns out as the same shouts would if you'd made them. No shout that's been made is changed, the coach makes nobody fumble, and the player's shouts are refused. That the page passes in the clock, and which shouts it marks as the coach's, are only tested.
+- **The logbook** (logbook.stet). A practice or a stop that was handed over can't be logged, so it never changes a best time or a star. Only a finished stop can be, with its own time, and it's clean only if nobody fumbled, on the chain or off it. Logging it never worsens that crew's best time or takes a star away, gives just the stars that it earned, and leaves every other crew's record alone. Noting that the coach finished a stop makes that crew known, and changes nothing else. That the page notes it only once the car has left, which stop and crew it passes in, whether it says that the rings were on, and saving the result are only tested.
 
 No proof covers the page's state or its views. These are only tested:
 
 - The finishing time agrees with a separate model that steps a hundredth at a time, on generated crews and shouts.
 - Each wait's causes, the fumble or shout that's blamed and the branch agree with a plain model of the tracing rule, on generated crews and shouts. The tip fits the totals in those stops too.
 - The pars, the costs, and when and to whom the coach would have shouted agree with a plain model, on generated crews and shouts.
-- The coach finishes and never shouts late, on generated crews, and gets under two seconds with each of the five. A search of every way to shout finds nothing faster with any of them.
+- The coach's shouts after a handover agree with a plain model, and with the coach who sets the pars, on generated crews, shouts and jumps of the clock.
+- In a stop of the coach's own, the coach finishes and never shouts late, on generated crews, and gets under two seconds with each of the five. A search of every way to shout finds nothing faster with any of them.
 - The five crews' delays stay as they are, and a logbook in today's format can be read.
 - The sentences about each wait, including, on generated crews, whom a hold-up is put down to.
-- The three paces, the 10 s limit, the half second in which a press isn't a shout, and when the rings and the delays show.
-- After every event of every page test, the stop in the box is the chosen crew's, only a finished stop is reviewed or replayed, only an unfinished one is given up, at 10.00, and no practice outlasts a change of crew. These are the five `tested claim`s in game.stet.
-- A stop or a practice starts with the whole box and its button in view, in thirteen sizes of window, including phones on their sides. A long list of shouts fits a phone that's 320 pixels wide.
+- The three paces, the 10 s limit, the half second in which a press doesn't shout or hand over, and when the rings and the delays show.
+- After every event of every page test, the stop in the box is the chosen crew's, only a finished stop is reviewed or replayed, only an unfinished one is given up, at 10.00, and no practice or handover outlasts a change of crew. These are the five `tested claim`s in game.stet.
+- A stop or a practice starts with the whole box and its button in view, in thirteen sizes of window, including phones on their sides. In each, the coach's button fits, and no button moves as the turn passes from the kept shouts to you and on to the coach. A long list of shouts fits a phone that's 320 pixels wide.
+- A practice ends with its result, the box and its button in view, in five sizes of window that have the board beside the box. So does a whole stop in two of them, and a stop that's given up in a sixth.
 - All that's drawn and pressed. Page tests play whole stops, and compare the clock, the car, its tires, the chart's bars, the totals and the words with answers that were worked out by hand.
 
-These are checked at run time: the page panics if a shout comes from outside −0.60 to 10.00, if a replayed stop or the coach's has no end, if a sentence asks what a task waited for and that task isn't in the stop, if time was traced and its trail has no fumble or late shout to blame, if the coach has no shout in place of the costliest, or if a practice is asked for from the first shout or one that isn't there.
+These are checked at run time: the page panics if a shout or a handover comes from outside −0.60 to 10.00, if a replayed stop or the coach's has no end, if a sentence asks what a task waited for and that task isn't in the stop, if time was traced and its trail has no fumble or late shout to blame, if the coach has no shout in place of the costliest, or if a practice is asked for from the first shout or one that isn't there.
 
 The moments at which sounds come are tested, and so is the switch that silences them, but nobody has listened to them. The game is played by eye, so a screen reader gets the results but not enough to time a shout.
 
