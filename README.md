@@ -72,24 +72,25 @@ A cost isn't one of the chart's totals. The totals split up all the time beyond 
 
 ## The rules that it keeps
 
-These are proved, for any crew and any shouts:
+The rules below are proved, for any crew and any shouts. **No proof covers the page itself.** So for every rule, it's only tested that the page passes in the right crew, stop, clock and key presses, and that it draws, words and saves the answer correctly.
 
-- **The order of work** (tasks.stet, stop.stet). No task starts, let alone completes, before the tasks that it depends on are done. A wheel is loosened, swapped and tightened in that order, and both of its jacks are up all the while.
-- **Leaving** (stop.stet, choreography.stet). The car leaves just as the last jack comes down. By then exactly four wheels are tight, and all twenty tasks are done. Its place in the picture stays on the marks from when it stops until then. Drawing it at that place is only tested.
-- **Delays** (stop.stet). Each mechanic arrives exactly their own delay after the shout, and no shout changes the crew. They start at once unless they're early, in which case they pay for a fumble. Which mechanic has which task, and which crew the page puts in the box, are only tested.
-- **Who hears a shout** (stop.stet, stages.stet). It calls just those who haven't been called for that task and whose work ahead has all started, and changes nothing for anyone else. During a stop, those are the tasks whose stage is "poised". Making their mechanics glow is only tested, and so is who's poised in a replay.
-- **No dead ends** (stop.stet). Once all who were called have started, either the car has a time to leave or someone is poised. That this happens within the 10 s isn't promised, and that the page passes on each shout is only tested.
-- **The chain** (chain.stet, debrief.stet). Every finished stop has one, and working it out never panics. It's unbroken from the car stopping to the car leaving, and each link is a task that the next was last waiting for.
-- **The losses** (shouts.stet, debrief.stet). Every shout that somebody heard is listed once, in order, with the earliest moment at which all who heard it could have been called without a fumble. If it was too early, that's the first such moment which also spares everyone else who'd be poised by then. That an earlier shout would reach nobody new is only tested. Before any tracing, a fumble on the chain counts as 0.30 s of fumble and as nothing else. Any other wait is a late shout for just as much as that shout could have come sooner, and a hold-up for the rest. With tracing too, no loss is negative, each total is the sum of its own kind, and with the 1.60 s of work they add up to the time on the clock. Cutting them into the chart's bars is only tested.
-- **Tracing** (trace.stet, debrief.stet). It only moves time out of a wait's hold-up, into Fumbles or Late shouts. No loss is counted twice: Fumbles is at most 0.30 for each fumble in the stop, and Late shouts is at most the lateness of all its late shouts together. Those claims would allow tracing too little, so how much is traced, who's blamed and where the branch runs are only tested.
-- **The shouts' numbers** (spacing.stet). Their places stay in order and a fixed gap apart, and within the chart if there's room for them all. If none was crowded, none is moved. That the gap is wide enough, that there's room, and drawing them there are only tested.
-- **The coach** (shouts.stet). The coach's stop is with the crew that it's given, and nobody in it fumbles. Taking over, the coach changes nothing for those who've been called, and makes nobody else fumble. That the coach finishes is only tested.
-- **Pars and costs** (costs.stet). Every shout that somebody heard has both. A par is the quickest of the stop's time and the finished takeovers from that shout on, and a cost is the step to the next par. No cost is negative, and a stop's costs add up to its time less its first shout's par. The costliest is the earliest of those that cost most, and there's none if all cost nothing. Playing out each takeover, and so the time that it takes, is only tested.
-- **Practice** (practice.stet). It takes the earlier shouts' times, the par and the time from the stop that it came from. Those shouts are made first, at their exact times and once the clock has reached them, however far it jumps. The player's shouts are refused until then, and afterward only if the stop has been handed over. In a practice or not, the stop is just what comes of making its shouts in order, so a practice turns out as the same shouts would if you'd called them all. When the clock starts, and that the page passes in the clock and the right stop, are only tested.
-- **Handing over** (practice.stet, shouts.stet). A stop is handed over just when no kept shout is still to come, somebody hasn't been called, and the coach doesn't have it already. From the next hundredth, up to the clock or 10.00, the coach shouts at just those hundredths when somebody is poised and nobody who's poised would fumble. So how the clock jumps, and so the pace, makes no difference, and the stop turns out as the same shouts would if you'd made them. No shout that's been made is changed, the coach makes nobody fumble, and the player's shouts are refused. That the page passes in the clock, and which shouts it marks as the coach's, are only tested.
-- **The logbook** (logbook.stet). A practice or a stop that was handed over can't be logged, so it never changes a best time or a star. Only a finished stop can be, with its own time, and it's clean only if nobody fumbled, on the chain or off it. Logging it never worsens that crew's best time or takes a star away, gives just the stars that it earned, and leaves every other crew's record alone. Noting that the coach finished a stop makes that crew known, and changes nothing else. That the page notes it only once the car has left, which stop and crew it passes in, whether it says that the rings were on, and saving the result are only tested.
+- **The order of work** (tasks.stet, stop.stet). No task starts before the tasks that it depends on are done. A wheel is loosened, swapped and tightened in that order, and both of its jacks are up all the while.
+- **Leaving** (stop.stet, choreography.stet). The car stays on its marks until the last jack comes down, and then leaves. By then exactly four wheels are tight, and all twenty tasks are done.
+- **Delays** (stop.stet). Each mechanic arrives exactly their own delay after the shout, and no shout changes a delay. They start at once, unless they're early and fumble. Which mechanic has which task is only tested.
+- **Who hears a shout** (stop.stet, stages.stet). A shout calls everyone who's poised, and changes nothing for anyone else. Who was poised at each moment of a replay is only tested.
+- **No dead ends** (stop.stet). Once all who were called have started, either everyone has been called or someone is poised. The 10 s can still run out.
+- **The chain** (chain.stet, debrief.stet). Every finished stop has one, unbroken from the car stopping to the car leaving. Each link is the work that the next was last waiting for.
+- **Early and late shouts** (shouts.stet). Every shout that somebody heard is listed once, in order. It's judged against the first moment at which all who heard it could have been called without a fumble. If it was too early, that moment also spares anyone else who'd be poised by then. That a late shout would have reached nobody new at that moment is only tested.
+- **The totals** (shouts.stet, debrief.stet). Each wait on the chain is a fumble of 0.30, or else it's a late shout for as much as that shout could have come sooner, and a hold-up for the rest. After tracing, each total is the sum of its own kind of loss. No loss is negative, and with the 1.60 s of work they add up to the stop's time.
+- **Tracing** (trace.stet, debrief.stet). It only moves time out of a hold-up, into Fumbles or Late shouts. Fumbles never comes to more than 0.30 for each fumble in the stop, nor Late shouts to more than the lateness of all its shouts together. Within those limits, it's only tested that the right amount is traced, that no loss is counted twice, and that the right fumble or shout is blamed.
+- **The shouts' numbers** (spacing.stet). On the chart they stay in order and a fixed gap apart, and within its edges if there's room. If none is crowded, none is moved. That the gap is wide enough, and that there's room, are only tested.
+- **The coach** (shouts.stet). In the coach's own stop, nobody fumbles. In a takeover that sets a par, the coach changes nothing for those who've been called, and makes nobody else fumble. In both, it's only tested that the coach shouts as soon as it's safe, and finishes.
+- **Pars and costs** (costs.stet). Given each takeover's time, every shout's par and cost are as described above, and so is the choice of the costliest. No cost is negative, and the costs add up to the stop's time less its first shout's par. The takeovers' times are only tested.
+- **Practice** (practice.stet). It takes its kept shouts and its two times from the stop that it came from. Each kept shout is made at its exact time, however far the clock jumps. You can't shout until they've all been made, and then you can, until you hand over. It turns out as the same shouts would in a whole stop. Where its clock starts is only tested.
+- **Handing over** (practice.stet, shouts.stet). You can hand over once, after any kept shouts and before everyone has been called, and can't shout afterward. From the next hundredth until 10.00, the coach shouts just when somebody is poised and nobody who's poised would fumble, whatever the pace. The coach changes no shout that's been made, and makes nobody fumble. The stop turns out as the same shouts would from anyone, though the page lets only the coach shout at 10.00 itself (see REVIEWS.md).
+- **Best times and stars** (logbook.stet). Only a finished stop can win them, and never a practice or a stop that was handed over. A stop wins just the stars that it earned, and any fumble, on the chain or off it, rules out the first. It never worsens a best time, takes a star away or changes another crew's record. A stop that the coach finished reveals that crew, and changes nothing else. That the page knows whether the rings were on, and reveals a crew only once the car has left, is only tested.
 
-No proof covers the page's state or its views. These are only tested:
+These are only tested:
 
 - The finishing time agrees with a separate model that steps a hundredth at a time, on generated crews and shouts.
 - Each wait's causes, the fumble or shout that's blamed and the branch agree with a plain model of the tracing rule, on generated crews and shouts. The tip fits the totals in those stops too.
