@@ -37,3 +37,36 @@ I found no wrong time or chart in a finished stop. I didn't try sound, a screen 
 - **Is it enough to trace one straggler?** The README names this gap. With Hare & Hound at −0.30, 0.21, 0.45, 0.57, 1.60, 1.76, the page gives Held up 0.02 and Fumbles 0.59. Following others who were just as slow gives 0.08 and 0.53. In my model a tie changed the totals in 33 of 1,575 stops, by 0.06 at most.
 - **Should par be a time that can't be beaten?** The README names this too, and its 1.94 against a par of 2.01 does happen. So a shout that's shown as costing nothing may still not have been the best one.
 - **Should a damaged logbook be reported?** With one bad entry, as in `{"records":{"metronome":{"best":172,"best_clean":172},"hare":{"best":"x"}}}`, every crew shows as "new". The next finished stop starts a fresh logbook, and the old text is kept only under another key in the browser's storage. I could only cause this by editing the storage.
+
+## 2027-01-09, a second look, at 49dddf9
+
+The code is the same as above, so that review's bugs and questions still stand. I played the built page in Chromium, and looked where it hadn't:
+
+- The picture as it moves. In about 52,000 frames of 192 random stops, live, replayed and on the slider, each mechanic's stage, the rings, the wheel lights and the standing car agreed with a model of my own. So did the chart's bars, and its chain had no gaps.
+- A search of my own for quicker stops, fumbles allowed. None beats the coach, and five shouts can't get Crosswind under two seconds, as its card says.
+- Real time and real audio, with the processor slowed by up to eight times. Tones are made and don't clip. The pace holds at four times, and at eight the replay takes about a third too long.
+- Leaving in the middle of a stop, setting best times in a fresh copy of the page, and coming back with Back. Nothing was lost.
+- Caps Lock, the tab order, the controls' accessible names, turning a phone, larger text and high contrast.
+- Practices with 2, 9 and 12 kept shouts in about 125 sizes of window, and a practice's end in 72 that have the board beside the box. With text of the usual size, "Go!" kept its place under the box as the turn passed, and each result was in view.
+
+I found no wrong time, total or star. I didn't listen to the sound, or try a screen reader, another browser or a real phone.
+
+### Bugs, worst first
+
+**1. With larger text on a phone, "Go!" jumps as a practice becomes yours, and a tap meant for it hands the stop over.**
+
+- Input: set the browser's font size to 24 pixels, in a touch window of 375 by 700. Call Metronome at −0.16, 0.10, 0.37, 0.99, 1.33, and practice from shout 3. Keep a thumb over the middle of "Wait for shout 2", and tap there at 0.37.
+- Right answer: the tap is shout 3. The ticket says that "Go!" "mustn't move while I'm calling", and the README that no button moves as the turn passes from the kept shouts to you.
+- What it did: at 0.10 the button jumped up 75 pixels, and "Coach, finish it" took its place. The tap gave the practice to the coach. The button jumps at widths from 346 to 414, and with a font size of 20, from 334 to 356.
+
+**2. In a light high-contrast theme, the chart's names and most of its chain can't be seen.**
+
+- Input: turn on forced colors with a light scheme, which I emulated in Chromium's developer tools. Call Metronome at −0.16, 0.09, 0.63, 1.25, 1.59.
+- Right answer: a chart that shows who was waiting for whom. The spec says that it "identifies the actual chain of waits".
+- What it did: the twelve names, the chain's work and the lines that join its links were nearly white on white, so the work that's off the chain stood out more. In a dark theme the chart can be read, but the chosen crew's name is black on dark blue. In both, the totals lose their colors, which are the chart's only key, and the four wheel lights are gone.
+
+### For the owner to decide
+
+- **Should one fumble or shout be blamed for more than it lost?** The words put all of a wait's traced time down to the latest fumble or late shout on the trail, as the README says, even where the time came from several. Crosswind at −0.13, 0.14, 0.40, 0.63, 1.68, 2.06 says "0.60 is put down to Ines's fumble", though a fumble loses 0.30. Esme's fumble is the other half, and it isn't named. Scratch at −0.18, 0.04, 0.32, 0.38, 0.64, 1.37, 1.66, 1.94 says "0.20 is put down to shout 5 being late", while the list has shout 5 as 0.03 late and shout 3 as 0.17. In my model that happened in about 3% of the random stops that had any tracing.
+- **Should "Coach, finish it" appear where "Run it again" was?** At 1366 by 650, 390 by 664 and 320 by 568, I pressed the middle of "Run it again", and pressed the same spot at −0.16 to shout. Each time that handed the stop over, so it could win nothing. The middle of "Bring the car in" does become "Go!", which teaches the habit.
+- **Should a phone show the replay and the chart together?** The spec has the replay "beside a chart". At 390 by 664, a stop ends with the box in view, but the verdict starts just below the window, and the chart 200 pixels below it. The box and the chart never fit in the window at once.
