@@ -97,6 +97,25 @@ test "a late shout's branch starts at the work that it called" {
   expect branch(tab, 1) == ["Zoe 121+67", "Uri 188+66", "joins Omar at 254"]
 }
 
+test "a branch starts at the earliest of the fumbles that share a wait" {
+  tab = open_game()
+  tab.click(css(".crews .team-crosswind"))
+  run_stop(tab, ["−0.13", "0.14", "0.40", "0.63", "1.68", "2.06"])
+  expect tab.texts(css(".waits p"))[3].ends_with(
+    "Of this wait, 0.30 is put down to Esme's fumble, and 0.30 is put down to Ines's fumble."
+  )
+  expect tab.count(css(".branch")) == 1 and tab.count(css(".branch.cause-fumble")) == 1
+  expect branch(tab, 1) == ["Esme 30+60", "Ines 90+85", "joins Greta at 175"]
+}
+
+test "and at the earliest of the late shouts that share one" {
+  tab = open_game()
+  tab.click(css(".crews .team-scratch"))
+  run_stop(tab, ["−0.18", "0.04", "0.32", "0.38", "0.64", "1.37", "1.66", "1.94"])
+  expect tab.count(css(".branch")) == 1 and tab.count(css(".branch.cause-late")) == 1
+  expect branch(tab, 1) == ["Sol 26+47", "Walt 73+74", "joins Uri at 149"]
+}
+
 test "there's no branch where the fumble is on the chain already" {
   tab = open_game()
   run_stop(tab, ["−0.16", "0.05", "0.63", "1.25", "1.59"])

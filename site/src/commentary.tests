@@ -2,6 +2,7 @@ import ./crew { Crew, Delay, Team }
 import ./debrief { debrief_of }
 import ./helpers { Gap, play, play_to_end, varied_stops }
 import ./shouts { coach_stop, shouts_of }
+import ./stop { Time }
 
 fn finished(stop: Stop) -> Debrief { debrief_of(stop) else panic("the stop wasn't finished") }
 
@@ -61,6 +62,55 @@ test "one wait can be traced to both a fumble and a late shout" {
   expect explain(play(Team.scratch.crew(), [43, 90, 122, 133, 179, 266]), 4).ends_with(
     " Of this wait, 0.30 is put down to Uri's fumble, 0.06 is put down to shout 4 being late, and 0.16 is held up."
   )
+}
+
+// The time and the totals for late shouts, hold-ups and fumbles, and then what each traced wait is
+// put down to.
+fn blame(team: Team, shouts: List<Time>) -> (List<Int>, List<Text>) {
+  stop = play(team.crew(), shouts)
+  debrief = finished(stop)
+  traced = debrief.waits.filter_map(wait => {
+    (_, shares) = explanation(stop, debrief, wait).cut_text(" Of this wait, ")
+    "{title(stop, wait.link.task)}: {try shares}"
+  })
+
+  ([debrief.time, debrief.total.late, debrief.total.held_up, debrief.total.fumble], traced)
+}
+
+test "a wait that two fumbles caused is shared between them" {
+  (figures, traced) = blame(:crosswind, [-13, 14, 40, 63, 168, 206])
+  expect figures == [249, 9, 20, 60]
+  expect traced == [
+    "Greta tightens the rear left: 0.30 is put down to Esme's fumble, and 0.30 is put down to Ines's fumble.",
+  ]
+}
+
+test "a wait that two late shouts caused is shared between them" {
+  (figures, traced) = blame(:scratch, [-18, 4, 32, 38, 64, 137, 166, 194])
+  expect figures == [236, 36, 40, 0]
+  expect traced == [
+    "Uri tightens the rear right: 0.17 is put down to shout 3 being late, 0.03 is put down to shout 5 being late, and 0.27 is held up.",
+  ]
+}
+
+test "a fumble that an earlier wait has used up leaves the rest to the one before it" {
+  (figures, traced) = blame(:espresso, [1, 11, 40, 81, 179, 221])
+  expect figures == [252, 42, 5, 45]
+  expect traced == [
+    "Pia swaps the rear right: 0.12 is put down to Fia's fumble.",
+    "Ilaria tightens the rear right: 0.30 is put down to Mara's fumble.",
+    "Bice lowers the rear: 0.03 is put down to Fia's fumble.",
+  ]
+}
+
+test "a fumble can have a share of two waits" {
+  (figures, traced) = blame(:hare, [-30, 21, 45, 57, 160, 176])
+  expect figures == [228, 7, 2, 59]
+  expect traced == [
+    "Una swaps the front left: 0.10 is put down to Ned's fumble.",
+    "Quinn tightens the front left: 0.13 is put down to Ned's fumble, and 0.30 is put down to Wren's fumble.",
+    "Otis lowers the left side: 0.06 is put down to Yusuf's fumble.",
+  ]
 }
 
 test "a jack can fumble before the car has stopped" {
@@ -180,7 +230,7 @@ test "a hold-up is blamed on just what kept the shout back" (
 
 test "a shout is sharp from its earliest moment until three hundredths after" {
   grades = [-17, -16, -13, -12].map(time => {
-    grade(shouts_of(play(Team.metronome.crew(), [stop.Time(time)]))[0])
+    grade(shouts_of(play(Team.metronome.crew(), [Time(time)]))[0])
   })
 
   expect grades == [:early, :sharp, :sharp, :late]
