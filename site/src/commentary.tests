@@ -113,6 +113,55 @@ test "a fumble can have a share of two waits" {
   ]
 }
 
+// Each share in a wait's words, as in ("Hana's fumble", 30).
+fn shares_in(words: Str) -> List<(Text, Int)> {
+  (_, some(shares)) = words.cut_text("Of this wait, ") else return []
+  shares.replace("and ", "").replace(".", "").split_text(", ").list().filter_map(share => {
+    (amount, culprit) = share.cut_text(" is put down to ")
+    (Text(try culprit), amount.to_int() else panic("{amount} isn't a time"))
+  })
+}
+
+// What each mechanic's fumbles and each shout lost, under the names that the words give them. What
+// the chain's own lost is in their own waits, so none of it is left to trace.
+fn left_to_blame(stop: Stop, debrief: Debrief) -> Map<Text, Int> {
+  var left = Map<Text, Int>()
+  for task, attempt in stop.attempts {
+    is_own = debrief.waits.any(wait => wait.link.task == task)
+    if attempt.arrived < attempt.free and not is_own {
+      left.get_or_insert("{name(stop, task)}'s fumble", 0) += 30
+    }
+  }
+
+  for shout in debrief.shouts {
+    is_own = debrief.waits.any(wait => wait.link.attempt.called == shout.time)
+    if not is_own {
+      left["shout {shout.number} being late"] = shout.time - shout.earliest
+    }
+  }
+
+  left
+}
+
+test "the words blame nobody for more than they lost, and account for all that was traced" (
+  seed: u32,
+) {
+  for stop in varied_stops(seed) {
+    debrief = finished(stop)
+    var left = left_to_blame(stop, debrief)
+    for wait in debrief.waits {
+      var fumbles = 0, lateness = 0
+      for (culprit, amount) in shares_in(explanation(stop, debrief, wait)) {
+        expect 0 < amount <= (left.get(culprit) else 0)
+        left[culprit] -= amount
+        if culprit.ends_with("fumble") { fumbles += amount } else { lateness += amount }
+      }
+
+      expect fumbles == wait.trace.fumble and lateness == wait.trace.late
+    }
+  }
+}
+
 test "a jack can fumble before the car has stopped" {
   expect explain(play(Team.metronome.crew(), [-40, 40, 70, 140, 180]), 0)
     == "Bruno got there 0.21 before the car had stopped, and fumbled."
