@@ -158,7 +158,7 @@ view Waits(stop: Stop, debrief: Debrief) {
           <button class="link" on.click={game.seek(wait.link.attempt.free)}>
             {commentary.title(stop, wait.link.task)}
           </button>
-          <p>{commentary.explanation(stop, debrief, wait)}</p>
+          <p>{commentary.explanation(stop, wait)}</p>
         </div>
       </li>
     }

@@ -1,4 +1,5 @@
 // Puts a stop into words.
+import ./blame { Fault }
 import ./chain { Link, link_before }
 import ./costs { Scored }
 import ./debrief { Debrief, Wait, target }
@@ -90,7 +91,7 @@ pub fn title(stop: Stop, task: Task) -> Text {
 }
 
 // Says why the work on one link of the chain didn't start the moment that it could have.
-pub fn explanation(stop: Stop, debrief: Debrief, wait: Wait) -> Text {
+pub fn explanation(stop: Stop, wait: Wait) -> Text {
   var sentences = List<Text>()
   if wait.losses.fumble > 0 { sentences.push(fumble(stop, wait.link)) }
   if wait.losses.late > 0 {
@@ -98,7 +99,7 @@ pub fn explanation(stop: Stop, debrief: Debrief, wait: Wait) -> Text {
   }
 
   if wait.losses.held_up > 0 { sentences.push(hold_up(stop, wait)) }
-  if wait.charge.held_up < wait.losses.held_up { sentences.push(tracing(stop, debrief, wait)) }
+  if wait.charge.held_up < wait.losses.held_up { sentences.push(tracing(stop, wait)) }
   if sentences.is_empty() { "Not a hundredth was lost." } else { sentences.join(" ") }
 }
 
@@ -123,21 +124,23 @@ fn hold_up(stop: Stop, wait: Wait) -> Text {
   "{who} takes {delay} to react, and shared a shout with {name(stop, limit)}, who had to wait for {waited_for(stop, limit)}."
 }
 
-fn tracing(stop: Stop, debrief: Debrief, wait: Wait) -> Text {
-  var shares = List<Text>()
-  if debrief.blamed_fumble(wait) is some(link) {
-    shares.push("{seconds(wait.trace.fumble)} is put down to {name(stop, link.task)}'s fumble")
-  }
-
-  if debrief.blamed_shout(wait) is some(shout) {
-    shares.push("{seconds(wait.trace.late)} is put down to shout {shout.number} being late")
-  }
+fn tracing(stop: Stop, wait: Wait) -> Text {
+  var shares = wait.shares.map(share => {
+    "{seconds(share.amount)} is put down to {culprit(stop, share.fault)}"
+  })
 
   held_up = wait.charge.held_up
   if held_up > 0 { shares.push("{seconds(held_up)} is held up") }
   last = shares.size - 1
   if last > 0 { shares[last] = "and {shares[last]}" }
   "Of this wait, {shares.join(", ")}."
+}
+
+fn culprit(stop: Stop, fault: Fault) -> Text {
+  match fault {
+    :fumble(task) => "{name(stop, task)}'s fumble"
+    :late_shout(number) => "shout {number} being late"
+  }
 }
 
 fn waited_for(stop: Stop, task: Task) -> Text {

@@ -8,7 +8,7 @@ fn finished(stop: Stop) -> Debrief { debrief_of(stop) else panic("the stop wasn'
 
 fn explain(stop: Stop, link: Int) -> Text {
   debrief = finished(stop)
-  explanation(stop, debrief, debrief.waits[link])
+  explanation(stop, debrief.waits[link])
 }
 
 test "two seconds exactly isn't under two" {
@@ -70,7 +70,7 @@ fn blame(team: Team, shouts: List<Time>) -> (List<Int>, List<Text>) {
   stop = play(team.crew(), shouts)
   debrief = finished(stop)
   traced = debrief.waits.filter_map(wait => {
-    (_, shares) = explanation(stop, debrief, wait).cut_text(" Of this wait, ")
+    (_, shares) = explanation(stop, wait).cut_text(" Of this wait, ")
     "{title(stop, wait.link.task)}: {try shares}"
   })
 
@@ -151,7 +151,7 @@ test "the words blame nobody for more than they lost, and account for all that w
     var left = left_to_blame(stop, debrief)
     for wait in debrief.waits {
       var fumbles = 0, lateness = 0
-      for (culprit, amount) in shares_in(explanation(stop, debrief, wait)) {
+      for (culprit, amount) in shares_in(explanation(stop, wait)) {
         expect 0 < amount <= (left.get(culprit) else 0)
         left[culprit] -= amount
         if culprit.ends_with("fumble") { fumbles += amount } else { lateness += amount }
@@ -224,7 +224,7 @@ test "every wait can be explained" (crew: Crew, gaps: List<Gap>) {
   stop = play_to_end(crew, gaps)
   debrief = finished(stop)
   for wait in debrief.waits {
-    expect (explanation(stop, debrief, wait) == "Not a hundredth was lost.")
+    expect (explanation(stop, wait) == "Not a hundredth was lost.")
       == (wait.link.attempt.lost() == 0)
   }
 }
@@ -264,7 +264,7 @@ test "a hold-up is blamed on just what kept the shout back" (
   stop = play_eagerly(crew, pauses)
   debrief = finished(stop)
   for wait in debrief.waits.filter(it => it.losses.held_up > 0) {
-    (task, words) = (wait.link.task, explanation(stop, debrief, wait))
+    (task, words) = (wait.link.task, explanation(stop, wait))
     sooner = wait.shout.time - wait.losses.late - 1
     if is_callable_alone(stop, task, sooner) {
       expect wait.shout.heard.any(other => {

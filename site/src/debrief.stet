@@ -1,18 +1,27 @@
 // All that the page says about a finished stop: its time, its shouts and the waits on its chain.
+import ./blame { Share, fault_at, own_share }
 import ./chain { Link, critical_chain, idle_time, working_time }
 import ./counting { all_is_counted, each_loss_is_new, lateness, was_lost_before }
 import ./shouts {
   Losses, Shout, are_shouts_of, fits_in_waits, is_fair_split, losses, shout_for, shouts_of,
 }
 import ./stop { Stop, last_moment }
-import ./trace { Trace, trace_of }
+import ./trace { Trace, shares_of, trace_of }
 
 // A stop has to take less than this to count as a two-second stop.
 pub const target = 200
 
 // `losses` looks at the wait by itself, and `trace` then finds causes for some of its hold-up.
-// `charge` is the outcome, which goes into the totals.
-pub data Wait { link: Link, shout: Shout, losses: Losses, trace: Trace, charge: Losses }
+// `charge` is the outcome, which goes into the totals, and `shares` says who caused what was
+// traced.
+pub data Wait {
+  link: Link,
+  shout: Shout,
+  losses: Losses,
+  trace: Trace,
+  charge: Losses,
+  shares: List<Share>,
+}
 
 pub data Debrief { time: Int, shouts: List<Shout>, waits: List<Wait>, total: Losses }
 
@@ -56,6 +65,7 @@ pub fn debrief_of(stop: Stop) -> Debrief? {
   shouts = shouts_of(stop)
   chain = try critical_chain(stop)
   var waits = List<Wait>(), total = Losses { late: 0, held_up: 0, fumble: 0 }
+  var blamed = List<Share>()
   for index, link in chain {
     invariant waits.map(wait => wait.link) == chain[..index]
     invariant every wait in waits { is_accounted_for(stop, wait) }
@@ -66,9 +76,10 @@ pub fn debrief_of(stop: Stop) -> Debrief? {
     invariant fits_in_waits(total, index)
     invariant was_lost_before(stop, shouts, total.fumble, total.late, call_time(chain, index))
 
-    wait = wait_at(stop, shouts, link, total)
+    wait = wait_at(stop, shouts, link, total, blamed)
     proof each_loss_is_new(stop, shouts, link, wait.shout, call_time(chain, index + 1))
     total = total.plus(wait.charge)
+    blamed += wait.shares + [own_share(link, wait.shout, wait.losses)]
     waits.push(wait)
   }
 
@@ -93,8 +104,8 @@ spec fn is_accounted_for(stop: Stop, wait: Wait) -> Bool {
     and wait.charge.held_up == wait.losses.held_up - wait.trace.fumble - wait.trace.late >= 0
 }
 
-// `charged` is the total for the chain's earlier links.
-fn wait_at(stop: Stop, shouts: [Shout], link: Link, charged: Losses) -> Wait {
+// `charged` is the total for the chain's earlier links, and `blamed` is who they were put down to.
+fn wait_at(stop: Stop, shouts: [Shout], link: Link, charged: Losses, blamed: [Share]) -> Wait {
   proved require stop.attempts.get(link.task) == some(link.attempt) and are_shouts_of(stop, shouts)
   proved require fits_in_waits(charged, 4)
   proved require was_lost_before(stop, shouts, charged.fumble, charged.late, link.attempt.called)
@@ -117,7 +128,8 @@ fn wait_at(stop: Stop, shouts: [Shout], link: Link, charged: Losses) -> Wait {
   split = losses(stop, link, shout)
   trace = trace_of(stop, shouts, link, split, charged)
   moved = Losses { late: trace.late, held_up: -trace.fumble - trace.late, fumble: trace.fumble }
-  Wait { link, shout, losses: split, trace, charge: split.plus(moved) }
+  shares = shares_of(stop, shouts, trace, blamed)
+  Wait { link, shout, losses: split, trace, charge: split.plus(moved), shares }
 }
 
 pub table Cause | label: Str {
@@ -136,30 +148,13 @@ pub fn Debrief.time_on(self, cause: Cause) -> Int {
   }
 }
 
-// If some of a wait was traced to fumbles, the latest on its trail that isn't the chain's own.
-pub fn Debrief.blamed_fumble(self, wait: Wait) -> Link? {
-  if wait.trace.fumble == 0 { return none }
-  wait.trace.trail
-      .filter(step => not @waits.any(own => own.link.task == step.task))
-      .last_where(step => step.attempt.is_fumble())
-    else panic("the trail has an extra fumble")
-}
-
-// The same for late shouts. A shout is the chain's own if anyone on the chain was called by it.
-pub fn Debrief.blamed_shout(self, wait: Wait) -> Shout? {
-  if wait.trace.late == 0 { return none }
-  wait.trace.trail
-      .map(step => shout_for(@shouts, step))
-      .filter(shout => not @waits.any(own => own.shout.number == shout.number))
-      .last_where(shout => shout.spare() > 0)
-    else panic("the trail has an extra late shout")
-}
-
 // The part of a wait's trail that the chart picks out, from the first thing that's blamed onward.
 pub fn Debrief.branch(self, wait: Wait) -> List<Link> {
-  (fumble, shout) = (@blamed_fumble(wait), @blamed_shout(wait))
   trail = wait.trace.trail
-  first = trail.find_where(step => fumble == some(step) or shout?.time == some(step.attempt.called))
+  first = trail.find_where(step => {
+    wait.shares.any(share => share.fault == fault_at(step, shout_for(@shouts, step)))
+  })
+
   trail[(first else trail.size)..]
 }
 

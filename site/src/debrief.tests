@@ -1,3 +1,4 @@
+import ./blame { Fault }
 import ./crew { Crew, Team }
 import ./helpers { Gap, play, play_to_end, varied_stops }
 import ./shouts { coach_stop }
@@ -150,36 +151,61 @@ test "each wait is put down to the causes that a plain model finds" (seed: u32) 
   }
 }
 
-// The steps of a wait's trail that its traced fumbles and its traced lateness are put down to.
-fn model_culprits(stop: Stop, index: Int) -> (Task?, Task?) {
+// For each wait, the steps of its trail that it's put down to, with their shares: fumbles and then
+// shouts, each earliest first. A hundredth at a time goes to the latest that can still take one.
+fn model_shares(stop: Stop) -> List<List<(Task, Int)>> {
   chain = model_chain(stop)
-  (charge, untraced) = (model_charges(stop)[index], model_untraced(stop, chain[index]))
   chain_shouts = chain.map(task => stop.attempts[task].called)
-  var fumbler: Task? = none, latecomer: Task? = none
-  for step in model_trail(stop, chain[index]) {
-    lost = model_untraced(stop, step)
-    if charge.fumble > untraced.fumble and lost.fumble > 0 and not chain.has(step) {
-      fumbler = step
+  var by_fumble = List<Task>(), by_shout = List<Int>(), all_shares = List<List<(Task, Int)>>()
+  for index, charge in model_charges(stop) {
+    (trail, untraced) = (model_trail(stop, chain[index]), model_untraced(stop, chain[index]))
+    var fumblers = List<Task>(), latecomers = List<Task>()
+    for _ in untraced.fumble..charge.fumble {
+      fumbler = trail.last_where(step => {
+        not chain.has(step)
+          and by_fumble.count(it => it == step) < model_untraced(stop, step).fumble
+      }) else panic("no fumble can take it")
+
+      by_fumble.push(fumbler)
+      fumblers.push(fumbler)
     }
 
-    is_own_shout = chain_shouts.has(stop.attempts[step].called)
-    if charge.late > untraced.late and lost.late > 0 and not is_own_shout { latecomer = step }
+    for _ in untraced.late..charge.late {
+      latecomer = trail.last_where(step => {
+        called = stop.attempts[step].called
+        not chain_shouts.has(called)
+          and by_shout.count(it => it == called) < model_untraced(stop, step).late
+      }) else panic("no shout can take it")
+
+      by_shout.push(stop.attempts[latecomer].called)
+      latecomers.push(latecomer)
+    }
+
+    shares = trail.map(step => (step, fumblers.count(it => it == step)))
+      + trail.map(step => (step, latecomers.count(it => it == step)))
+    all_shares.push(shares.filter(((_, amount)) => amount > 0))
   }
 
-  (fumbler, latecomer)
+  all_shares
+}
+
+fn model_fault(stop: Stop, task: Task) -> Fault {
+  if model_untraced(stop, task).fumble > 0 { return :fumble(task) }
+  times = Set.of(all_tasks.map(other => stop.attempts[other].called)).keys()
+  :late_shout(times.count(time => time <= stop.attempts[task].called))
 }
 
 test "the blame and the branch are those that a plain model finds" (seed: u32) {
   for stop in varied_stops(seed) {
     debrief = debrief_of(stop) else panic("the stop wasn't finished")
-    for index, wait in debrief.waits {
-      (fumbler, latecomer) = model_culprits(stop, index)
-      expect debrief.blamed_fumble(wait)?.task == fumbler
-      expect debrief.blamed_shout(wait)?.time == latecomer.map(task => stop.attempts[task].called)
+    for index, shares in model_shares(stop) {
+      wait = debrief.waits[index]
+      expect wait.shares
+        == shares.map(((step, amount)) => Share { fault: model_fault(stop, step), amount })
 
       var branch = List<Task>()
       for step in model_trail(stop, wait.link.task) {
-        if branch.size > 0 or fumbler == step or latecomer == step { branch.push(step) }
+        if branch.size > 0 or shares.any(((named, _)) => named == step) { branch.push(step) }
       }
 
       expect debrief.branch(wait).map(step => step.task) == branch

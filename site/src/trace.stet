@@ -1,4 +1,5 @@
 // Traces a hold-up from a shared shout to the fumbles and late shouts that kept the straggler back.
+import ./blame { Share, own_share, share_out }
 import ./chain { Link, is_trail, trail_of }
 import ./counting { each_loss_is_new, was_lost_before }
 import ./shouts { Losses, Shout, are_shouts_of, fits_in_waits, losses, poised_time, shout_for }
@@ -39,6 +40,18 @@ pub fn trace_of(stop: Stop, shouts: [Shout], link: Link, split: Losses, charged:
   fumble = (lost.fumble - charged.fumble).clamp(0, split.held_up)
   late = (lost.late - charged.late).clamp(0, split.held_up - fumble)
   Trace { trail, fumble, late }
+}
+
+// Who a wait's traced time is put down to: fumbles and then shouts, each earliest first. `blamed`
+// is all that the chain's earlier links were put down to.
+pub fn shares_of(stop: Stop, shouts: [Shout], trace: Trace, blamed: [Share]) -> List<Share> {
+  lost = trace.trail.map(step => {
+    shout = shout_for(shouts, step)
+    own_share(step, shout, losses(stop, step, shout))
+  })
+
+  share_out(trace.fumble, lost.filter(loss => loss.fault.is_fumble()), blamed)
+    + share_out(trace.late, lost.filter(loss => not loss.fault.is_fumble()), blamed)
 }
 
 // What a trail lost, with no further tracing.
