@@ -27,8 +27,10 @@ A hold-up from a shared shout is then traced. Of those who heard that shout, the
 - The trail's fumbles are added up, and so are its late shouts, with no further tracing.
 - If the trail lost more to fumbles than the chain's earlier links have been charged for fumbles, traced time included, the difference moves from the hold-up to Fumbles, up to the whole hold-up. The same is then done for late shouts, with what's left of the hold-up.
 - The totals and the colors of the chain's bars follow. The chain keeps its five links, and each wait keeps its length.
-- The words for that wait say how much was traced, and to whose fumble or to which shout: the latest on the trail that isn't the chain's own. A shout is the chain's own if it called any of the five links.
-- The chart picks out the trail from there onward, as a dashed branch that joins the chain at that wait. If both a fumble and a shout are named, it starts at the earlier.
+- A wait's traced fumble time is shared among the trail's fumbles that aren't the chain's own, latest first. Each takes up to 0.30, less what earlier waits have put down to it.
+- Traced lateness is shared in the same way, each shout taking up to as much as it was late. A shout is the chain's own if it called any of the five links.
+- The words for that wait give every share above zero: fumbles, earliest first, then shouts, earliest first, then what's held up.
+- The chart picks out the trail from the earliest one that's named, as a dashed branch that joins the chain at that wait.
 
 Tracing follows one straggler, even where others were as slow or nearly so. It isn't a promise of what another try would save.
 
@@ -82,7 +84,8 @@ The rules below are proved, for any crew and any shouts. **No proof covers the p
 - **The chain** (chain.stet, debrief.stet). Every finished stop has one, unbroken from the car stopping to the car leaving. Each link is the work that the next was last waiting for.
 - **Early and late shouts** (shouts.stet). Every shout that somebody heard is listed once, in order. It's judged against the first moment at which all who heard it could have been called without a fumble. If it was too early, that moment also spares anyone else who'd be poised by then. That a late shout would have reached nobody new at that moment is only tested.
 - **The totals** (shouts.stet, debrief.stet). Each wait on the chain is a fumble of 0.30, or else it's a late shout for as much as that shout could have come sooner, and a hold-up for the rest. After tracing, each total is the sum of its own kind of loss. No loss is negative, and with the 1.60 s of work they add up to the stop's time.
-- **Tracing** (trace.stet, debrief.stet). It only moves time out of a hold-up, into Fumbles or Late shouts. Fumbles never comes to more than 0.30 for each fumble in the stop, nor Late shouts to more than the lateness of all its shouts together. Within those limits, it's only tested that the right amount is traced, that no loss is counted twice, and that the right fumble or shout is blamed.
+- **Tracing** (trace.stet, debrief.stet). It only moves time out of a hold-up, into Fumbles or Late shouts. Fumbles never comes to more than 0.30 for each fumble in the stop, nor Late shouts to more than the lateness of all its shouts together. Within those limits, it's only tested that the right amount is traced.
+- **Blame** (blame.stet, debrief.stet). Over all of a stop's waits, no fumble is blamed for more than 0.30, and no shout for more than it was late. That counts the chain's own fumbles and shouts too. Each wait's shares add up to what was traced, for fumbles and for late shouts. It's only tested that the shares go to the latest on the trail first, and that they're listed in order.
 - **The shouts' numbers** (spacing.stet). On the chart they stay in order and a fixed gap apart, and within its edges if there's room. If none is crowded, none is moved. That the gap is wide enough, and that there's room, are only tested.
 - **The coach** (shouts.stet). In the coach's own stop, nobody fumbles. In a takeover that sets a par, the coach changes nothing for those who've been called, and makes nobody else fumble. In both, it's only tested that the coach shouts as soon as it's safe, and finishes.
 - **Pars and costs** (costs.stet). Given each takeover's time, every shout's par and cost are as described above, and so is the choice of the costliest. No cost is negative, and the costs add up to the stop's time less its first shout's par. The takeovers' times are only tested.
@@ -93,19 +96,19 @@ The rules below are proved, for any crew and any shouts. **No proof covers the p
 These are only tested:
 
 - The finishing time agrees with a separate model that steps a hundredth at a time, on generated crews and shouts.
-- Each wait's causes, the fumble or shout that's blamed and the branch agree with a plain model of the tracing rule, on generated crews and shouts. The tip fits the totals in those stops too.
+- Each wait's causes, its shares and the branch agree with a plain model of the tracing rule, on generated crews and shouts. The tip fits the totals in those stops too.
 - The pars, the costs, and when and to whom the coach would have shouted agree with a plain model, on generated crews and shouts.
 - The coach's shouts after a handover agree with a plain model, and with the coach who sets the pars, on generated crews, shouts and jumps of the clock.
 - In a stop of the coach's own, the coach finishes and never shouts late, on generated crews, and gets under two seconds with each of the five. A search of every way to shout finds nothing faster with any of them.
 - The five crews' delays stay as they are, and a logbook in today's format can be read.
-- The sentences about each wait, including, on generated crews, whom a hold-up is put down to.
+- The sentences about each wait, including, on generated crews, whom a hold-up is put down to, and that the words give each share.
 - The three paces, the 10 s limit, the half second in which a press doesn't shout or hand over, and when the rings and the delays show.
 - After every event of every page test, the stop in the box is the chosen crew's, only a finished stop is reviewed or replayed, only an unfinished one is given up, at 10.00, and no practice or handover outlasts a change of crew. These are the five `tested claim`s in game.stet.
 - A stop or a practice starts with the whole box and its button in view, in thirteen sizes of window, including phones on their sides. In each, the coach's button fits, and no button moves as the turn passes from the kept shouts to you and on to the coach. A long list of shouts fits a phone that's 320 pixels wide.
 - A practice ends with its result, the box and its button in view, in five sizes of window that have the board beside the box. So does a whole stop in two of them, and a stop that's given up in a sixth.
 - All that's drawn and pressed. Page tests play whole stops, and compare the clock, the car, its tires, the chart's bars, the totals and the words with answers that were worked out by hand.
 
-These are checked at run time: the page panics if a shout or a handover comes from outside −0.60 to 10.00, if a replayed stop or the coach's has no end, if a sentence asks what a task waited for and that task isn't in the stop, if time was traced and its trail has no fumble or late shout to blame, if the coach has no shout in place of the costliest, or if a practice is asked for from the first shout or one that isn't there.
+These are checked at run time: the page panics if a shout or a handover comes from outside −0.60 to 10.00, if a replayed stop or the coach's has no end, if a sentence asks what a task waited for and that task isn't in the stop, if the coach has no shout in place of the costliest, or if a practice is asked for from the first shout or one that isn't there.
 
 The moments at which sounds come are tested, and so is the switch that silences them, but nobody has listened to them. The game is played by eye, so a screen reader gets the results but not enough to time a shout.
 
@@ -115,7 +118,7 @@ It's all in site/src. Times are whole hundredths of a second.
 
 | Part | Files |
 |-|-|
-| The rules | tasks, crew, stop, chain, shouts, trace, debrief, costs, practice, logbook, and counting for their proofs |
+| The rules | tasks, crew, stop, chain, shouts, trace, blame, debrief, costs, practice, logbook, and counting for their proofs |
 | From a stop and a moment to positions, words and sounds | stages, choreography, spacing, commentary, words, cues |
 | The state | game, settings, sound |
 | The views | app, pit, scene, drawings, controls, board, shout_list, chart, crews |

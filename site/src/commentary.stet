@@ -125,7 +125,7 @@ fn hold_up(stop: Stop, wait: Wait) -> Text {
 }
 
 fn tracing(stop: Stop, wait: Wait) -> Text {
-  var shares = wait.shares.map(share => {
+  var shares = wait.trace.shares.map(share => {
     "{seconds(share.amount)} is put down to {culprit(stop, share.fault)}"
   })
 

@@ -1,27 +1,24 @@
 // All that the page says about a finished stop: its time, its shouts and the waits on its chain.
-import ./blame { Share, fault_at, own_share }
+import ./blame {
+  Share, adds_up_to, fault_at, is_fair_blame, is_numbered, own_share, own_share_is_new,
+}
 import ./chain { Link, critical_chain, idle_time, working_time }
 import ./counting { all_is_counted, each_loss_is_new, lateness, was_lost_before }
 import ./shouts {
   Losses, Shout, are_shouts_of, fits_in_waits, is_fair_split, losses, shout_for, shouts_of,
 }
 import ./stop { Stop, last_moment }
-import ./trace { Trace, shares_of, trace_of }
+import ./trace { Trace, trace_of }
 
 // A stop has to take less than this to count as a two-second stop.
 pub const target = 200
 
 // `losses` looks at the wait by itself, and `trace` then finds causes for some of its hold-up.
-// `charge` is the outcome, which goes into the totals, and `shares` says who caused what was
-// traced.
-pub data Wait {
-  link: Link,
-  shout: Shout,
-  losses: Losses,
-  trace: Trace,
-  charge: Losses,
-  shares: List<Share>,
-}
+// `charge` is the outcome, which goes into the totals.
+pub data Wait { link: Link, shout: Shout, losses: Losses, trace: Trace, charge: Losses }
+
+// All that a wait is put down to, whether it was traced or is the link's own fumble or shout.
+fn Wait.blame(self) -> List<Share> { @trace.shares + [own_share(@link, @shout, @losses)] }
 
 pub data Debrief { time: Int, shouts: List<Shout>, waits: List<Wait>, total: Losses }
 
@@ -62,6 +59,18 @@ pub fn debrief_of(stop: Stop) -> Debrief? {
     it.total.fumble <= 30 * stop.fumbles() and it.total.late <= it.shouts.sum(lateness)
   }
 
+  // Over all the waits, no fumble or shout is blamed for more than it lost, and each wait's shares
+  // add up to what was traced.
+  claim if result is some(it) {
+    is_fair_blame(stop, it.shouts, it.waits.flat_map(wait => wait.blame()), last_moment + 1)
+  }
+
+  claim if result is some(it) {
+    every wait in it.waits {
+      adds_up_to(wait.trace.shares, wait.trace.fumble, wait.trace.late)
+    }
+  }
+
   shouts = shouts_of(stop)
   chain = try critical_chain(stop)
   var waits = List<Wait>(), total = Losses { late: 0, held_up: 0, fumble: 0 }
@@ -75,11 +84,26 @@ pub fn debrief_of(stop: Stop) -> Debrief? {
     invariant total.late + total.held_up + total.fumble == chain[..index].sum(idle_time)
     invariant fits_in_waits(total, index)
     invariant was_lost_before(stop, shouts, total.fumble, total.late, call_time(chain, index))
+    invariant blamed == waits.flat_map(wait => wait.blame())
+      and adds_up_to(blamed, total.fumble, total.late)
+    invariant is_fair_blame(stop, shouts, blamed, call_time(chain, index))
+    invariant every wait in waits {
+      adds_up_to(wait.trace.shares, wait.trace.fumble, wait.trace.late)
+    }
 
     wait = wait_at(stop, shouts, link, total, blamed)
     proof each_loss_is_new(stop, shouts, link, wait.shout, call_time(chain, index + 1))
+    proof own_share_is_new(
+      stop,
+      shouts,
+      link,
+      wait.shout,
+      blamed + wait.trace.shares,
+      own_share(link, wait.shout, wait.losses),
+      call_time(chain, index + 1),
+    )
     total = total.plus(wait.charge)
-    blamed += wait.shares + [own_share(link, wait.shout, wait.losses)]
+    blamed += wait.blame()
     waits.push(wait)
   }
 
@@ -109,7 +133,11 @@ fn wait_at(stop: Stop, shouts: [Shout], link: Link, charged: Losses, blamed: [Sh
   proved require stop.attempts.get(link.task) == some(link.attempt) and are_shouts_of(stop, shouts)
   proved require fits_in_waits(charged, 4)
   proved require was_lost_before(stop, shouts, charged.fumble, charged.late, link.attempt.called)
+  proved require is_numbered(shouts) and adds_up_to(blamed, charged.fumble, charged.late)
+  proved require is_fair_blame(stop, shouts, blamed, link.attempt.called)
   claim never panics
+  claim adds_up_to(result.trace.shares, result.trace.fumble, result.trace.late)
+  claim is_fair_blame(stop, shouts, blamed + result.trace.shares, link.attempt.called)
   claim result.link == link and is_accounted_for(stop, result)
   claim result.charge.late + result.charge.held_up + result.charge.fumble == idle_time(link)
   claim fits_in_waits(result.charge, 1)
@@ -126,10 +154,9 @@ fn wait_at(stop: Stop, shouts: [Shout], link: Link, charged: Losses, blamed: [Sh
 
   shout = shout_for(shouts, link)
   split = losses(stop, link, shout)
-  trace = trace_of(stop, shouts, link, split, charged)
+  trace = trace_of(stop, shouts, link, split, charged, blamed)
   moved = Losses { late: trace.late, held_up: -trace.fumble - trace.late, fumble: trace.fumble }
-  shares = shares_of(stop, shouts, trace, blamed)
-  Wait { link, shout, losses: split, trace, charge: split.plus(moved), shares }
+  Wait { link, shout, losses: split, trace, charge: split.plus(moved) }
 }
 
 pub table Cause | label: Str {
@@ -152,7 +179,7 @@ pub fn Debrief.time_on(self, cause: Cause) -> Int {
 pub fn Debrief.branch(self, wait: Wait) -> List<Link> {
   trail = wait.trace.trail
   first = trail.find_where(step => {
-    wait.shares.any(share => share.fault == fault_at(step, shout_for(@shouts, step)))
+    wait.trace.shares.any(share => share.fault == fault_at(step, shout_for(@shouts, step)))
   })
 
   trail[(first else trail.size)..]

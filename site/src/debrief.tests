@@ -200,7 +200,7 @@ test "the blame and the branch are those that a plain model finds" (seed: u32) {
     debrief = debrief_of(stop) else panic("the stop wasn't finished")
     for index, shares in model_shares(stop) {
       wait = debrief.waits[index]
-      expect wait.shares
+      expect wait.trace.shares
         == shares.map(((step, amount)) => Share { fault: model_fault(stop, step), amount })
 
       var branch = List<Task>()
