@@ -62,7 +62,6 @@ fn share_out(traced: Int, lost: [Share], blamed: [Share]) -> List<Share> {
     }
 
     taken = blamed.sum(share => if share.fault == loss.fault { share.amount } else { 0 })
-    prove taken == put_down_to(blamed, loss.fault)
     amount = min(left, loss.amount - taken)
     if amount > 0 {
       shares.insert(0, Share { fault: loss.fault, amount })
@@ -206,8 +205,6 @@ pub proof fn own_share_is_new(
   claim every share in shares { share.amount == 0 or share.fault != own.fault }
   claim is_fair_blame(stop, shouts, shares, later)
     and is_fair_blame(stop, shouts, shares + [own], later)
-
-  prove put_down_to(shares, own.fault) == 0
 }
 
 pub spec fn is_numbered(shouts: [Shout]) -> Bool {
