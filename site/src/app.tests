@@ -222,6 +222,25 @@ test "so does a practice, from its button far down the page, and no toast covers
   }
 }
 
+test "a toast about the last stop doesn't cover the next, which gets its own as the car leaves" {
+  set_time_limit(120s)
+  tab = open_game()
+  tab.resize(667, 331)
+  run_stop(tab, ["−0.16", "0.09", "0.63", "1.25", "1.59"])
+  expect tab.is_visible("★ Under two seconds. ★ Under two seconds without timing rings.")
+  tab.tap("Run it again")
+  wait_until(tab, "−0.16")
+  expect not tab.is_visible(css(".toast"))
+  tab.finger_down(css(".pit"), 105.0, 75.0)
+  tab.finger_up()
+  expect tab.is_visible("Shout 1: spot on")
+  shout_at(tab, tidy_stop[1..])
+  wait_until(tab, "1.72")
+  wait(100ms)
+  expect tab.is_visible("★ A stop with no fumbles. Your best yet!")
+    and tab.is_visible("That's everyone")
+}
+
 test "the coach's button fits any window, and the buttons stay put whoever's turn it is" {
   set_time_limit(120s)
   tab = open_game_after_spot_on_stop()
