@@ -1,5 +1,7 @@
 import test_tabs { css, wait }
-import ./playing { clock, messy_stop, open_game, run_stop, shout_at, tidy_stop, wait_until, who_is }
+import ./playing {
+  clock, finish, messy_stop, open_game, run_stop, shout_at, tidy_stop, wait_until, who_is,
+}
 
 with test_tabs
 
@@ -34,6 +36,37 @@ test "the best time and the stars outlast a worse stop and a reload" {
   tab.reload()
   expect tab.texts(css(".best")) == ["1.72", "new", "new", "new", "new"]
   expect tab.attribute(css(".crews .team-metronome .stars"), "aria-label") == some("3 of 3 stars")
+}
+
+type NextStop = key_as_car_leaves | big_button | practice | another_crew
+
+test "no toast outlasts the start of the next stop, however that starts or the toast is held" {
+  (next, is_pointed_at) = (each(NextStop.all), each(false, true))
+  tab = open_game()
+  tab.click("Bring the car in")
+  shout_at(tab, tidy_stop)
+  wait_until(tab, "1.72")
+  wait(100ms)
+  expect tab.is_visible(css(".toast"))
+  if next != :key_as_car_leaves { finish(tab, []) }
+  if next == :another_crew { tab.click(css(".crews .team-hare")) }
+  if is_pointed_at { tab.hover(css(".toast")) }
+  match next {
+    :key_as_car_leaves => tab.press("r")
+    :big_button | :another_crew => tab.press_in(css("#start"), "enter")
+    :practice => tab.press_in("Practice from shout 5", "enter")
+  }
+
+  // The coach finishes this one, so it has no toast of its own.
+  expect tab.is_focused(css(".go"))
+  always(
+    () => not tab.is_visible(css(".toast")),
+    () => {
+      wait(2s)
+      tab.press("c")
+      finish(tab, [])
+    },
+  )
 }
 
 test "a clean stop of exactly two seconds wins only the first star" {
