@@ -17,6 +17,7 @@ It's written in Stet, whose pages are experimental, and has been tried only in C
 - Whoever arrives before their wheel is free fumbles, and starts 0.30 s after it comes free. A shout that nobody hears costs nothing.
 - The work takes 1.60 s with any crew, so you have less than 0.40 s to lose. The clock runs from the car stopping to the last jack coming down. A stop that isn't fully called within 10 s on that clock is given up.
 - One finished stop reveals a crew's delays, and brings timing rings that turn green when it's safe to shout. Each of the five crews has three stars: for no fumbles, for under two seconds, and for under two without the rings. Any pace counts. Best times and settings are kept in the browser.
+- A toast tells of new stars and best times as the car leaves. It's dismissed when the next stop or practice starts, since it would cover the box.
 - The coach shouts whenever nobody who's poised would fumble. With these five crews, no stop is faster.
 - Wherever the board stands beside the box, a stop or a practice ends with its result, the box and the big button in view. That goes for one that's given up too.
 
@@ -60,7 +61,7 @@ A cost isn't one of the chart's totals. The totals split up all the time beyond 
 - A finished practice is reviewed like any stop, with the kept shouts marked in its list. In place of the headline and the tip, its time is set beside that par and the time of the stop that it came from. The coach's tab still shows the coach's whole stop.
 - **Practice again** repeats it, with the same two times to compare. So do R and Restart, and Space wherever it would start a stop.
 - Once a practice has finished or been given up, **Whole stop** starts an ordinary stop. Choosing another crew or reloading also ends the practice.
-- A practice wins nothing and has no toast. Best times and stars come only from stops that you called from start to end. A toast from the stop before is hidden while a practice is being called, since it would cover the box.
+- A practice wins nothing and has no toast. Best times and stars come only from stops that you called from start to end.
 
 ### Handing over to the coach
 

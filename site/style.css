@@ -96,9 +96,6 @@ h1 em { color: var(--signal) }
 
 .toasts { --toasts-inset: 4px auto auto 16px }
 
-/* News of the stop before would cover the words that say which practice this is. */
-main:has(.is-practice.is-live) .toasts { display: none }
-
 /* game.stet has this width too. */
 @media (max-width: 900px) {
   main { padding-inline: 12px }

@@ -1,4 +1,4 @@
-import test_tabs { css, wait }
+import test_tabs { becomes_true, css, wait }
 import ./playing {
   clock, finish, messy_stop, open_game, run_stop, shout_at, tidy_stop, wait_until, who_is,
 }
@@ -43,14 +43,18 @@ type NextStop = key_as_car_leaves | big_button | practice | another_crew
 test "no toast outlasts the start of the next stop, however that starts or the toast is held" {
   (next, is_pointed_at) = (each(NextStop.all), each(false, true))
   tab = open_game()
+  tab.type("Slow motion", "3× slower")
+  tab.set_frame_rate(10)
   tab.click("Bring the car in")
-  shout_at(tab, tidy_stop)
-  wait_until(tab, "1.72")
-  wait(100ms)
-  expect tab.is_visible(css(".toast"))
+  while tab.is_visible("Go!") {
+    wait(2s)
+    tab.press("space")
+  }
+
+  expect becomes_true(3s, () => tab.is_visible(css(".toast")))
   if next != :key_as_car_leaves { finish(tab, []) }
   if next == :another_crew { tab.click(css(".crews .team-hare")) }
-  if is_pointed_at { tab.hover(css(".toast")) }
+  if is_pointed_at { tab.hover(css(".toast button")) }
   match next {
     :key_as_car_leaves => tab.press("r")
     :big_button | :another_crew => tab.press_in(css("#start"), "enter")

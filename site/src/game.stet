@@ -92,6 +92,7 @@ pub action start(wanted: Practice?) {
   restart if running
 
   replay.stop()
+  dismiss_toasts()
   @run = Run(@team.crew(), wanted)
   @caller = :player
   @has_rings = settings.wants_rings and @record.knows_crew()
@@ -138,6 +139,13 @@ fn log(outcome: Outcome) {
   var news = @record.stars().filter(star => not before.has(star)).map(star => "★ {star.label}.")
   if before.best is some(best) and outcome.time < best { news.push("Your best yet!") }
   if not news.is_empty() { toasts.show(news.join(" "), kind: :success) }
+}
+
+// News of the stop before would cover the box, and take its presses. widgets/toasts has no call for
+// this, so each toast's own × is pressed.
+fn dismiss_toasts() {
+  buttons = ".toast button"
+  for index in reverse 0..Window.find(buttons, "").size { Window.click_match(buttons, index) }
 }
 
 fn log_coached(for_team: Team) { @saved.change(it => it.add_coached(for_team)) }
