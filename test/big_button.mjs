@@ -1,0 +1,47 @@
+#!/usr/bin/env node
+// The big button stays under the player's thumb.
+import assert from "node:assert/strict";
+import { test } from "node:test";
+import { middle, tidyStop, withGame } from "./lib/game.mjs";
+
+// Expects "Go!" to have one place and size, in every frame and while it's pressed, from now until
+// `steps` is over. Each place is listed with what the button and the box said as it got there.
+async function expectOnePlace(game, steps) {
+  await game.run(() => {
+    window.places = new Map();
+    window.afterFrame = () => {
+      const box = document.querySelector(".go")?.getBoundingClientRect();
+      const place = box && `${box.width} by ${box.height} at ${box.x}, ${box.y}`;
+      if (!place || places.has(place)) return;
+      const words = document.querySelectorAll(".go, .clock, .latest-shout");
+      places.set(place, [...words].map((it) => it.textContent).join(", "));
+    };
+    afterFrame();
+  });
+  await steps();
+  const places = await game.run(() => [...places].map((it) => it.join(": ")));
+  assert.equal(places.length, 1, places.join("\n"));
+}
+
+for (const [width, height, textSize] of [[375, 700, 24], [346, 700, 20]]) {
+  test(`with text of ${textSize}, a tap where "Wait for shout 2" was is shout 3`, () =>
+    withGame({ width, height, textSize, touch: true }, async (game) => {
+      await game.runStop(tidyStop);
+      await game.practiceFrom(3);
+      assert.deepEqual(await game.texts(".go"), ["Wait for shout 2"]);
+      await game.shoutAt([37], middle(await game.box(".go")));
+      assert.deepEqual(await game.texts(".go, .latest-shout"), ["Shout 3: spot on", "Go!"]);
+    }));
+}
+
+test("at 320 wide, it doesn't move after an early shout, the last shout or a handover", () =>
+  withGame({ width: 320, height: 568, touch: true }, async (game) => {
+    await game.press("#start");
+    await expectOnePlace(game, () => game.finish(tidyStop));
+    await game.press("#start");
+    await expectOnePlace(game, async () => {
+      await game.shoutAt([-20, 60]);
+      await game.pressKey("c");
+      await game.finish([]);
+    });
+  }));
