@@ -3,6 +3,7 @@
 import assert from "node:assert/strict";
 import { test } from "node:test";
 import { middle, tidyStop, withGame } from "./lib/game.mjs";
+import { describe, windows } from "./lib/windows.mjs";
 
 // Expects "Go!" to have one place and size, in every frame and while it's pressed, from now until
 // `steps` is over. Each place is listed with what the button and the box said as it got there.
@@ -45,3 +46,32 @@ test("at 320 wide, it doesn't move after an early shout, the last shout or a han
       await game.finish([]);
     });
   }));
+
+// With Scratch, these have the longest verdicts, and numbers of two digits.
+const crowdedStop = [-2, 21, 22, 30, 54, 55, 72, 80, 114, 115, 132, 139, 200, 218, 225];
+
+for (const window of windows) {
+  test(`it keeps its place and size until the review, at ${describe(window)}`, () =>
+    withGame(window, async (game) => {
+      const handOver = async (time) => {
+        await game.waitUntil(time);
+        await game.pressKey("c");
+        await game.finish([]);
+      };
+
+      // A first stop also reveals the crew and sets its best time, before the review.
+      await game.press(".crews .team-scratch");
+      await game.press("#start");
+      const spot = middle(await game.box(".go"));
+      await expectOnePlace(game, () => game.finish(crowdedStop, spot));
+
+      await game.practiceFrom(13);
+      await expectOnePlace(game, () => handOver(150));
+
+      // This one starts from the foot of the page, and the handover makes the board longer.
+      await game.press(".crews .team-metronome");
+      await game.run(() => scrollBy(0, 5000));
+      await game.pressKey("r");
+      await expectOnePlace(game, () => handOver(-20));
+    }));
+}
