@@ -16,6 +16,9 @@
   --practice: #8fd3ff;
   --racing: "Helvetica Neue", "Liberation Sans", Arial, sans-serif;
   background: var(--night);
+
+  /* The page grows during a stop, and a scroll bar that came then would move the big button. */
+  scrollbar-gutter: stable;
 }
 
 body { background: var(--night) }
@@ -70,7 +73,14 @@ h1 em { color: var(--signal) }
   align-items: start;
 }
 
-.trackside { position: sticky; top: 12px; display: grid; gap: 12px }
+.trackside {
+  position: sticky;
+  top: 12px;
+  display: grid;
+  grid-template-columns: minmax(0, 1fr);
+  gap: 12px;
+}
+
 .pit-wall { display: grid; gap: 12px }
 
 .panel {
@@ -95,6 +105,12 @@ h1 em { color: var(--signal) }
 .panel p { margin: 0 }
 
 .toasts { --toasts-inset: 4px auto auto 16px }
+
+/* Near the foot of the page, the end of the board would push the box up, and let it down again as
+   the board grew. */
+@media (min-width: 901px) {
+  .trackside:has(.is-live) { margin-bottom: -100dvh }
+}
 
 /* game.stet has this width too. */
 @media (max-width: 900px) {

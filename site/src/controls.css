@@ -3,30 +3,33 @@
 .replay input { flex: 1; min-width: 0 }
 .side { flex: none; height: 60px; padding-inline: 16px; border-radius: 14px }
 
+/* Its words have no say in its size, so they wrap, and grow only as far as two lines will fit. */
 .big {
   flex: 1 1 200px;
+  min-width: 0;
   height: 60px;
+  padding: 0 10px;
   border: 0;
   border-radius: 14px;
   background: var(--signal);
   color: #14110a;
-  font: italic 800 1.35rem / 1 var(--racing);
+  font: italic 800 min(1.35rem, 24px) / 1 var(--racing);
+  white-space: normal;
   text-transform: uppercase;
   touch-action: manipulation;
   user-select: none;
 }
 
 .big:focus-visible { outline: 2px solid var(--ink); outline-offset: 2px }
-.big:active { transform: translateY(2px) }
-.big.go { background: var(--ink); font-size: 2rem }
+.big:active { scale: none; filter: brightness(0.8) }
+.big.go { background: var(--ink) }
+.big.go[aria-disabled=false] { font-size: 2rem }
+.big.go[aria-disabled=true] { background: var(--edge); color: var(--ink) }
+.big.go.is-waiting { opacity: 1; color: var(--practice); font-size: 1rem }
 
 .settings { display: flex; flex-wrap: wrap; gap: 8px 18px; align-items: center; font-size: 0.9rem }
 .settings select { width: auto }
 .settings label { margin: 0 }
-.big.go[aria-disabled=true] { background: var(--edge); color: var(--ink); font-size: 1.35rem }
-
-/* These words have to fit where "Go!" does, or the button would move just as it's needed. */
-.big.go.is-waiting { opacity: 1; color: var(--practice); font-size: 1rem }
 
 /* A phone has no room for the coach's button beside "Go!", so it gets a row of its own. */
 @media (max-width: 460px) {
@@ -38,7 +41,6 @@
 @media (min-width: 901px) and (max-height: 620px) {
   .controls { flex-wrap: nowrap; gap: 8px; min-width: 0 }
   .side { padding-inline: 10px }
-  .big { min-width: 0 }
   .replay { gap: 8px; min-width: 0 }
   .replay ~ .big { flex: 1 0 auto; padding-inline: 10px; font-size: 1.1rem }
 }

@@ -31,6 +31,9 @@
   font-size: 0.8rem;
 }
 
+/* A first best time comes during a stop, and a wider list could wrap and move the big button. */
+.best { width: 4.5ch; text-align: end }
+
 .stars, .star { display: inline-flex }
 .star { color: #6a7383 }
 .star :global(svg) { width: 1.05em; height: 1.05em }

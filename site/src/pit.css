@@ -2,8 +2,9 @@
 .pit {
   --flag-height: 0px;
   position: relative;
+  container-type: inline-size;
   width: 100%;
-  max-width: max(260px, (100dvh - 140px - var(--flag-height)) * 900 / 580);
+  max-width: max(260px, (100dvh - 100px - 2.5rem - var(--flag-height)) * 900 / 580);
   margin-inline: auto;
   overflow: hidden;
   border: 1px solid var(--edge);
@@ -24,7 +25,7 @@
   padding-inline: 16px;
   background: var(--practice);
   color: var(--night);
-  font: italic 700 0.9rem / 1 var(--racing);
+  font: italic 700 min(0.9rem, 5.6cqw) / 1 var(--racing);
 }
 
 .gantry {
@@ -40,20 +41,29 @@
 .clock {
   min-width: 3.3em;
   color: var(--signal);
-  font: italic 800 2.2rem / 1.1 var(--racing);
+  font: italic 800 min(2.2rem, 10cqw) / 1.1 var(--racing);
   font-variant-numeric: tabular-nums;
+  white-space: nowrap;
 }
 
 .clock::after { content: " s"; color: var(--faint); font-size: 1rem }
 
-.latest-shout { font: italic 700 1.05rem / 1.1 var(--racing) }
+/* Only the clock sets the gantry's height, or a verdict that wraps would move the big button. */
+.latest-shout {
+  display: flex;
+  align-items: center;
+  height: 0;
+  font: italic 700 min(1.05rem, 5cqw) / 1.1 var(--racing);
+}
 
 .wheel-lights {
+  position: relative;
   display: flex;
   gap: 7px;
   align-items: center;
   color: var(--faint);
   font-size: 0.85rem;
+  white-space: nowrap;
 }
 
 .tight-count { margin-right: 4px }
@@ -73,11 +83,16 @@
   text-transform: uppercase;
 }
 
+/* Larger text needs the room for the verdict. */
+@container (max-width: 28rem) {
+  .tight-count { position: absolute; clip-path: inset(50%) }
+}
+
 @media (max-width: 600px), (max-height: 480px) {
   .gantry, .practice-flag { padding-inline: 10px }
-  .clock { font-size: 1.6rem }
-  .latest-shout { font-size: 0.85rem }
+  .clock { font-size: min(1.6rem, 10cqw) }
+  .latest-shout { font-size: min(0.85rem, 5cqw) }
   .tight-count { position: absolute; clip-path: inset(50%) }
-  .wheel-lights { position: relative; gap: 4px }
+  .wheel-lights { gap: 4px }
   .wheel-lights i { width: 13px; height: 13px }
 }

@@ -13,7 +13,7 @@ export const tidyStop = [-16, 10, 37, 99, 133];
 
 const types = { ".html": "text/html", ".js": "text/javascript", ".svg": "image/svg+xml" };
 const server = createServer((request, response) => {
-  const file = join(process.env.SITE, request.url === "/" ? "index.html" : request.url);
+  const file = join(process.env.SITE, request.url.startsWith("/?") ? "index.html" : request.url);
   if (!existsSync(file)) return response.writeHead(404).end();
   response.writeHead(200, { "content-type": types[extname(file)] }).end(readFileSync(file));
 });
@@ -23,7 +23,7 @@ await once(server.listen(0, "127.0.0.1"), "listening");
 const profile = mkdtempSync(join(tmpdir(), "two-second-stop-"));
 const chromium = spawn(
   process.env.CHROME_PATH ?? "chromium",
-  ["--headless", "--remote-debugging-pipe", `--user-data-dir=${profile}`]
+  ["--headless", "--disable-gpu", "--remote-debugging-pipe", `--user-data-dir=${profile}`]
     .concat(process.getuid?.() === 0 ? ["--no-sandbox"] : []),
   { stdio: ["ignore", "ignore", "ignore", "pipe", "pipe"] },
 );
@@ -53,10 +53,10 @@ after(async () => {
 });
 
 // This runs in the page before the game does. It stops time, which then moves a frame at a time. At
-// the usual pace a hundredth lasts 60 ms, so the frames show every one.
+// the quickest pace, a hundredth lasts 30 ms.
 function prepare() {
   localStorage.clear();
-  localStorage.setItem("two-second-stop.choices", '{"wants_sound": false}');
+  localStorage.setItem("two-second-stop.choices", '{"wants_sound": false, "pace": "brisk"}');
 
   const timers = new Map();
   let now = 0, lastTimer = 0;
@@ -65,120 +65,133 @@ function prepare() {
   window.setTimeout = (run, delay = 0) => schedule(run, now + delay);
   window.requestAnimationFrame = (run) => schedule(() => run(now), now);
   window.clearTimeout = window.cancelAnimationFrame = (id) => timers.delete(id);
-  window.nextFrame = async () => {
-    now += 50;
+  window.nextFrame = async (length = 100) => {
+    now += length;
     for (const [id, { run, due }] of [...timers]) if (due <= now && timers.delete(id)) run();
     await scheduler.yield();
     window.afterFrame?.();
   };
 }
 
-// Opens the game with no best times, and gives it to `play`.
-export async function withGame({ width, height, textSize = 16, touch = false, theme }, play) {
-  const { targetId } = await send("Target.createTarget", { url: "about:blank" });
-  const { sessionId } = await send("Target.attachToTarget", { targetId, flatten: true });
-  const call = (method, params) => send(method, params, sessionId);
+const { targetId } = await send("Target.createTarget", { url: "about:blank" });
+const { sessionId } = await send("Target.attachToTarget", { targetId, flatten: true });
+const call = (method, params) => send(method, params, sessionId);
+await call("Page.enable");
+await call("Page.addScriptToEvaluateOnNewDocument", { source: `(${prepare})()` });
 
-  // Runs a function in the page.
-  async function run(code, ...values) {
-    const { result, exceptionDetails } = await call("Runtime.evaluate", {
-      expression: `(${code})(...${JSON.stringify(values)})`,
-      awaitPromise: true,
-      returnByValue: true,
-    });
-    if (exceptionDetails) throw new Error(result.description);
-    return result.value;
-  }
-
-  const game = {
-    run,
-    texts: (selector) =>
-      run((it) => [...document.querySelectorAll(it)].map((match) => match.textContent), selector),
-    boxes: (selector) =>
-      run((it) => [...document.querySelectorAll(it)].map((match) =>
-        match.getBoundingClientRect().toJSON()), selector),
-    box: async (selector) => (await game.boxes(selector))[0],
-    screenshot: async () => (await call("Page.captureScreenshot")).data,
-
-    // Runs frames until something matches, and has this text if there's any.
-    waitFor: (selector, text) =>
-      run(async (selector, text) => {
-        for (let frame = 0; frame < 2000; frame++) {
-          const match = document.querySelector(selector);
-          if (match && (!text || match.textContent === text)) return;
-          await nextFrame();
-        }
-        throw new Error(`${selector} ${text ?? ""} never came`);
-      }, selector, text),
-    waitUntil: (time) => game.waitFor(".clock", (time / 100).toFixed(2).replace("-", "−")),
-
-    async pressKey(key) {
-      for (const type of ["keyDown", "keyUp"]) await call("Input.dispatchKeyEvent", { type, key });
-    },
-
-    // Presses a spot of the window, with a finger if it's a touch window.
-    async pressAt({ x, y }) {
-      for (const isDown of [true, false]) {
-        if (touch) {
-          const [type, touchPoints] = isDown ? ["touchStart", [{ x, y }]] : ["touchEnd", []];
-          await call("Input.dispatchTouchEvent", { type, touchPoints });
-        } else {
-          const type = isDown ? "mousePressed" : "mouseReleased";
-          await call("Input.dispatchMouseEvent", { type, x, y, button: "left", clickCount: 1 });
-        }
-        await run(() => window.afterFrame?.());
-      }
-    },
-
-    async press(selector) {
-      await run((it) => document.querySelector(it).scrollIntoView({ block: "nearest" }), selector);
-      await game.pressAt(middle(await game.box(selector)));
-    },
-
-    // Shouts with Space, or else by pressing a spot.
-    async shoutAt(times, spot) {
-      for (const time of times) {
-        await game.waitUntil(time);
-        await (spot ? game.pressAt(spot) : game.pressKey(" "));
-      }
-    },
-
-    async finish(times, spot) {
-      await game.shoutAt(times, spot);
-      await game.waitFor(".final-time");
-      await run(() => nextFrame());
-    },
-
-    async runStop(times) {
-      await game.press("#start");
-      await game.finish(times);
-    },
-
-    practiceFrom: (number) => game.press(`[aria-label="Practice from shout ${number}"]`),
-  };
-
-  try {
-    await call("Page.enable");
-    await call("Page.addScriptToEvaluateOnNewDocument", { source: `(${prepare})()` });
-    await call("Page.setFontSizes", { fontSizes: { standard: textSize } });
-    await call("Emulation.setDeviceMetricsOverride", {
-      width, height, deviceScaleFactor: 1, mobile: touch,
-    });
-    await call("Emulation.setTouchEmulationEnabled", { enabled: touch });
-    if (theme) {
-      const features = { "forced-colors": "active", "prefers-color-scheme": theme };
-      await call("Emulation.setEmulatedMedia", {
-        features: Object.entries(features).map(([name, value]) => ({ name, value })),
-      });
-    }
-    await call("Page.navigate", { url: `http://127.0.0.1:${server.address().port}/` });
-    await run(() => document.readyState === "complete"
-      || new Promise((resolve) => addEventListener("load", resolve)));
-    await game.waitFor("#start");
-    await play(game);
-  } finally {
-    await send("Target.closeTarget", { targetId });
-  }
+// Runs a function in the page.
+async function run(code, ...values) {
+  const { result, exceptionDetails } = await call("Runtime.evaluate", {
+    expression: `(${code})(...${JSON.stringify(values)})`,
+    awaitPromise: true,
+    returnByValue: true,
+  });
+  if (exceptionDetails) throw new Error(exceptionDetails.exception.description);
+  return result.value;
 }
+
+let isTouch = false, visits = 0;
+
+// Loads the game afresh, with no best times. With a theme, its colors are forced.
+async function open({ width, height, textSize = 16, touch = false, theme }) {
+  isTouch = touch;
+  await call("Page.setFontSizes", { fontSizes: { standard: textSize } });
+  await call("Emulation.setTouchEmulationEnabled", { enabled: touch });
+  await call("Emulation.setDeviceMetricsOverride", {
+    width, height, deviceScaleFactor: 1, mobile: touch,
+  });
+  await call("Emulation.setEmulatedMedia", {
+    features: [
+      { name: "forced-colors", value: theme ? "active" : "none" },
+      { name: "prefers-color-scheme", value: theme ?? "light" },
+    ],
+  });
+
+  // Each visit has its own address, so that the browser doesn't scroll to where the last one was.
+  await call("Page.navigate", { url: `http://127.0.0.1:${server.address().port}/?${++visits}` });
+  await run(() => document.readyState === "complete"
+    || new Promise((resolve) => addEventListener("load", resolve)));
+  await game.waitFor("#start");
+}
+
+export const game = {
+  open,
+  run,
+  texts: (selector) =>
+    run((it) => [...document.querySelectorAll(it)].map((match) => match.textContent), selector),
+
+  // These are measured from the corner of what's in view, as a press is.
+  boxes: (selector) =>
+    run((it) => [...document.querySelectorAll(it)].map((match) => {
+      const { x, y, width, height } = match.getBoundingClientRect();
+      return { x: x - visualViewport.offsetLeft, y: y - visualViewport.offsetTop, width, height };
+    }), selector),
+  box: async (selector) => (await game.boxes(selector))[0],
+  screenshot: async () => (await call("Page.captureScreenshot")).data,
+
+  waitFor: (selector) =>
+    run(async (selector) => {
+      for (let frames = 0; !document.querySelector(selector); frames++) {
+        if (frames === 1000) throw new Error(`${selector} never came`);
+        await nextFrame();
+      }
+    }, selector),
+
+  waitUntil: (time) =>
+    run(async (time) => {
+      for (let frames = 0; ; frames++) {
+        const shown = document.querySelector(".clock").textContent;
+        const left = time - Math.round(100 * shown.replace("−", "-"));
+        if (left === 0) return;
+        if (left < 0 || frames === 1000) throw new Error(`the clock shows ${shown}`);
+        await nextFrame(Math.min(25 * left, 100));
+      }
+    }, time),
+
+  async pressKey(key) {
+    for (const type of ["keyDown", "keyUp"]) await call("Input.dispatchKeyEvent", { type, key });
+    await run(() => window.afterFrame?.());
+  },
+
+  // Presses a spot of the window, with a finger if it's a touch window.
+  async pressAt({ x, y }) {
+    for (const isDown of [true, false]) {
+      if (isTouch) {
+        const [type, touchPoints] = isDown ? ["touchStart", [{ x, y }]] : ["touchEnd", []];
+        await call("Input.dispatchTouchEvent", { type, touchPoints });
+      } else {
+        const type = isDown ? "mousePressed" : "mouseReleased";
+        await call("Input.dispatchMouseEvent", { type, x, y, button: "left", clickCount: 1 });
+      }
+      await run(() => window.afterFrame?.());
+    }
+  },
+
+  async press(selector) {
+    await run((it) => document.querySelector(it).scrollIntoView({ block: "nearest" }), selector);
+    await game.pressAt(middle(await game.box(selector)));
+  },
+
+  // Shouts with Space, or else by pressing a spot.
+  async shoutAt(times, spot) {
+    for (const time of times) {
+      await game.waitUntil(time);
+      await (spot ? game.pressAt(spot) : game.pressKey(" "));
+    }
+  },
+
+  async finish(times, spot) {
+    await game.shoutAt(times, spot);
+    await game.waitFor(".final-time");
+    await run(() => nextFrame());
+  },
+
+  async runStop(times) {
+    await game.press("#start");
+    await game.finish(times);
+  },
+
+  practiceFrom: (number) => game.press(`[aria-label="Practice from shout ${number}"]`),
+};
 
 export const middle = (box) => ({ x: box.x + box.width / 2, y: box.y + box.height / 2 });

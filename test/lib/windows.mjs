@@ -2,7 +2,7 @@
 // layout changes, and then as many drawn ones as DRAWN_WINDOWS asks for.
 const sizes = [
   [320, 568], [390, 664], [460, 700], [461, 700], [568, 320], [844, 390], [768, 1024], [900, 600],
-  [901, 316], [901, 621], [1366, 650], [1920, 1200],
+  [901, 316], [901, 621], [1366, 650], [1366, 830], [1920, 1200],
 ];
 
 let seed = 1;
