@@ -3,6 +3,7 @@
 import assert from "node:assert/strict";
 import { test } from "node:test";
 import { game, middle, tidyStop } from "./lib/game.mjs";
+import { describe, windows } from "./lib/windows.mjs";
 
 for (const [width, height] of [
   [1366, 650], [1366, 768], [1536, 730], [844, 390], [390, 664], [320, 568],
@@ -22,5 +23,46 @@ for (const [width, height] of [
     await game.practiceFrom(3);
     await game.finish(tidyStop.slice(2));
     await repeat("Practice again", tidyStop.slice(2));
+  });
+}
+
+const contains = (box, { x, y }) =>
+  box.x <= x && x <= box.x + box.width && box.y <= y && y <= box.y + box.height;
+
+const overlap = (a, b) =>
+  a.x < b.x + b.width && b.x < a.x + a.width && a.y < b.y + b.height && b.y < a.y + a.height;
+
+// Presses the button that starts a stop. Its middle has to become "Go!", and none of its place any
+// other control.
+async function expectSafeStart() {
+  const [[label], place] = [await game.texts("#start"), await game.box("#start")];
+  await game.pressAt(middle(place));
+  assert.ok(contains(await game.box(".go"), middle(place)), `"Go!" isn't where "${label}" was`);
+  for (const other of await game.boxes("main :is(button, input, select):not(.go, .board *)")) {
+    assert.ok(!overlap(other, place), `another control is where "${label}" was`);
+  }
+}
+
+for (const window of windows) {
+  test(`a button that starts a stop becomes only "Go!", at ${describe(window)}`, async () => {
+    await game.open(window);
+    await game.runStop(tidyStop);
+    await expectSafeStart();
+
+    // A handover's review and a practice's have more in them.
+    await game.pressKey("c");
+    await game.finish([]);
+    await expectSafeStart();
+    await game.finish(tidyStop);
+    await game.practiceFrom(5);
+    await game.finish(tidyStop.slice(4));
+    await expectSafeStart();
+
+    // A stop that's given up has no replay beside the button, and nor has a crew's first.
+    await game.waitFor("#start");
+    await expectSafeStart();
+    await game.press(".crews .team-hare");
+    await game.run(() => document.querySelector("#start").scrollIntoView({ block: "nearest" }));
+    await expectSafeStart();
   });
 }
