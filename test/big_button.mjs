@@ -7,10 +7,21 @@ import { describe, windows } from "./lib/windows.mjs";
 
 // Expects "Go!" to have one place and size, in every frame and while it's pressed, from now until
 // `steps` is over. Each place is listed with what the button and the box said as it got there.
+// Their words can't make room for themselves, so they have to fit.
 async function expectOnePlace(steps) {
   await game.run(() => {
     window.places = new Map();
+    window.spills = new Set();
     window.afterFrame = () => {
+      for (const [words, room] of [[".go", ".go"], [".latest-shout", ".gantry"]]) {
+        if (!document.querySelector(words)) continue;
+        const range = new Range();
+        range.selectNodeContents(document.querySelector(words));
+        const text = range.getBoundingClientRect();
+        const box = document.querySelector(room).getBoundingClientRect();
+        if (text.width > box.width || text.height > box.height) spills.add(`${range}`);
+      }
+
       const box = document.querySelector(".go")?.getBoundingClientRect();
       const place = box && `${box.width} by ${box.height} at ${box.x}, ${box.y}`;
       if (!place || places.has(place)) return;
@@ -22,6 +33,7 @@ async function expectOnePlace(steps) {
   await steps();
   const places = await game.run(() => [...places].map((it) => it.join(": ")));
   assert.equal(places.length, 1, places.join("\n"));
+  assert.deepEqual(await game.run(() => [...spills]), []);
 }
 
 for (const [width, height, textSize] of [[375, 700, 24], [346, 700, 20]]) {

@@ -32,15 +32,19 @@ const contains = (box, { x, y }) =>
 const overlap = (a, b) =>
   a.x < b.x + b.width && b.x < a.x + a.width && a.y < b.y + b.height && b.y < a.y + a.height;
 
+async function expectClearOf(place, message) {
+  const others = await game.boxes(".trackside :is(button, input, select):not(.big)");
+  assert.ok(!others.some((other) => overlap(other, place)), message);
+}
+
 // Presses the button that starts a stop. Its middle has to become "Go!", and none of its place any
 // other control.
 async function expectSafeStart() {
   const [[label], place] = [await game.texts("#start"), await game.box("#start")];
+  await expectClearOf(place, `another control overlaps "${label}"`);
   await game.pressAt(middle(place));
   assert.ok(contains(await game.box(".go"), middle(place)), `"Go!" isn't where "${label}" was`);
-  for (const other of await game.boxes("main :is(button, input, select):not(.go, .board *)")) {
-    assert.ok(!overlap(other, place), `another control is where "${label}" was`);
-  }
+  await expectClearOf(place, `another control is where "${label}" was`);
 }
 
 for (const window of windows) {
@@ -58,11 +62,20 @@ for (const window of windows) {
     await game.finish(tidyStop.slice(4));
     await expectSafeStart();
 
-    // A stop that's given up has no replay beside the button, and nor has a crew's first.
+    // A stop that's given up has no replay, and the player may have scrolled before it ended.
     await game.waitFor("#start");
     await expectSafeStart();
     await game.press(".crews .team-hare");
-    await game.run(() => document.querySelector("#start").scrollIntoView({ block: "nearest" }));
+    await game.pressKey("r");
+    await game.run(() => scrollTo(0, 0));
+    await game.waitFor("#start");
+    await expectSafeStart();
+
+    // A crew's first stop has to scroll if the box or its controls are out of view.
+    await game.press(".crews .team-espresso");
+    await game.run(() => {
+      for (const part of [controls, pit]) part.scrollIntoView({ block: "nearest" });
+    });
     await expectSafeStart();
   });
 }

@@ -1,12 +1,19 @@
-.controls { display: flex; flex-wrap: wrap; gap: 12px }
-.replay { display: flex; flex: 2 1 300px; gap: 14px; align-items: center }
-.replay input { flex: 1; min-width: 0 }
-.side { flex: none; height: 60px; padding-inline: 16px; border-radius: 14px }
+.controls { display: grid; grid-template-columns: minmax(0, 1fr) max(170px, 36%); gap: 12px }
+.sides { display: flex; gap: 12px }
+.replay { display: flex; flex: 1; gap: 14px; align-items: center }
+.replay input { flex: 1; width: 0; min-width: 60px }
+
+.side {
+  flex: 0 1 auto;
+  height: 60px;
+  padding: 0 16px;
+  border-radius: 14px;
+  line-height: 1.1;
+  white-space: normal;
+}
 
 /* Its words have no say in its size, so they wrap, and grow only as far as two lines will fit. */
 .big {
-  flex: 1 1 200px;
-  min-width: 0;
   height: 60px;
   padding: 0 10px;
   border: 0;
@@ -31,16 +38,23 @@
 .settings select { width: auto }
 .settings label { margin: 0 }
 
-/* A phone has no room for the coach's button beside "Go!", so it gets a row of its own. */
-@media (max-width: 460px) {
-  .hand-over { flex-basis: 100%; height: 44px }
+/* The other controls stay in one row with the big button, since beside the board the box stays put
+   as the page scrolls, and in a short window a second row would be out of reach. */
+@media (max-width: 1100px) {
+  .controls, .sides, .replay { column-gap: 8px }
+  .side { padding-inline: 10px }
 }
 
-/* Beside the board the box stays put as the page scrolls, so in a short window a second row of
-   controls would be out of reach. */
-@media (min-width: 901px) and (max-height: 620px) {
-  .controls { flex-wrap: nowrap; gap: 8px; min-width: 0 }
-  .side { padding-inline: 10px }
-  .replay { gap: 8px; min-width: 0 }
-  .replay ~ .big { flex: 1 0 auto; padding-inline: 10px; font-size: 1.1rem }
+/* A phone has no room for that, so they go under it. */
+@media (max-width: 460px), (max-width: 22rem) {
+  .controls { grid-template-columns: minmax(0, 1fr) }
+  .sides { order: 1 }
+  .side { height: 44px }
+  .sides > .side { flex-grow: 1 }
+  .replay { flex-basis: 100% }
+
+  /* A stop has to end with at least as much in view as the next one needs, or that would scroll. */
+  .sides:has(.replay) { flex-wrap: wrap }
+  .sides:empty { display: none }
+  .controls:has(.sides:empty) { scroll-margin-bottom: 4rem }
 }

@@ -7,19 +7,23 @@ import ./stages { tick }
 import ./stop { first_moment }
 import ./words { seconds }
 
+// The big button has the same place in every phase, so that the spot which starts a stop calls it.
 pub view Controls() {
   <div id="controls" class="controls">
-    if game.review is some(debrief) { <Replay until={debrief.time}/> }
-    if game.phase == :calling {
-      <button class="side" aria-label="Restart" on.click={game.start_again()}>
-        "Restart"<span class="wide-only"><shortcuts.KeyCaps keys="r"/></span>
-      </button>
-      <GoButton/>
-      <CoachButton/>
-    } else {
-      if game.practice is not none {
+    <div class="sides">
+      if game.review is some(debrief) { <Replay until={debrief.time}/> }
+      if game.phase == :calling {
+        <button class="side" aria-label="Restart" on.click={game.start_again()}>
+          "Restart"<span class="wide-only"><shortcuts.KeyCaps keys="r"/></span>
+        </button>
+        <CoachButton/>
+      } else if game.practice is not none {
         <button class="side" on.click={game.start(none)}>"Whole stop"</button>
       }
+    </div>
+    if game.phase == :calling {
+      <GoButton/>
+    } else {
       <button id="start" class="big" autofocus on.click={game.start_again()}>
         if game.phase == :ready {
           "Bring the car in"
@@ -57,8 +61,8 @@ view GoButton() {
   </button>
 }
 
-// It's there for the whole stop, so that "Go!" stays put. It appears where a button that starts a
-// stop may have been, so the second half of a double click mustn't work it.
+// It appears where "Whole stop" or a Practice button may have been, so the second half of a double
+// click mustn't work it.
 view CoachButton() {
   <button
     class="side hand-over"
