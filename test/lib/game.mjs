@@ -127,7 +127,11 @@ export const game = {
       return { x: x - visualViewport.offsetLeft, y: y - visualViewport.offsetTop, width, height };
     }), selector),
   box: async (selector) => (await game.boxes(selector))[0],
-  screenshot: async () => (await call("Page.captureScreenshot")).data,
+
+  async screenshot() {
+    await run(() => document.getAnimations().forEach((it) => it.finish()));
+    return (await call("Page.captureScreenshot")).data;
+  },
 
   waitFor: (selector) =>
     run(async (selector) => {
