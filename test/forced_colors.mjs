@@ -117,3 +117,36 @@ for (const theme of ["light", "dark"]) {
     }
   });
 }
+
+// Every word and shape on the page. The picture of the box brings its own ground, and a control
+// that's disabled is meant to be faint.
+const everything = "main :not(:has(*), .scene *, :disabled, [aria-disabled=true] *, option)";
+
+// What each of those is, and how far it stands out, before a stop, in its review and in a practice.
+async function survey(theme) {
+  const found = [];
+  async function look() {
+    await game.run(() => scrollTo(0, 0));
+    const names = await game.run((it) => [...document.querySelectorAll(it)].map((match) =>
+      `${match.localName} in ${match.closest("[class]").getAttribute("class")}`), everything);
+    found.push(...(await contrastsOf(everything)).map((it, index) => [names[index], it]));
+  }
+
+  await game.open({ width: 1280, height: 800, theme });
+  await look();
+  await openReview(theme);
+  await look();
+  await game.practiceFrom(5);
+  await game.waitUntil(175);
+  await look();
+  return found;
+}
+
+for (const theme of ["light", "dark"]) {
+  test(`in a ${theme} theme, whatever is usually plain to see still is`, async () => {
+    const [usual, forced] = [await survey(), await survey(theme)];
+    assert.deepEqual(forced.map(([name]) => name), usual.map(([name]) => name));
+    const lost = forced.filter(([, it], index) => it < forShapes && usual[index][1] >= forText);
+    assert.deepEqual([...new Set(lost.map(([name]) => name))], []);
+  });
+}
