@@ -21,6 +21,7 @@ It's written in Stet, whose pages are experimental, and has been tried only in C
 - The coach shouts whenever nobody who's poised would fumble. With these five crews, no stop is faster.
 - From the start of a stop or a practice until its review, the big button keeps its place and size, whatever it or the box says. That goes for windows from 320 pixels wide, and text from 16 to 24 pixels.
 - Unless you've scrolled since a stop ended, the middle of "Run it again" or "Practice again" becomes "Go!", and no part of its place becomes "Coach, finish it" or Restart. Those two are beside the big button, or under it on a phone.
+- In a high-contrast theme, the chart and its keys keep their usual colors, on their usual dark ground. A wheel light is a ring that fills when it's lit.
 - Wherever the board stands beside the box, a stop or a practice ends with its result, the box and the big button in view. That goes for one that's given up too.
 
 The chart's chain runs back from the last jack to come down, each time to the work that freed that task last. Where two finished together, it shows one of them. Each wait on it is a **fumble**, a **late shout** (as much as that shout could have come sooner, with the same people hearing it and none fumbling), or a **hold-up** (the rest, from sharing a shout or from a long reaction).

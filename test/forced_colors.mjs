@@ -17,7 +17,8 @@ async function pixelsOf(selector, margin = 1) {
     return boxes.map(({ x, y, width, height }) => {
       const { data } = canvas.getImageData(
         x - margin, y - margin, width + 2 * margin + 1, height + 2 * margin + 1);
-      return Array.from({ length: data.length / 4 }, (_, at) => [...data.slice(4 * at, 4 * at + 3)]);
+      return Array.from({ length: data.length / 4 }, (_, at) =>
+        [...data.slice(4 * at, 4 * at + 3)]);
     });
   }, await game.screenshot(), await game.boxes(selector), margin);
 }
@@ -50,7 +51,7 @@ async function contrastsOf(selector) {
 async function expectPlain(selector, count, least) {
   const contrasts = await contrastsOf(selector);
   assert.equal(contrasts.length, count);
-  assert.ok(Math.min(...contrasts) >= least, `${selector}: ${contrasts.map((it) => it.toFixed(1))}`);
+  assert.ok(Math.min(...contrasts) >= least, `${selector}: ${contrasts}`);
 }
 
 // The color that most of each match has, leaving out its edges.
@@ -68,14 +69,14 @@ const seek = (time) => game.run((time) => {
 
 // This stop takes 1.98. At 1.75, all but the front right wheel are tight.
 async function openReview(theme) {
-  await game.open({ width: 1280, height: 1700, theme });
+  await game.open({ width: 1280, height: 1800, theme });
   await game.runStop([-16, 9, 63, 125, 159]);
   await game.press(".toast button");
   await seek(175);
 }
 
 for (const theme of ["light", "dark"]) {
-  test(`in a ${theme} theme, the names and the chain are plain, and the chain stands out`, async () => {
+  test(`in a ${theme} theme, the names are plain to see, and the chain stands out`, async () => {
     await openReview(theme);
     await seek(-60);
     await expectPlain(".who", 12, forText);
@@ -126,13 +127,13 @@ const everything = "main :not(:has(*), .scene *, :disabled, [aria-disabled=true]
 async function survey(theme) {
   const found = [];
   async function look() {
-    await game.run(() => scrollTo(0, 0));
+    assert.ok(await game.run(() => document.body.scrollHeight <= innerHeight), "it's all in view");
     const names = await game.run((it) => [...document.querySelectorAll(it)].map((match) =>
       `${match.localName} in ${match.closest("[class]").getAttribute("class")}`), everything);
     found.push(...(await contrastsOf(everything)).map((it, index) => [names[index], it]));
   }
 
-  await game.open({ width: 1280, height: 800, theme });
+  await game.open({ width: 1280, height: 900, theme });
   await look();
   await openReview(theme);
   await look();

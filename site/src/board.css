@@ -62,3 +62,12 @@
 }
 
 .lost { font-weight: 700; font-variant-numeric: tabular-nums }
+
+/* The chart keeps its own colors in a high-contrast theme, so its keys do too. */
+@media (forced-colors: active) {
+  .totals, ul.key {
+    forced-color-adjust: none;
+    background: var(--panel);
+    outline: 7px solid var(--panel);
+  }
+}

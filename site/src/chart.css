@@ -38,3 +38,9 @@ line { vector-effect: non-scaling-stroke }
   .shout circle { r: 10px }
   .shout text { font-size: 14px }
 }
+
+/* A high-contrast theme has too few colors to tell the causes apart, so the chart keeps its own,
+   and the ground that they were chosen for. */
+@media (forced-colors: active) {
+  .chart { forced-color-adjust: none; background: var(--panel); outline: 7px solid var(--panel) }
+}

@@ -58,3 +58,7 @@
   .sides:empty { display: none }
   .controls:has(.sides:empty) { scroll-margin-bottom: 4rem }
 }
+
+@media (forced-colors: active) {
+  .big { border: 2px solid }
+}

@@ -18,6 +18,7 @@
 .crews button[aria-pressed=true] {
   border-color: var(--livery);
   background: color-mix(in srgb, var(--livery) 22%, var(--night));
+  color: var(--ink);
 }
 
 .crew-name { font: italic 700 0.95rem / 1.2 var(--racing) }
@@ -51,3 +52,7 @@ li { margin: 0 }
 .notebook li { display: flow-root; margin-top: 3px }
 .notebook b { float: right; font-variant-numeric: tabular-nums }
 .notebook i { display: block; height: 3px; border-radius: 2px; background: var(--livery) }
+
+@media (forced-colors: active) {
+  .notebook i { background: CanvasText }
+}

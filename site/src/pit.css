@@ -96,3 +96,8 @@
   .wheel-lights { gap: 4px }
   .wheel-lights i { width: 13px; height: 13px }
 }
+
+@media (forced-colors: active) {
+  .wheel-lights i { border: 2px solid CanvasText }
+  .wheel-lights i.is-lit { background: CanvasText }
+}
