@@ -59,12 +59,15 @@ pub fn debrief_of(stop: Stop) -> Debrief? {
     it.total.fumble <= 30 * stop.fumbles() and it.total.late <= it.shouts.sum(lateness)
   }
 
-  // Over all the waits, no fumble or shout is blamed for more than it lost, and each wait's shares
-  // add up to what was traced.
+  // Over all the waits, no fumble or shout is blamed for more than it lost, and all of the two
+  // totals is blamed on somebody.
   claim if result is some(it) {
-    is_fair_blame(stop, it.shouts, it.waits.flat_map(wait => wait.blame()), last_moment + 1)
+    shares = it.waits.flat_map(wait => wait.blame())
+    is_fair_blame(stop, it.shouts, shares, last_moment + 1)
+      and adds_up_to(shares, it.total.fumble, it.total.late)
   }
 
+  // Each wait's shares add up to what was traced.
   claim if result is some(it) {
     every wait in it.waits {
       adds_up_to(wait.trace.shares, wait.trace.fumble, wait.trace.late)
