@@ -4,6 +4,7 @@ A game in a web page. You call a pit crew through a tire change with one shout, 
 
     stet run --watch    # serves it at http://127.0.0.1:8080
     stet test           # checks the code and runs its tests
+    stet test --scripts # also plays the built site in Chromium
     stet prove          # proves the claims
     stet release        # writes the site to site/dist
 
@@ -76,6 +77,14 @@ A cost isn't one of the chart's totals. The totals split up all the time beyond 
 - Once the car has left, the crew's delays and rings are revealed for good. But you didn't call it from start to end, so it wins no best time or star, and has no toast. The list of crews says "new" until you have a time of your own.
 - The next stop or practice is yours to call again. A practice keeps the coach's shouts as it would yours, and marks them only as kept.
 
+## Limits
+
+- Tracing follows one straggler, and par can sometimes be beaten, as is said above.
+- A damaged logbook is set aside without a word, and every crew then shows as "new".
+- A phone shows the chart under the box, so the replay and the chart aren't in view together.
+- Only the coach can shout at 10.00 itself. For you, the stop is given up as the clock shows it.
+- A practice's end needn't fit a window that's less than 316 pixels high.
+
 ## The rules that it keeps
 
 The rules below are proved, for any crew and any shouts. **No proof covers the page itself.** So for every rule, it's only tested that the page passes in the right crew, stop, clock and key presses, and that it draws, words and saves the answer correctly.
@@ -89,12 +98,12 @@ The rules below are proved, for any crew and any shouts. **No proof covers the p
 - **Early and late shouts** (shouts.stet). Every shout that somebody heard is listed once, in order. It's judged against the first moment at which all who heard it could have been called without a fumble. If it was too early, that moment also spares anyone else who'd be poised by then. That a late shout would have reached nobody new at that moment is only tested.
 - **The totals** (shouts.stet, debrief.stet). Each wait on the chain is a fumble of 0.30, or else it's a late shout for as much as that shout could have come sooner, and a hold-up for the rest. After tracing, each total is the sum of its own kind of loss. No loss is negative, and with the 1.60 s of work they add up to the stop's time.
 - **Tracing** (trace.stet, debrief.stet). It only moves time out of a hold-up, into Fumbles or Late shouts. Fumbles never comes to more than 0.30 for each fumble in the stop, nor Late shouts to more than the lateness of all its shouts together. Within those limits, it's only tested that the right amount is traced.
-- **Blame** (blame.stet, debrief.stet). Over all of a stop's waits, no fumble is blamed for more than 0.30, and no shout for more than it was late. That counts the chain's own fumbles and shouts too. Each wait's shares add up to what was traced, for fumbles and for late shouts. It's only tested that the shares go to the latest on the trail first, and that they're listed in order.
+- **Blame** (blame.stet, debrief.stet). Over all of a stop's waits, no fumble is blamed for more than 0.30, and no shout for more than it was late. That counts the chain's own fumbles and shouts too. Each wait's shares add up to what was traced, for fumbles and for late shouts. It's only tested that the shares go to those on the trail, latest first, and that they're listed in order.
 - **The shouts' numbers** (spacing.stet). On the chart they stay in order and a fixed gap apart, and within its edges if there's room. If none is crowded, none is moved. That the gap is wide enough, and that there's room, are only tested.
 - **The coach** (shouts.stet). In the coach's own stop, nobody fumbles. In a takeover that sets a par, the coach changes nothing for those who've been called, and makes nobody else fumble. In both, it's only tested that the coach shouts as soon as it's safe, and finishes.
 - **Pars and costs** (costs.stet). Given each takeover's time, every shout's par and cost are as described above, and so is the choice of the costliest. No cost is negative, and the costs add up to the stop's time less its first shout's par. The takeovers' times are only tested.
 - **Practice** (practice.stet). It takes its kept shouts and its two times from the stop that it came from. Each kept shout is made at its exact time, however far the clock jumps. You can't shout until they've all been made, and then you can, until you hand over. It turns out as the same shouts would in a whole stop. Where its clock starts is only tested.
-- **Handing over** (practice.stet, shouts.stet). You can hand over once, after any kept shouts and before everyone has been called, and can't shout afterward. From the next hundredth until 10.00, the coach shouts just when somebody is poised and nobody who's poised would fumble, whatever the pace. The coach changes no shout that's been made, and makes nobody fumble. The stop turns out as the same shouts would from anyone, though the page lets only the coach shout at 10.00 itself (see REVIEWS.md).
+- **Handing over** (practice.stet, shouts.stet). You can hand over once, after any kept shouts and before everyone has been called, and can't shout afterward. From the next hundredth until 10.00, the coach shouts just when somebody is poised and nobody who's poised would fumble, whatever the pace. The coach changes no shout that's been made, and makes nobody fumble. The stop turns out as the same shouts would from anyone, though the page lets only the coach shout at 10.00 itself.
 - **Best times and stars** (logbook.stet). Only a finished stop can win them, and never a practice or a stop that was handed over. A stop wins just the stars that it earned, and any fumble, on the chain or off it, rules out the first. It never worsens a best time, takes a star away or changes another crew's record. A stop that the coach finished reveals that crew, and changes nothing else. That the page knows whether the rings were on, and reveals a crew only once the car has left, is only tested.
 
 These are only tested:
@@ -109,7 +118,10 @@ These are only tested:
 - The three paces, the 10 s limit, the half second in which a press doesn't shout or hand over, and when the rings and the delays show.
 - After every event of every page test, the stop in the box is the chosen crew's, only a finished stop is reviewed or replayed, only an unfinished one is given up, at 10.00, and no practice or handover outlasts a change of crew. These are the five `tested claim`s in game.stet.
 - A stop or a practice starts with the whole box and its button in view, in thirteen sizes of window, including phones on their sides. In each, the coach's button fits, and no button moves as the turn passes from the kept shouts to you and on to the coach. A long list of shouts fits a phone that's 320 pixels wide.
-- A practice ends with its result, the box and its button in view, in five sizes of window that have the board beside the box. So does a whole stop in two of them, and a stop that's given up in a sixth.
+- A practice ends with its result, the box and its button in view, in six sizes of window that have the board beside the box. So does a whole stop in two of them, and a stop that's given up in a seventh.
+- No toast outlasts the start of the next stop or practice, whichever way that starts.
+- The big button keeps its place and size, and the one that starts a stop becomes only "Go!", in 32 windows with text from 16 to 24 pixels.
+- With forced colors, light and dark, the chart's names and chain, the totals' colors, the wheel lights and the chosen crew are plain to see, going by the pixels. So is whatever else usually is, on three screens. Larger text and forced colors are as Chromium emulates them.
 - All that's drawn and pressed. Page tests play whole stops, and compare the clock, the car, its tires, the chart's bars, the totals and the words with answers that were worked out by hand.
 
 These are checked at run time: the page panics if a shout or a handover comes from outside −0.60 to 10.00, if a replayed stop or the coach's has no end, if a sentence asks what a task waited for and that task isn't in the stop, if the coach has no shout in place of the costliest, or if a practice is asked for from the first shout or one that isn't there.
@@ -118,7 +130,7 @@ The moments at which sounds come are tested, and so is the switch that silences 
 
 ## The code
 
-It's all in site/src. Times are whole hundredths of a second.
+It's all in site/src. Times are whole hundredths of a second. The scripts in test/ try what a page test can't: larger text, forced colors, and a press on a spot of the window.
 
 | Part | Files |
 |-|-|

@@ -312,7 +312,7 @@ test "on a laptop, a practice from far down the page ends with its result in vie
 // A practice's review has the most controls, and the tallest result if it was handed over.
 test "so does a practice in the smallest windows that have the board beside the box" {
   set_time_limit(180s)
-  (width, height) = each((901, 340), (901, 621), (1024, 500))
+  (width, height) = each((901, 316), (901, 340), (901, 621), (1024, 500))
   tab = open_game_after_spot_on_stop()
   tab.resize(width, height)
   tab.type("Slow motion", "3× slower")
