@@ -84,6 +84,10 @@ A cost isn't one of the chart's totals. The totals split up all the time beyond 
 - A phone shows the chart under the box, so the replay and the chart aren't in view together.
 - Only the coach can shout at 10.00 itself. For you, the stop is given up as the clock shows it.
 - A practice's end needn't fit a window that's less than 316 pixels high.
+- With 24-pixel text at 320 wide, the review is wider than the window.
+- A crew's first stop may scroll as it starts.
+- "Coach, finish it" may take part of the place of "Whole stop".
+- In a very short window beside the board, the Sound switch is out of reach during a stop.
 
 ## The rules that it keeps
 
