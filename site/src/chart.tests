@@ -116,6 +116,21 @@ test "and at the earliest of the late shouts that share one" {
   expect branch(tab, 1) == ["Sol 26+47", "Walt 73+74", "joins Uri at 149"]
 }
 
+test "a branch starts at a late shout that came before a fumble, though the words name it second" {
+  tab = open_game()
+  tab.click(css(".crews .team-scratch"))
+  run_stop(tab, ["0.43", "0.90", "1.22", "1.33", "1.79", "2.66"])
+  expect tab.texts(css(".final-time")) == ["3.17"]
+  expect tab.texts(css(".waits button"))[4] == "Omar lowers the left side"
+  expect tab.texts(css(".waits p"))[4]
+    .contains("0.30 is put down to Uri's fumble, 0.06 is put down to shout 4 being late")
+
+  // Shout 4 called Zoe's swap.
+  expect bar(tab, "[data-task='swap rear right'] .reacting") == "133+29"
+  expect tab.count(css(".branch")) == 1 and tab.count(css(".branch.cause-late")) == 1
+  expect branch(tab, 1) == ["Zoe 153+64", "Uri 217+65", "joins Omar at 282"]
+}
+
 test "there's no branch where the fumble is on the chain already" {
   tab = open_game()
   run_stop(tab, ["−0.16", "0.05", "0.63", "1.25", "1.59"])
@@ -151,6 +166,21 @@ test "the chart has room for a very early shout and a very late finish" {
     numbers(tab, ".chart > g[transform*=scale]", "transform") else panic("no scale")
   expect tab.texts(css(".final-time")) == ["4.39"]
   expect zero - 58.0 * scale >= label_width and zero + 439.0 * scale <= width
+}
+
+const axes: List<(Text, Text, Text)> = [
+  ("3.05", "3.44", "0.00 0.50 1.00 1.50 2.00 2.50 3.00"),
+  ("3.06", "3.45", "0.00 1.00 2.00 3.00"),
+  ("6.45", "6.84", "0.00 1.00 2.00 3.00 4.00 5.00 6.00"),
+  ("6.46", "6.85", "0.00 2.00 4.00 6.00"),
+]
+
+test "the axis is marked less often for a longer stop" {
+  set_time_limit(120s)
+  (last_shout, time, marks) = each(axes)
+  tab = open_game()
+  run_stop(tab, ["−0.16", "0.10", "0.37", "0.99", last_shout])
+  expect tab.texts(css(".final-time")) == [time] and tab.texts(css(".tick")).join(" ") == marks
 }
 
 test "the coach's chart and chain are of the coach's stop, and the advice is still the player's" {

@@ -293,6 +293,29 @@ test "a stop that's handed over reveals a new crew for good, and wins nothing" {
   expect tab.is_visible("★ A stop with no fumbles. ★ Under two seconds.")
 }
 
+test "a stop that's handed over reveals its own crew and no other, after a reload too" {
+  tab = open_game()
+  tab.click(css(".crews .team-espresso"))
+  start_and_hand_over(tab, [], "−0.40")
+  finish(tab, [])
+  expect final_time(tab) == "1.83"
+  if each(false, true) { tab.reload() }
+  for team in ["metronome", "hare", "crosswind", "scratch"] {
+    tab.click(css(".crews .team-{team}"))
+    expect tab.count(css(".notebook li, .delay")) == 0
+  }
+
+  tab.click(css(".crews .team-espresso"))
+  expect tab.texts(css(".notebook li")) == [
+    "Aldo 0.09", "Bice 0.11", "Ciro 0.08", "Dina 0.10",
+    "Enzo 0.07", "Fia 0.09", "Gino 0.06", "Ilaria 0.08",
+    "Luca 0.10", "Mara 0.08", "Nino 0.20", "Pia 0.09",
+  ]
+
+  expect tab.count(css(".delay")) == 12
+  expect tab.texts(css(".best")) == ["new", "new", "new", "new", "new"]
+}
+
 test "it doesn't better the player's own best time, either" {
   tab = open_game_after_spot_on_stop()
   start_and_hand_over(tab, [], "−0.40")
@@ -390,6 +413,14 @@ test "the review marks the coach's shouts, and is otherwise that of the same sho
   expect marked(tab, "coached").is_empty() and tab.is_visible("Shout 3 was the coach's first.")
   run_stop(tab, ["−0.16", "0.10", "0.51", "1.13", "1.47"])
   expect tab.texts(figures) == handed_over and marked(tab, "coached").is_empty()
+}
+
+test "a stop that's handed over for its last shout has only that one marked as the coach's" {
+  tab = open_game()
+  start_and_hand_over(tab, tidy_stop[..4], "1.32")
+  finish(tab, [])
+  expect final_time(tab) == "1.72" and marked(tab, "coached") == ["5"]
+  expect tab.texts(css(".advice")) == ["Shout 5 was the coach's first."]
 }
 
 test "a fumble stands when the coach takes over, and the coach's shouts can be kept" {

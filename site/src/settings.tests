@@ -1,7 +1,7 @@
 import test_tabs { css, open_tab, wait }
 import ./playing {
-  clock, messy_stop, open_game, open_game_with_metronome_timed, run_stop, shout_at, tidy_stop,
-  wait_until,
+  clock, finish, messy_stop, open_game, open_game_with_metronome_timed, run_stop, shout_at,
+  tidy_stop, wait_until,
 }
 
 with test_tabs
@@ -45,6 +45,22 @@ test "timing one crew shows its delays with the rings off, and gives nothing awa
   tab.click("Timing rings")
   tab.click("Bring the car in")
   expect tab.count(css(".timing-ring")) == 0 and tab.count(css(".delay")) == 12
+}
+
+test "the hint beside the rings' switch follows the crew, and shows only while the switch is on" {
+  hint = css(".settings small")
+  tab = open_game()
+  expect tab.texts(hint) == ["They appear once you've timed this crew."]
+  tab.click("Timing rings")
+  expect tab.count(hint) == 0
+
+  tab.click("Timing rings")
+  tab.click("Bring the car in")
+  tab.press("c")
+  finish(tab, [])
+  expect tab.texts(hint) == ["Shout when they're all green."]
+  tab.click("Timing rings")
+  expect tab.count(hint) == 0
 }
 
 test "the slowest pace can win every star" {
