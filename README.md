@@ -138,7 +138,7 @@ It's all in site/src. Times are whole hundredths of a second. The scripts in tes
 
 | Part | Files |
 |-|-|
-| The rules | tasks, crew, stop, chain, shouts, trace, blame, debrief, costs, practice, logbook, and counting for their proofs |
+| The rules | tasks, crew, stop, chain, shouts, trace, blame, debrief, costs, practice, logbook, and proofs/blame for the lemmas about blame |
 | From a stop and a moment to positions, words and sounds | stages, choreography, spacing, commentary, words, cues |
 | The state | game, settings, sound |
 | The views | app, pit, scene, drawings, controls, board, shout_list, chart, crews |

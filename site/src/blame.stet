@@ -1,11 +1,19 @@
-// Shares the time that a wait was traced to among the fumbles and late shouts that lost it.
+// Shares the time that a wait lost among the fumbles and late shouts that lost it.
 import ./chain { Link }
-import ./counting { lateness }
 import ./shouts { Losses, Shout }
 import ./stop { Stop }
 import ./tasks { Task }
 
+part proofs/blame
+
 pub type Fault = fumble(Task) | late_shout(number: Int)
+
+pub type Kind = fumbles | late_shouts
+
+table Fault.kind(self) -> Kind {
+  :fumble(_)     => :fumbles
+  :late_shout(_) => :late_shouts
+}
 
 // Some time that's put down to one fumble or shout.
 pub data Share { fault: Fault, amount: Size }
@@ -20,42 +28,35 @@ pub fn own_share(link: Link, shout: Shout, split: Losses) -> Share {
   Share { fault: fault_at(link, shout), amount: split.fumble + split.late }
 }
 
-// All that each of a trail's fumbles and late shouts lost, earliest first.
-pub data TrailLosses { fumbles: List<Share> = [], late_shouts: List<Share> = [] }
-
-// Who a wait's traced time is put down to: fumbles and then shouts, each earliest first.
-pub fn shares_of(lost: TrailLosses, fumble: Int, late: Int, blamed: [Share]) -> List<Share> {
-  proved require are_of_a_kind(lost.fumbles, true) and are_of_a_kind(lost.late_shouts, false)
-  proved require 0 <= fumble <= max(0, total(lost.fumbles) - kind_total(blamed, true))
-  proved require 0 <= late <= max(0, total(lost.late_shouts) - kind_total(blamed, false))
-  proved require total(blamed) <= Int.max_value()
+pub fn blamed_on(shares: [Share], kind: Kind) -> Int {
+  proved require total(shares) <= Int.max_value()
   claim never panics
-  claim adds_up_to(result, fumble, late) and fits_within(lost, blamed, result)
+  claim result == kind_total(shares, kind) and 0 <= result <= total(shares)
 
-  proof overlap_is_within_kind(lost.fumbles, blamed, true)
-  proof overlap_is_within_kind(lost.late_shouts, blamed, false)
-  share_out(fumble, lost.fumbles, blamed) + share_out(late, lost.late_shouts, blamed)
+  shares.sum(share => if share.fault.kind() == kind { share.amount } else { 0 })
 }
 
-// The latest takes its share first, up to what it lost less what's in `blamed` already. So the
-// chain's own take nothing, since their own waits have been put down to them in full.
-fn share_out(traced: Int, lost: [Share], blamed: [Share]) -> List<Share> {
-  proved require traced >= 0 and total(blamed) <= Int.max_value()
+// Puts up to `held_up` down to the faults of one kind on a trail. `lost` is what each of the
+// trail's faults lost, and `blamed` has the shares of the chain's earlier links. Only what the
+// trail lost beyond those can have held this link up.
+pub fn share_out(held_up: Int, kind: Kind, lost: [Share], blamed: [Share]) -> List<Share> {
+  proved require held_up >= 0 and has_no_repeats(lost)
+  proved require total(lost) <= Int.max_value() and total(blamed) <= Int.max_value()
   claim never panics
-  claim every share in result {
-    any loss in lost { loss.fault == share.fault }
-  }
+  claim total(result) == min(held_up, max(0, kind_total(lost, kind) - kind_total(blamed, kind)))
+  claim kind_total(result, kind) == total(result) and fits_within(result, kind, lost, blamed)
 
-  claim every fault: Fault {
-    put_down_to(result, fault) <= max(0, put_down_to(lost, fault) - put_down_to(blamed, fault))
-  }
+  traced = (blamed_on(lost, kind) - blamed_on(blamed, kind)).clamp(0, held_up)
+  proof overlap_is_within_kind(lost, blamed, kind)
 
-  claim min(traced, total(lost) - overlap(lost, blamed)) <= total(result) <= traced
-
+  // The latest takes its share first, up to what it lost less what it's been blamed for already. So
+  // the chain's own take nothing, since their own waits have been put down to them in full.
   var shares = List<Share>(), left = traced
   for index, loss in reverse lost {
     invariant 0 <= left == traced - total(shares)
-    invariant left == 0 or total(shares) >= total(lost[index..]) - overlap(lost[index..], blamed)
+    invariant left == 0
+      or total(shares) >= kind_total(lost[index..], kind) - overlap(lost[index..], blamed, kind)
+    invariant every share in shares { is_of_kind(share.fault, kind) }
     invariant every fault: Fault {
       put_down_to(shares, fault)
         <= max(0, put_down_to(lost[index..], fault) - put_down_to(blamed, fault))
@@ -63,7 +64,7 @@ fn share_out(traced: Int, lost: [Share], blamed: [Share]) -> List<Share> {
 
     taken = blamed.sum(share => if share.fault == loss.fault { share.amount } else { 0 })
     amount = min(left, loss.amount - taken)
-    if amount > 0 {
+    if loss.fault.kind() == kind and amount > 0 {
       shares.insert(0, Share { fault: loss.fault, amount })
       left -= amount
     }
@@ -72,7 +73,7 @@ fn share_out(traced: Int, lost: [Share], blamed: [Share]) -> List<Share> {
   shares
 }
 
-// The rest is for claims and proofs.
+// The rest is for claims, and mustn't call the code above.
 
 // Whether no fumble or shout has been given more than it lost, and all came before this time.
 pub spec fn is_fair_blame(stop: Stop, shouts: [Shout], shares: [Share], time: Int) -> Bool {
@@ -95,116 +96,42 @@ spec fn lost_by(stop: Stop, shouts: [Shout], fault: Fault, before: Int) -> Int {
   }
 }
 
+pub spec fn lateness(shout: Shout) -> Int { max(0, shout.time - shout.earliest) }
+
 // Whether the shares give just this much to fumbles, and this much to late shouts.
 pub spec fn adds_up_to(shares: [Share], fumble: Int, late: Int) -> Bool {
   total(shares) == fumble + late
-    and kind_total(shares, true) == fumble
-    and kind_total(shares, false) == late
+    and kind_total(shares, :fumbles) == fumble
+    and kind_total(shares, :late_shouts) == late
 }
 
 pub spec fn total(shares: [Share]) -> Int { shares.sum(share => share.amount) }
 
-spec fn kind_total(shares: [Share], of_fumbles: Bool) -> Int {
-  shares.sum(share => if (share.fault is :fumble(_)) == of_fumbles { share.amount } else { 0 })
+pub spec fn kind_total(shares: [Share], kind: Kind) -> Int {
+  shares.sum(share => if is_of_kind(share.fault, kind) { share.amount } else { 0 })
 }
+
+spec fn is_of_kind(fault: Fault, kind: Kind) -> Bool { (fault is :fumble(_)) == (kind == :fumbles) }
 
 spec fn put_down_to(shares: [Share], fault: Fault) -> Int {
   shares.sum(share => if share.fault == fault { share.amount } else { 0 })
 }
 
-// How much of `blamed` is put down to the faults in `lost`.
-spec fn overlap(lost: [Share], blamed: [Share]) -> Int {
-  lost.sum(loss => put_down_to(blamed, loss.fault))
-}
-
-// Whether these are all fumbles or else all late shouts, with none listed twice.
-pub spec fn are_of_a_kind(lost: [Share], of_fumbles: Bool) -> Bool {
-  every index, loss in lost {
-    loss.amount > 0
-      and (loss.fault is :fumble(_)) == of_fumbles
-      and every earlier in 0..index { lost[earlier].fault != loss.fault }
-  }
-}
-
-pub spec fn was_lost_fairly(
-  stop: Stop,
-  shouts: [Shout],
-  lost: TrailLosses,
-  in_all: Losses,
-  time: Int,
-) -> Bool {
-  are_of_a_kind(lost.fumbles, true)
-    and are_of_a_kind(lost.late_shouts, false)
-    and total(lost.fumbles) == in_all.fumble
-    and total(lost.late_shouts) == in_all.late
-    and is_fair_blame(stop, shouts, lost.fumbles, time)
-    and is_fair_blame(stop, shouts, lost.late_shouts, time)
-}
-
-spec fn fits_within(lost: TrailLosses, blamed: [Share], shares: [Share]) -> Bool {
+// Whether the shares go only to faults of one kind, each up to what it lost and hasn't been blamed
+// for.
+spec fn fits_within(shares: [Share], kind: Kind, lost: [Share], blamed: [Share]) -> Bool {
   opaque
   every fault: Fault {
-    own = if fault is :fumble(_) { lost.fumbles } else { lost.late_shouts }
-    put_down_to(shares, fault) <= max(0, put_down_to(own, fault) - put_down_to(blamed, fault))
+    room = max(0, put_down_to(lost, fault) - put_down_to(blamed, fault))
+    put_down_to(shares, fault) <= if is_of_kind(fault, kind) { room } else { 0 }
   }
 }
 
-pub proof fn stays_fair(
-  stop: Stop,
-  shouts: [Shout],
-  lost: TrailLosses,
-  blamed: [Share],
-  shares: [Share],
-  time: Int,
-) {
-  require is_fair_blame(stop, shouts, lost.fumbles, time)
-    and is_fair_blame(stop, shouts, lost.late_shouts, time)
-  require is_fair_blame(stop, shouts, blamed, time) and fits_within(lost, blamed, shares)
-  claim is_fair_blame(stop, shouts, blamed + shares, time)
-}
-
-// This is why there's always room on a trail for what was traced to it. Its faults can't have been
-// given more than all the faults of their kind.
-pub proof fn overlap_is_within_kind(lost: [Share], blamed: [Share], of_fumbles: Bool) {
-  require are_of_a_kind(lost, of_fumbles)
-  claim overlap(lost, blamed) <= kind_total(blamed, of_fumbles)
-
-  if blamed.size > 0 {
-    (rest, last) = (blamed[..blamed.size - 1], blamed[blamed.size - 1])
-    overlap_is_within_kind(lost, rest, of_fumbles)
-    one_more_share(lost, rest, last, of_fumbles)
+// Whether each share has some time in it, and a fault of its own.
+pub spec fn has_no_repeats(lost: [Share]) -> Bool {
+  every index, loss in lost {
+    loss.amount > 0 and every earlier in 0..index { lost[earlier].fault != loss.fault }
   }
-}
-
-proof fn one_more_share(lost: [Share], blamed: [Share], share: Share, of_fumbles: Bool) {
-  require are_of_a_kind(lost, of_fumbles)
-  claim overlap(lost, blamed + [share])
-    == overlap(lost, blamed)
-      + if lost.any(loss => loss.fault == share.fault) { share.amount } else { 0 }
-
-  if lost.size > 0 {
-    one_more_share(lost[..lost.size - 1], blamed, share, of_fumbles)
-  }
-}
-
-// A link's own fault has no share yet, among those that came before it was called.
-pub proof fn own_share_is_new(
-  stop: Stop,
-  shouts: [Shout],
-  link: Link,
-  shout: Shout,
-  shares: [Share],
-  own: Share,
-  later: Int,
-) {
-  require stop.attempts.get(link.task) == some(link.attempt) and link.attempt.called < later
-  require shouts.get(shout.number - 1) == some(shout) and shout.time == link.attempt.called
-  require own.fault == fault_at(link, shout)
-    and own.amount <= if link.attempt.is_fumble() { 30 } else { lateness(shout) }
-  require is_fair_blame(stop, shouts, shares, link.attempt.called)
-  claim every share in shares { share.amount == 0 or share.fault != own.fault }
-  claim is_fair_blame(stop, shouts, shares, later)
-    and is_fair_blame(stop, shouts, shares + [own], later)
 }
 
 pub spec fn is_numbered(shouts: [Shout]) -> Bool {

@@ -32,13 +32,14 @@ pub fn critical_chain(stop: Stop) -> List<Link>? {
 
 pub spec fn idle_time(link: Link) -> Int { link.attempt.started - link.attempt.free }
 
-spec fn is_chain(stop: Stop, chain: [Link]) -> Bool {
+pub spec fn is_chain(stop: Stop, chain: [Link]) -> Bool {
   chain.size == 5
     and chain[0].attempt.free == 0
     and (every link in chain { stop.attempts.get(link.task) == some(link.attempt) })
     and every i in 1..chain.size {
       is_just_ahead(chain[i - 1].task, chain[i].task)
         and chain[i].attempt.free == chain[i - 1].attempt.done
+        and chain[i - 1].attempt.called < chain[i].attempt.called
     }
 }
 

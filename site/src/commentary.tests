@@ -157,7 +157,8 @@ test "the words blame nobody for more than they lost, and account for all that w
         if culprit.ends_with("fumble") { fumbles += amount } else { lateness += amount }
       }
 
-      expect fumbles == wait.trace.fumble and lateness == wait.trace.late
+      expect fumbles == wait.charge.fumble - wait.losses.fumble
+      expect lateness == wait.charge.late - wait.losses.late
     }
   }
 }

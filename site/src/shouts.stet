@@ -200,11 +200,14 @@ pub fn Losses.plus(self, other: Losses) -> Losses {
 }
 
 // No wait can outlast the time for calling and a slow reaction, so adding up a few can't overflow.
+pub const longest_wait = last_moment + 50
+
+// Whether none of the losses is negative, and together they'd fit in this many waits.
 pub spec fn fits_in_waits(lost: Losses, count: Int) -> Bool {
   lost.late >= 0
     and lost.held_up >= 0
     and lost.fumble >= 0
-    and lost.late + lost.held_up + lost.fumble <= count * (last_moment + 50)
+    and lost.late + lost.held_up + lost.fumble <= count * longest_wait
 }
 
 // A fumble costs its 0.30 s, and nothing else is blamed for that wait. Otherwise the caller is
