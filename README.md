@@ -100,14 +100,14 @@ The rules below are proved, for any crew and any shouts. **No proof covers the p
 - **No dead ends** (stop.stet). Once all who were called have started, either everyone has been called or someone is poised. The 10 s can still run out.
 - **The chain** (chain.stet, debrief.stet). Every finished stop has one, unbroken from the car stopping to the car leaving. Each link is the work that the next was last waiting for.
 - **Early and late shouts** (shouts.stet). Every shout that somebody heard is listed once, in order. It's judged against the first moment at which all who heard it could have been called without a fumble. If it was too early, that moment also spares anyone else who'd be poised by then. That a late shout would have reached nobody new at that moment is only tested.
-- **The totals** (shouts.stet, debrief.stet). Each wait on the chain is a fumble of 0.30, or else it's a late shout for as much as that shout could have come sooner, and a hold-up for the rest. After tracing, each total is the sum of its own kind of loss. No loss is negative, and with the 1.60 s of work they add up to the stop's time.
+- **The totals** (losses.stet, debrief.stet). Each wait on the chain is a fumble of 0.30, or else it's a late shout for as much as that shout could have come sooner, and a hold-up for the rest. After tracing, each total is the sum of its own kind of loss. No loss is negative, and with the 1.60 s of work they add up to the stop's time.
 - **Tracing** (trace.stet, debrief.stet). It only moves time out of a hold-up, into Fumbles or Late shouts. Fumbles never comes to more than 0.30 for each fumble in the stop, nor Late shouts to more than the lateness of all its shouts together. Within those limits, it's only tested that the right amount is traced.
 - **Blame** (blame.stet, debrief.stet). Over all of a stop's waits, no fumble is blamed for more than 0.30, and no shout for more than it was late. That counts the chain's own fumbles and shouts too. Each wait's shares add up to what was traced, for fumbles and for late shouts. It's only tested that the shares go to those on the trail, latest first, and that they're listed in order.
 - **The shouts' numbers** (spacing.stet). On the chart they stay in order and a fixed gap apart, and within its edges if there's room. If none is crowded, none is moved. That the gap is wide enough, and that there's room, are only tested.
-- **The coach** (shouts.stet). In the coach's own stop, nobody fumbles. In a takeover that sets a par, the coach changes nothing for those who've been called, and makes nobody else fumble. In both, it's only tested that the coach shouts as soon as it's safe, and finishes.
+- **The coach** (coach.stet). In the coach's own stop, nobody fumbles. In a takeover that sets a par, the coach changes nothing for those who've been called, and makes nobody else fumble. In both, it's only tested that the coach shouts as soon as it's safe, and finishes.
 - **Pars and costs** (costs.stet). Given each takeover's time, every shout's par and cost are as described above, and so is the choice of the costliest. No cost is negative, and the costs add up to the stop's time less its first shout's par. The takeovers' times are only tested.
-- **Practice** (practice.stet). It takes its kept shouts and its two times from the stop that it came from. Each kept shout is made at its exact time, however far the clock jumps. You can't shout until they've all been made, and then you can, until you hand over. It turns out as the same shouts would in a whole stop. Where its clock starts is only tested.
-- **Handing over** (practice.stet, shouts.stet). You can hand over once, after any kept shouts and before everyone has been called, and can't shout afterward. From the next hundredth until 10.00, the coach shouts just when somebody is poised and nobody who's poised would fumble, whatever the pace. The coach changes no shout that's been made, and makes nobody fumble. The stop turns out as the same shouts would from anyone, though the page lets only the coach shout at 10.00 itself.
+- **Practice** (practice.stet, run.stet). It takes its kept shouts and its two times from the stop that it came from. Each kept shout is made at its exact time, however far the clock jumps. You can't shout until they've all been made, and then you can, until you hand over. It turns out as the same shouts would in a whole stop. Where its clock starts is only tested.
+- **Handing over** (run.stet, coach.stet). You can hand over once, after any kept shouts and before everyone has been called, and can't shout afterward. From the next hundredth until 10.00, the coach shouts just when somebody is poised and nobody who's poised would fumble, whatever the pace. The coach changes no shout that's been made, and makes nobody fumble. The stop turns out as the same shouts would from anyone, though the page lets only the coach shout at 10.00 itself.
 - **Best times and stars** (logbook.stet). Only a finished stop can win them, and never a practice or a stop that was handed over. A stop wins just the stars that it earned, and any fumble, on the chain or off it, rules out the first. It never worsens a best time, takes a star away or changes another crew's record. A stop that the coach finished reveals that crew, and changes nothing else. That the page knows whether the rings were on, and reveals a crew only once the car has left, is only tested.
 
 These are only tested:
@@ -138,7 +138,7 @@ It's all in site/src. Times are whole hundredths of a second. The scripts in tes
 
 | Part | Files |
 |-|-|
-| The rules | tasks, crew, stop, chain, shouts, trace, blame, debrief, costs, practice, logbook, and proofs/blame for the lemmas about blame |
+| The rules | tasks, crew, stop, chain, shouts, losses, trace, blame, debrief, coach, costs, practice, run, logbook, and proofs/blame for the lemmas about blame |
 | From a stop and a moment to positions, words and sounds | stages, choreography, spacing, commentary, words, cues |
 | The state | game, settings, sound |
 | The views | app, pit, scene, drawings, controls, board, shout_list, chart, crews |

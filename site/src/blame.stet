@@ -1,6 +1,7 @@
 // Shares the time that a wait lost among the fumbles and late shouts that lost it.
 import ./chain { Link }
-import ./shouts { Losses, Shout }
+import ./losses { Losses }
+import ./shouts { Shout }
 import ./stop { Stop }
 import ./tasks { Task }
 

@@ -1,7 +1,8 @@
+import ./coach { coach_stop }
 import ./crew { Crew, Delay, Team }
 import ./debrief { debrief_of }
 import ./helpers { Gap, play, play_to_end, varied_stops }
-import ./shouts { coach_stop, shouts_of }
+import ./shouts { shouts_of }
 import ./stop { Time }
 
 fn finished(stop: Stop) -> Debrief { debrief_of(stop) else panic("the stop wasn't finished") }

@@ -1,5 +1,6 @@
 // What each shout of a finished stop cost, found by letting the coach take over in its place.
-import ./shouts { Shout, coach_from, shouts_of }
+import ./coach { coach_from }
+import ./shouts { Shout, shouts_of }
 import ./stop { Stop, first_moment }
 
 // `takeover` is the stop that the coach would have made of it, in place of this shout.

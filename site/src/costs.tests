@@ -1,6 +1,6 @@
+import ./coach { coach_stop }
 import ./crew { Crew, Team }
 import ./helpers { Gap, play, play_to_end, varied_stops }
-import ./shouts { coach_stop }
 import ./stop { Time }
 import ./tasks { all_tasks }
 

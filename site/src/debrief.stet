@@ -4,10 +4,8 @@ import ./blame {
   own_share_is_new, totals_are_capped,
 }
 import ./chain { Link, critical_chain, idle_time, is_chain, working_time }
-import ./shouts {
-  Losses, Shout, are_shouts_of, fits_in_waits, is_fair_split, longest_wait, losses, shout_for,
-  shouts_of,
-}
+import ./losses { Losses, fits_in_waits, is_fair_split, longest_wait, losses }
+import ./shouts { Shout, are_shouts_of, shout_for, shouts_of }
 import ./stop { Stop, last_moment }
 import ./trace { Trace, trace_of }
 

@@ -1,7 +1,7 @@
 import ./blame { Fault }
+import ./coach { coach_stop }
 import ./crew { Crew, Team }
 import ./helpers { Gap, play, play_to_end, varied_stops }
-import ./shouts { coach_stop }
 import ./stop { Time, first_moment }
 import ./tasks { Jack, Task, all_tasks }
 

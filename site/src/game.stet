@@ -1,14 +1,15 @@
 // The state of the page: which crew is in the box, and how far its stop has got.
 import storage
 import widgets/toasts
+import ./coach { coach_stop }
 import ./costs { scorecard_of }
 import ./crew { Team }
 import ./cues { cues_between }
 import ./debrief { debrief_of }
 import ./logbook { Logbook, Outcome, outcome_of }
-import ./practice { Practice, Run }
+import ./practice { Practice }
+import ./run { Run }
 import ./settings
-import ./shouts { coach_stop }
 import ./sound
 import ./stages { tick }
 import ./stop { Time, first_moment, last_moment }

@@ -2,7 +2,7 @@
 import json { Json }
 import ./crew { Team }
 import ./debrief { target }
-import ./practice { Run }
+import ./run { Run }
 
 // Only `outcome_of` can make one of these, so the page can't log a time or a count of its own.
 pub type Outcome { pub readonly time: Int, pub readonly fumbles: Int, pub readonly had_rings: Bool }

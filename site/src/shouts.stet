@@ -1,7 +1,6 @@
-// Judges the shouts of a stop, and says how much of each wait was the caller's doing.
-import ./chain { Link, idle_time }
-import ./crew { Crew }
-import ./stop { Attempt, Stop, Time, first_moment, last_moment, would_hear }
+// Judges the shouts of a stop: who heard each one, and how early or late it was.
+import ./chain { Link }
+import ./stop { Stop, first_moment }
 import ./tasks { Task, all_tasks, is_just_ahead }
 
 // A shout that somebody heard. `earliest` is the first moment at which it would have reached all of
@@ -96,6 +95,10 @@ pub fn shouts_of(stop: Stop) -> List<Shout> {
   shouts
 }
 
+pub fn shout_for(shouts: [Shout], link: Link) -> read Shout {
+  shouts.first_where(shout => shout.heard.has(link.task)) else panic("a task had no shout")
+}
+
 fn judge_shout(stop: Stop, time: Int, number: Int) -> Shout {
   proved require any _, attempt in stop.attempts { attempt.called == time }
   claim never panics
@@ -184,122 +187,4 @@ fn earliest_call(stop: Stop, task: Task) -> Int {
   claim every time: Int { is_safe_call(stop, task, time) == (time >= result) }
 
   max(poised_time(stop, task), stop.attempts[task].free - stop.crew.at(task.post()).delay)
-}
-
-// The ways to lose time between a wheel coming free and the work on it starting. `late` is what an
-// earlier shout would have saved. `held_up` is the rest, which comes of sharing a shout with
-// someone who wasn't ready for it, or of a reaction that's longer than the work ahead.
-pub data Losses { late: Int, held_up: Int, fumble: Int }
-
-pub fn Losses.plus(self, other: Losses) -> Losses {
-  Losses {
-    late: @late + other.late,
-    held_up: @held_up + other.held_up,
-    fumble: @fumble + other.fumble,
-  }
-}
-
-// No wait can outlast the time for calling and a slow reaction, so adding up a few can't overflow.
-pub const longest_wait = last_moment + 50
-
-// Whether none of the losses is negative, and together they'd fit in this many waits.
-pub spec fn fits_in_waits(lost: Losses, count: Int) -> Bool {
-  lost.late >= 0
-    and lost.held_up >= 0
-    and lost.fumble >= 0
-    and lost.late + lost.held_up + lost.fumble <= count * longest_wait
-}
-
-// A fumble costs its 0.30 s, and nothing else is blamed for that wait. Otherwise the caller is
-// blamed for as much as the shout could have come sooner, and not a hundredth more or less.
-pub spec fn is_fair_split(stop: Stop, attempt: Attempt, split: Losses) -> Bool {
-  opaque
-
-  if attempt.arrived < attempt.free {
-    return split.fumble == 30 and split.late == 0 and split.held_up == 0
-  }
-
-  split.fumble == 0
-    and split.late + split.held_up == attempt.started - attempt.free
-    and (split.late == 0 or could_move(stop, attempt.called, attempt.called - split.late))
-    and not could_move(stop, attempt.called, attempt.called - split.late - 1)
-}
-
-pub fn shout_for(shouts: [Shout], link: Link) -> read Shout {
-  shouts.first_where(shout => shout.heard.has(link.task)) else panic("a task had no shout")
-}
-
-pub fn losses(stop: Stop, link: Link, shout: Shout) -> Losses {
-  proved require stop.attempts.get(link.task) == some(link.attempt)
-  proved require is_shout_of(stop, shout) and shout.heard.has(link.task)
-  claim is_fair_split(stop, link.attempt, result)
-  claim result.late >= 0 and result.held_up >= 0 and result.fumble >= 0
-  claim result.late + result.held_up + result.fumble == idle_time(link) and fits_in_waits(result, 1)
-  claim result.late <= max(0, shout.time - shout.earliest)
-  claim result.fumble == if link.attempt.arrived < link.attempt.free { 30 } else { 0 }
-
-  lost = link.attempt.lost()
-  if link.attempt.is_fumble() { return Losses { late: 0, held_up: 0, fumble: lost } }
-  late = if shout.earliest < shout.time { shout.spare() } else { 0 }
-  Losses { late, held_up: lost - late, fumble: 0 }
-}
-
-spec fn is_clean(stop: Stop) -> Bool {
-  every _, attempt in stop.attempts { attempt.arrived >= attempt.free }
-}
-
-pub fn coach_stop(crew: Crew) -> Stop {
-  claim result.crew == crew and is_clean(result)
-
-  coach_from(Stop(crew), first_moment)
-}
-
-// Whoever had been called stays as they were. The rest are called from a time on, and don't fumble.
-pub spec fn goes_on_cleanly(before: Stop, after: Stop, from: Int) -> Bool {
-  after.crew == before.crew and every task: Task {
-    if before.attempts.has(task) {
-      after.attempts.get(task) == before.attempts.get(task)
-    } else if after.attempts.get(task) is some(attempt) {
-      attempt.called >= from and attempt.arrived >= attempt.free
-    }
-  }
-}
-
-// From this time on, the coach shouts at every moment when nobody who's poised would fumble.
-pub fn coach_from(so_far: Stop, from: Int) -> Stop {
-  require from >= first_moment
-  claim goes_on_cleanly(so_far, result, from)
-
-  var stop = copy so_far
-  for now in from..=last_moment {
-    if stop.leaving_time() is not none { break }
-    shout_if_safe(edit stop, now)
-  }
-
-  stop
-}
-
-fn shout_if_safe(edit stop: Stop, now: Time) {
-  claim goes_on_cleanly(old stop, stop, now)
-
-  if would_coach_shout(stop, now) { stop.shout(now) }
-}
-
-// Whether the car has stopped, and all the work just ahead of a task is done.
-spec fn is_free_at(stop: Stop, task: Task, time: Int) -> Bool {
-  time >= 0 and every ahead: Task {
-    if is_just_ahead(ahead, task) { stop.attempts.get(ahead) is some(work) and work.done <= time }
-  }
-}
-
-// The coach's rule: somebody is poised, and nobody who's poised would fumble.
-pub fn would_coach_shout(stop: Stop, now: Time) -> Bool {
-  claim result
-    == ((any task: Task { would_hear(stop, task, now) }) and every task: Task {
-      not would_hear(stop, task, now)
-        or is_free_at(stop, task, now + stop.crew.at(task.post()).delay)
-    })
-
-  poised = stop.poised(now)
-  not poised.is_empty() and poised.all(task => not stop.attempt_if_called(task, now).is_fumble())
 }

@@ -4,9 +4,8 @@ import ./blame {
   share_out, total,
 }
 import ./chain { Link, is_trail, trail_of }
-import ./shouts {
-  Losses, Shout, are_shouts_of, fits_in_waits, longest_wait, losses, poised_time, shout_for,
-}
+import ./losses { Losses, fits_in_waits, longest_wait, losses }
+import ./shouts { Shout, are_shouts_of, poised_time, shout_for }
 import ./stop { Stop }
 import ./tasks { Task }
 
