@@ -80,7 +80,7 @@ for (const theme of ["light", "dark"]) {
     await openReview(theme);
     await seek(-60);
     await expectPlain(".who", 12, forText);
-    await expectPlain(".handover", 4, forShapes);
+    await expectPlain(".connector", 4, forShapes);
     await expectPlain(".chain .cause-work", 5, forShapes);
     const [chain] = await colorsOf(".chain .cause-work");
     const [other] = await colorsOf("[data-task='swap front left'] .work");

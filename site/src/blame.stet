@@ -25,8 +25,8 @@ pub fn fault_at(link: Link, shout: Shout) -> Fault {
 }
 
 // All that a link lost by that fault.
-pub fn own_share(link: Link, shout: Shout, split: Losses) -> Share {
-  Share { fault: fault_at(link, shout), amount: split.fumble + split.late }
+pub fn own_share(link: Link, shout: Shout, losses: Losses) -> Share {
+  Share { fault: fault_at(link, shout), amount: losses.fumble + losses.late }
 }
 
 pub fn blamed_on(shares: [Share], kind: Kind) -> Int {

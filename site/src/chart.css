@@ -23,7 +23,7 @@ line { vector-effect: non-scaling-stroke }
 .has-chain .attempt { opacity: 0.42 }
 
 .chain rect { fill: var(--cause) }
-.handover { stroke: var(--ink); stroke-width: 1.5 }
+.connector { stroke: var(--ink); stroke-width: 1.5 }
 .branch { stroke: var(--cause); stroke-width: 1.5; stroke-dasharray: 4 3 }
 .branch rect { fill: var(--cause); fill-opacity: 0.14; vector-effect: non-scaling-stroke }
 .branch .join { stroke: var(--night); stroke-width: 5; stroke-dasharray: none; stroke-linecap: round }

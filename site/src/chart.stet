@@ -172,14 +172,8 @@ view Chain(waits: List<Wait>) {
         />
       }
       if waits.get(index + 1) is some(next) {
-        handover = wait.link.attempt.done
-        <line
-          class="handover"
-          x1={handover}
-          x2={handover}
-          y1={y}
-          y2={row_y(next.link.task.post())}
-        />
+        done = wait.link.attempt.done
+        <line class="connector" x1={done} x2={done} y1={y} y2={row_y(next.link.task.post())}/>
       }
     }
   </g>

@@ -137,7 +137,7 @@ test "there's no branch where the fumble is on the chain already" {
   expect tab.count(css(".attempt .fumble")) == 4 and tab.count(css(".branch")) == 0
 }
 
-test "the axis, the shouts and the chain's joins line up with the bars" {
+test "the axis, the shouts and the chain's connectors line up with the bars" {
   tab = open_game()
   run_stop(tab, messy_stop)
   [zero, _, scale, _] =
@@ -146,15 +146,15 @@ test "the axis, the shouts and the chain's joins line up with the bars" {
   expect numbers(tab, ".is-target line", "x1")[0].is_near(zero + 200.0 * scale, 0.001)
   expect numbers(tab, ".shout.is-early", "transform")[0].is_near(zero + 100.0 * scale, 0.001)
 
-  // The joins go from Bruno's row to Gus's and Kofi's, and back.
-  for index, join in [
+  // The connectors go from Bruno's row to Gus's and Kofi's, and back.
+  for index, connector in [
     [23.0, 66.0, 196.0],
     [75.0, 196.0, 302.0],
     [147.0, 302.0, 196.0],
     [212.0, 196.0, 66.0],
   ] {
-    line = ".handover:nth-of-type({index + 1})"
-    expect ["x1", "y1", "y2"].flat_map(name => numbers(tab, line, name)) == join
+    line = ".connector:nth-of-type({index + 1})"
+    expect ["x1", "y1", "y2"].flat_map(name => numbers(tab, line, name)) == connector
   }
 }
 

@@ -6,7 +6,7 @@ import ./debrief { Debrief, Wait, target }
 import ./shouts { Shout }
 import ./stop { Stop }
 import ./tasks { Task }
-import ./trace { straggler }
+import ./trace { waited_for_straggler }
 import ./words { place, seconds, verb }
 
 pub fn headline(time: Int) -> Text {
@@ -118,10 +118,12 @@ fn hold_up(stop: Stop, wait: Wait) -> Text {
   task = wait.link.task
   who = name(stop, task)
   delay = seconds(stop.crew.at(task.post()).delay)
-  limit = straggler(stop, wait.link, wait.shout, wait.losses)
-    else return "{who} takes {delay} to react, and wasn't poised until {waited_for(stop, task)} had started."
+  if not waited_for_straggler(stop, wait.link, wait.shout, wait.losses) {
+    return "{who} takes {delay} to react, and wasn't poised until {waited_for(stop, task)} had started."
+  }
 
-  "{who} takes {delay} to react, and shared a shout with {name(stop, limit)}, who had to wait for {waited_for(stop, limit)}."
+  straggler = wait.shout.straggler
+  "{who} takes {delay} to react, and shared a shout with {name(stop, straggler)}, who had to wait for {waited_for(stop, straggler)}."
 }
 
 fn tracing(stop: Stop, wait: Wait) -> Text {

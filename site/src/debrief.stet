@@ -4,7 +4,7 @@ import ./blame {
   own_share_is_new, totals_are_capped,
 }
 import ./chain { Link, critical_chain, idle_time, is_chain, working_time }
-import ./losses { Losses, fits_in_waits, is_fair_split, longest_wait, losses }
+import ./losses { Losses, are_losses_of, fits_in_waits, longest_wait, losses_of }
 import ./shouts { Shout, are_shouts_of, shout_for, shouts_of }
 import ./stop { Stop, last_moment }
 import ./trace { Trace, trace_of }
@@ -78,7 +78,7 @@ pub fn debrief_of(stop: Stop) -> Debrief? {
 spec fn is_accounted_for(stop: Stop, wait: Wait) -> Bool {
   fumble = wait.charge.fumble - wait.losses.fumble
   late = wait.charge.late - wait.losses.late
-  is_fair_split(stop, wait.link.attempt, wait.losses)
+  are_losses_of(stop, wait.link.attempt, wait.losses)
     and fumble >= 0
     and late >= 0
     and adds_up_to(wait.trace.shares, fumble, late)
@@ -140,11 +140,11 @@ fn wait_at(stop: Stop, shouts: [Shout], link: Link, blamed: [Share]) -> Wait {
   claim is_fair_blame(stop, shouts, blamed + result.trace.shares, link.attempt.called)
 
   shout = shout_for(shouts, link)
-  split = losses(stop, link, shout)
-  trace = trace_of(stop, shouts, link, split, blamed)
+  losses = losses_of(stop, link, shout)
+  trace = trace_of(stop, shouts, link, losses, blamed)
   (fumble, late) = (blamed_on(trace.shares, :fumbles), blamed_on(trace.shares, :late_shouts))
-  charge = split.plus(Losses { late, held_up: -fumble - late, fumble })
-  Wait { link, shout, losses: split, trace, charge }
+  charge = losses.plus(Losses { late, held_up: -fumble - late, fumble })
+  Wait { link, shout, losses, trace, charge }
 }
 
 fn total_of(waits: [Wait]) -> Losses {

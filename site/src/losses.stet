@@ -20,32 +20,32 @@ pub fn Losses.plus(self, other: Losses) -> Losses {
 pub const longest_wait = last_moment + 50
 
 // Whether none of the losses is negative, and together they'd fit in this many waits.
-pub spec fn fits_in_waits(lost: Losses, count: Int) -> Bool {
-  lost.late >= 0
-    and lost.held_up >= 0
-    and lost.fumble >= 0
-    and lost.late + lost.held_up + lost.fumble <= count * longest_wait
+pub spec fn fits_in_waits(losses: Losses, count: Int) -> Bool {
+  losses.late >= 0
+    and losses.held_up >= 0
+    and losses.fumble >= 0
+    and losses.late + losses.held_up + losses.fumble <= count * longest_wait
 }
 
 // A fumble costs its 0.30 s, and nothing else is blamed for that wait. Otherwise the caller is
 // blamed for as much as the shout could have come sooner, and not a hundredth more or less.
-pub spec fn is_fair_split(stop: Stop, attempt: Attempt, split: Losses) -> Bool {
+pub spec fn are_losses_of(stop: Stop, attempt: Attempt, losses: Losses) -> Bool {
   opaque
 
   if attempt.arrived < attempt.free {
-    return split.fumble == 30 and split.late == 0 and split.held_up == 0
+    return losses.fumble == 30 and losses.late == 0 and losses.held_up == 0
   }
 
-  split.fumble == 0
-    and split.late + split.held_up == attempt.started - attempt.free
-    and (split.late == 0 or could_move(stop, attempt.called, attempt.called - split.late))
-    and not could_move(stop, attempt.called, attempt.called - split.late - 1)
+  losses.fumble == 0
+    and losses.late + losses.held_up == attempt.started - attempt.free
+    and (losses.late == 0 or could_move(stop, attempt.called, attempt.called - losses.late))
+    and not could_move(stop, attempt.called, attempt.called - losses.late - 1)
 }
 
-pub fn losses(stop: Stop, link: Link, shout: Shout) -> Losses {
+pub fn losses_of(stop: Stop, link: Link, shout: Shout) -> Losses {
   proved require stop.attempts.get(link.task) == some(link.attempt)
   proved require is_shout_of(stop, shout) and shout.heard.has(link.task)
-  claim is_fair_split(stop, link.attempt, result)
+  claim are_losses_of(stop, link.attempt, result)
   claim result.late >= 0 and result.held_up >= 0 and result.fumble >= 0
   claim result.late + result.held_up + result.fumble == idle_time(link) and fits_in_waits(result, 1)
   claim result.late <= max(0, shout.time - shout.earliest)

@@ -7,8 +7,8 @@ fn chain_losses(stop: Stop) -> List<(Int, Int, Int)> {
   shouts = shouts_of(stop)
   chain = critical_chain(stop) else panic("the stop wasn't finished")
   chain.map(link => {
-    lost = losses(stop, link, shout_for(shouts, link))
-    (lost.late, lost.held_up, lost.fumble)
+    losses = losses_of(stop, link, shout_for(shouts, link))
+    (losses.late, losses.held_up, losses.fumble)
   })
 }
 
@@ -23,7 +23,7 @@ test "a late shout, a hold-up and a fumble are told apart" {
 test "the caller isn't blamed for a shout that had to wait for a slow mechanic" {
   // Nino's wheel isn't on until 123, so the other three stand idle until Gino can be called.
   stop = play(Team.espresso.crew(), [-8, 17, 48, 117, 152])
-  expect shouts_of(stop)[3].limit == :tighten(:rear_left)
+  expect shouts_of(stop)[3].straggler == :tighten(:rear_left)
   expect chain_losses(stop).all(((late, _, fumble)) => late == 0 and fumble == 0)
 }
 

@@ -4,8 +4,9 @@ import ./stop { Stop, first_moment }
 import ./tasks { Task, all_tasks, is_just_ahead }
 
 // A shout that somebody heard. `earliest` is the first moment at which it would have reached all of
-// those people with nobody fumbling, and `limit` is the last of them who could safely be called.
-pub data Shout { key number: Int, time: Int, heard: List<Task>, earliest: Int, limit: Task }
+// those people with nobody fumbling, and the `straggler` is the last of them who could safely be
+// called.
+pub data Shout { key number: Int, time: Int, heard: List<Task>, earliest: Int, straggler: Task }
 
 // How much sooner the shout could have come. It's negative if the shout made someone fumble.
 pub fn Shout.spare(self) -> Int { @time - @earliest }
@@ -57,7 +58,7 @@ pub spec fn is_shout_of(stop: Stop, shout: Shout) -> Bool {
   (every task: Task {
     shout.heard.has(task) == (stop.attempts.get(task)?.called == some(shout.time))
   })
-    and shout.heard.has(shout.limit)
+    and shout.heard.has(shout.straggler)
     and would_work(stop, shout.time, shout.earliest)
     and every time: Int {
       time >= shout.earliest or not would_work(stop, shout.time, time)
@@ -105,8 +106,8 @@ fn judge_shout(stop: Stop, time: Int, number: Int) -> Shout {
   claim is_shout_of(stop, result) and result.time == time and result.number == number
 
   heard = all_tasks.filter(task => stop.attempts.get(task)?.called == some(time))
-  limit = heard.max_by(task => earliest_call(stop, task)) else panic("nobody heard a shout")
-  ready = earliest_call(stop, limit)
+  straggler = heard.max_by(task => earliest_call(stop, task)) else panic("nobody heard a shout")
+  ready = earliest_call(stop, straggler)
   earliest = if ready <= time { ready } else { first_safe_moment(stop, time, ready) }
 
   prove every task: Task { all_tasks.has(task) }
@@ -117,7 +118,7 @@ fn judge_shout(stop: Stop, time: Int, number: Int) -> Shout {
   prove every task in heard { is_safe_call(stop, task, earliest) }
   prove could_move(stop, time, earliest)
   prove every sooner: Int { sooner >= ready or not could_move(stop, time, sooner) }
-  Shout { number, time, heard, earliest, limit }
+  Shout { number, time, heard, earliest, straggler }
 }
 
 // How long a shout has to be put off, if that's at least until `ready`. Waiting for one mechanic
