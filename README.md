@@ -108,7 +108,7 @@ The rules below are proved, for any crew and any shouts. **No proof covers the p
 - **Pars and costs** (costs.stet). Given each takeover's time, every shout's par and cost are as described above, and so is the choice of the costliest. No cost is negative, and the costs add up to the stop's time less its first shout's par. The takeovers' times are only tested.
 - **Practice** (practice.stet, run.stet). It takes its kept shouts and its two times from the stop that it came from. Each kept shout is made at its exact time, however far the clock jumps. You can't shout until they've all been made, and then you can, until you hand over. It turns out as the same shouts would in a whole stop. Where its clock starts is only tested.
 - **Handing over** (run.stet, coach.stet). You can hand over once, after any kept shouts and before everyone has been called, and can't shout afterward. From the next hundredth until 10.00, the coach shouts just when somebody is poised and nobody who's poised would fumble, whatever the pace. The coach changes no shout that's been made, and makes nobody fumble. The stop turns out as the same shouts would from anyone, though the page lets only the coach shout at 10.00 itself.
-- **Best times and stars** (logbook.stet). Only a finished stop can win them, and never a practice or a stop that was handed over. A stop wins just the stars that it earned, and any fumble, on the chain or off it, rules out the first. It never worsens a best time, takes a star away or changes another crew's record. A stop that the coach finished reveals that crew, and changes nothing else. That the page knows whether the rings were on, and reveals a crew only once the car has left, is only tested.
+- **Best times and stars** (logbook.stet). Only a finished stop can win them, and never a practice or a stop that was handed over. A stop wins just the stars that it earned, and any fumble, on the chain or off it, rules out the first. It never worsens a best time, takes a star away or changes another crew's record. A stop that the coach finished reveals that crew, and changes nothing else. That the page knows whether the rings were on, and logs a stop only once the car has left, is only tested.
 
 These are only tested:
 

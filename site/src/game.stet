@@ -111,7 +111,6 @@ pub action start(wanted: Practice?) {
 
   // The time is logged at once, since the player may start again while the car is still in sight.
   if outcome_of(@run, @has_rings) is some(outcome) { log(outcome) }
-  if @is_handed_over and @practice is none { log_coached(@team) }
   await run_clock(driving_off_slowdown, beyond: driving_off)
   @phase = :reviewing
   show_box()
@@ -135,10 +134,11 @@ action show_box() {
 fn log(outcome: Outcome) {
   (before, for_team) = (@record, @team)
   @saved.change(it => it.add(for_team, outcome))
+  :called(score) = outcome else return
 
   // The news goes in one toast, since a stack of them would cover the replay.
   var news = @record.stars().filter(star => not before.has(star)).map(star => "★ {star.label}.")
-  if before.best is some(best) and outcome.time < best { news.push("Your best yet!") }
+  if before.best is some(best) and score.time < best { news.push("Your best yet!") }
   if not news.is_empty() { toasts.show(news.join(" "), kind: :success) }
 }
 
@@ -148,8 +148,6 @@ fn dismiss_toasts() {
   buttons = ".toast button"
   for index in reverse 0..Window.find(buttons, "").size { Window.click_match(buttons, index) }
 }
-
-fn log_coached(for_team: Team) { @saved.change(it => it.add_coached(for_team)) }
 
 pub fn shout() {
   if @is_players_turn and @run.shout(time_shown()) { sound.play(:voice) }

@@ -19,22 +19,23 @@ test "a practice has nothing to log, however quick it was" {
   expect outcome_of(run, false) is none
 }
 
-test "nor has a stop that was handed over, even for its last shout alone" {
+test "a stop that was handed over has no score, even if the coach made only its last shout" {
   var run = Run(Team.metronome.crew())
   for time in [-16, 10, 37, 99] { expect run.shout(time) }
 
   run.hand_over(132)
+  expect outcome_of(run, false) is none
   run.catch_up(133)
-  expect run.stop.leaving_time() == some(172) and outcome_of(run, false) is none
+  expect run.stop.leaving_time() == some(172) and outcome_of(run, false) is some(:coached)
 }
 
 test "a stop that the coach finished makes a crew known, and leaves the times and stars alone" {
   var logbook = Logbook {}
-  logbook.add_coached(:metronome)
+  logbook.add(:metronome, :coached)
   expect Team.all.filter(team => logbook.record(team).knows_crew()) == [:metronome]
   expect logbook.record(:metronome).best is none and logbook.record(:metronome).stars().is_empty()
   logbook.add(:metronome, outcome([-16, 10, 37, 99, 161], true))
-  logbook.add_coached(:metronome)
+  logbook.add(:metronome, :coached)
   expect logbook.record(:metronome).best == some(200)
   expect logbook.record(:metronome).stars() == [:clean]
 }
