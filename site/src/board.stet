@@ -5,6 +5,7 @@ import ./commentary
 import ./debrief { Cause, Debrief, target }
 import ./game { Caller }
 import ./practice { Practice }
+import ./review { Review }
 import ./shout_list { ShoutList }
 import ./stop { Stop, fumble_cost }
 import ./words { seconds }
@@ -12,11 +13,11 @@ import ./words { seconds }
 pub view Board() {
   <section class="board panel" aria-label="Timing board">
     <div role="status">
-      if game.own_review is some(debrief) {
+      if game.own_review is some(review) {
         if game.practice is some(practice) {
-          <Comparison time={debrief.time} practice={practice}/>
+          <Comparison review={review} practice={practice}/>
         } else {
-          <Verdict debrief={debrief}/>
+          <Verdict review={review}/>
         }
       }
       if game.phase == :stalled {
@@ -33,8 +34,8 @@ pub view Board() {
     }
     if game.phase == :ready {
       <Briefing/>
-    } else if game.review is some(debrief) {
-      <Review debrief={debrief}/>
+    } else if game.review is some(review) {
+      <ReviewTabs review={review}/>
     } else {
       <Key/>
       <Chart stop={game.shown} now={game.clock} debrief={none}/>
@@ -74,7 +75,7 @@ view Key() {
   </ul>
 }
 
-view Review(debrief: Debrief) {
+view ReviewTabs(review: Review) {
   <tabs.Tabs
     id="callers"
     aria-label="Whose stop"
@@ -85,48 +86,45 @@ view Review(debrief: Debrief) {
     view label(caller) { {caller.label} }
   </tabs.Tabs>
   <tabs.Panel id="callers" class="review">
-    <Totals debrief={debrief}/>
-    <Chart stop={game.shown} now={game.clock} debrief={debrief}/>
-    if debrief.waits.any(wait => not debrief.branch(wait).is_empty()) {
+    <Totals debrief={review.debrief}/>
+    <Chart stop={review.stop} now={game.clock} debrief={review.debrief}/>
+    if review.debrief.waits.any(wait => not review.debrief.branch(wait).is_empty()) {
       <p class="key">
         "A dashed branch leads from a fumble or a late shout to a wait that's put down to it."
       </p>
     }
-    <Waits stop={game.shown} debrief={debrief}/>
-    if game.scorecard is some(card) {
-      <ShoutList
-        stop={game.shown}
-        card={card}
-        kept={game.shown_kept}
-        first_coached={game.shown_first_coached}
-      />
-    }
+    <Waits stop={review.stop} debrief={review.debrief}/>
+    <ShoutList review={review}/>
   </tabs.Panel>
 }
 
-view Verdict(debrief: Debrief) {
-  <div class="verdict" class.is-under={debrief.time < target}>
-    <p class="final-time">{seconds(debrief.time)}</p>
+view Verdict(review: Review) {
+  live time = review.debrief.time
+
+  <div class="verdict" class.is-under={@time < target}>
+    <p class="final-time">{seconds(@time)}</p>
     <div>
-      <h2>{commentary.headline(debrief.time)}</h2>
-      if game.first_coached is some(number) {
+      <h2>{commentary.headline(@time)}</h2>
+      if review.first_coached is some(number) {
         <p class="advice">{commentary.handover(number)}</p>
       } else {
-        <p class="advice">{commentary.advice(game.own_stop, debrief, game.coach_time)}</p>
+        <p class="advice">{commentary.advice(review.stop, review.debrief, game.coach_time)}</p>
       }
     </div>
   </div>
 }
 
-view Comparison(time: Int, practice: Practice) {
+view Comparison(review: Review, practice: Practice) {
+  live time = review.debrief.time
+
   <div class="verdict">
-    <p class="final-time">{seconds(time)}</p>
+    <p class="final-time">{seconds(@time)}</p>
     <dl class="comparison">
-      <Yardstick label="Par" mark={practice.par} time={time}/>
-      <Yardstick label="The stop it came from" mark={practice.source_time} time={time}/>
+      <Yardstick label="Par" mark={practice.par} time={@time}/>
+      <Yardstick label="The stop it came from" mark={practice.source_time} time={@time}/>
     </dl>
   </div>
-  if game.first_coached is some(number) { <p class="advice">{commentary.handover(number)}</p> }
+  if review.first_coached is some(number) { <p class="advice">{commentary.handover(number)}</p> }
 }
 
 view Yardstick(label: Str, mark: Int, time: Int) {

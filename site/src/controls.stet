@@ -11,7 +11,7 @@ import ./words { seconds }
 pub view Controls() {
   <div id="controls" class="controls">
     <div class="sides">
-      if game.review is some(debrief) { <Replay until={debrief.time}/> }
+      if game.review is some(review) { <Replay until={review.debrief.time}/> }
       if game.phase == :calling {
         <button class="side" aria-label="Restart" on.click={game.start_again()}>
           "Restart"<span class="wide-only"><shortcuts.KeyCaps keys="r"/></span>

@@ -2,12 +2,11 @@
 import storage
 import widgets/toasts
 import ./coach { coach_stop }
-import ./costs { scorecard_of }
 import ./crew { Team }
 import ./cues { cues_between }
-import ./debrief { debrief_of }
 import ./logbook { Logbook, Outcome, outcome_of }
 import ./practice { Practice }
+import ./review { review_of }
 import ./run { Run }
 import ./settings
 import ./sound
@@ -35,7 +34,7 @@ const one_column = "(max-width: 900px)"
 pub var team = Team.metronome
 pub var phase = Phase.ready
 var run = Run(Team.metronome.crew())
-pub live own_stop = @run.stop
+live own_stop = @run.stop
 pub live practice = @run.practice
 pub live is_waiting = @run.is_waiting()
 pub live is_handed_over = @run.handover is not none
@@ -57,13 +56,21 @@ pub live record = @logbook.record(@team)
 
 pub live coach = coach_stop(@team.crew())
 pub live coach_time = @coach.leaving_time() else panic("the coach always finishes")
-pub live shown = if @caller == :coach { @coach } else { @own_stop }
-pub live own_review = if @phase == :reviewing { debrief_of(@own_stop) } else { none }
-pub live review = if @caller == :coach { debrief_of(@coach) } else { @own_review }
-pub live scorecard = if @phase == :reviewing { scorecard_of(@shown) } else { none }
-pub live shown_kept = if @caller == :coach { 0 } else { @practice?.kept.size else 0 }
-pub live first_coached = @run.handover?.first_shout()
-pub live shown_first_coached = if @caller == :coach { none } else { @first_coached }
+
+pub live own_review = if @phase == :reviewing {
+  review_of(
+    @own_stop,
+    kept: @practice?.kept.size else 0,
+    first_coached: @run.handover?.first_shout(),
+  )
+} else {
+  none
+}
+
+// The review that's on the board, if there is one, and the stop that's in the box.
+pub live review = if @caller == :coach { review_of(@coach) } else { @own_review }
+pub live shown = @review?.stop else @own_stop
+
 pub live is_all_called = @own_stop.leaving_time() is not none
 pub live is_replaying = replay.running
 

@@ -2,10 +2,10 @@
 import fields
 import extra/data_table
 import ./commentary
-import ./costs { Scorecard, Scored }
+import ./costs { Scored }
 import ./game
 import ./practice { practice_from }
-import ./stop { Stop }
+import ./review { Review }
 import ./words { seconds }
 
 data Line { number: Int, verdict: Text, par: Text, cost: Text }
@@ -20,9 +20,7 @@ fn line_for(scored: Scored) -> Line {
   }
 }
 
-// `kept` is how many of them a practice took from an earlier stop, and `first_coached` is the
-// number of the coach's first, if the stop was handed over.
-pub view ShoutList(stop: Stop, card: Scorecard, kept: Int, first_coached: Int?) {
+pub view ShoutList(review: Review) {
   live columns = [
     data_table.column("number", "Shout", sortable: false),
     data_table.column("verdict", "Verdict", sortable: false),
@@ -30,22 +28,24 @@ pub view ShoutList(stop: Stop, card: Scorecard, kept: Int, first_coached: Int?) 
     data_table.column("cost", "Cost", sortable: false, numeric: true),
     data_table.actions_column("Practice"),
   ]
-  live table = data_table.table(card.shouts.map(line_for), line => "{line.number}", @columns)
-  live costliest = card.costliest()
+  live table = data_table.table(review.card.shouts.map(line_for), line => "{line.number}", @columns)
+  live costliest = review.card.costliest()
 
   <h3>"The shouts"</h3>
-  if @costliest is some(worst) { <p class="lesson">{commentary.lesson(stop, worst)}</p> }
+  if @costliest is some(worst) {
+    <p class="lesson">{commentary.lesson(review.stop, worst)}</p>
+  }
   <data_table.Table table={@table} label="The shouts" cards={false} class="shouts">
     view cell(line, field) {
-      scored = card.shouts.get(line.number - 1) else return
+      scored = review.card.shouts.get(line.number - 1) else return
       match field {
         "verdict" => {
           <span class="grade-{commentary.grade(scored.shout).name}">{line.verdict}</span>
-          if line.number <= kept {
+          if line.number <= review.kept {
             " "
             <b class="kept">"Kept"</b>
           }
-          if first_coached is some(first) and line.number >= first {
+          if review.first_coached is some(first) and line.number >= first {
             " "
             <b class="coached">"Coach"</b>
           }
@@ -58,7 +58,7 @@ pub view ShoutList(stop: Stop, card: Scorecard, kept: Int, first_coached: Int?) 
           <button
             class="small"
             aria-label="Practice from shout {line.number}"
-            on.click={game.start(practice_from(card, line.number))}
+            on.click={game.start(practice_from(review.card, line.number))}
           >
             "Practice"
           </button>
