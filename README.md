@@ -138,9 +138,9 @@ It's all in site/src. Times are whole hundredths of a second. The scripts in tes
 
 | Part | Files |
 |-|-|
-| The rules | tasks, crew, stop, chain, shouts, losses, trace, blame, debrief, coach, costs, practice, run, logbook, and proofs/blame for the lemmas about blame |
+| The rules | tasks, crew, stop, chain, shouts, losses, trace, blame, debrief, coach, costs, practice, run, review, logbook, and proofs/blame for the lemmas about blame |
 | From a stop and a moment to positions, words and sounds | stages, choreography, spacing, commentary, words, cues |
-| The state | game, settings, sound |
+| The state | game, clock, records, scrolling, settings, sound |
 | The views | app, pit, scene, drawings, controls, board, shout_list, chart, crews |
 
 It uses Stet's look, icons, tabs, toasts and shortcuts, and extra/data_table for the list of shouts. Space is handled by hand and not by widgets/shortcuts, since what it does depends on the focus. The crew's delays aren't a data table, since they're three short lists of bars with nothing to sort or search.

@@ -112,7 +112,7 @@ h1 em { color: var(--signal) }
   .trackside:has(.is-live) { margin-bottom: -100dvh }
 }
 
-/* game.stet has this width too. */
+/* scrolling.stet has this width too. */
 @media (max-width: 900px) {
   main { padding-inline: 12px }
   .floor { grid-template-columns: minmax(0, 1fr) }

@@ -1,6 +1,7 @@
 // The board beside the box, which has the chart and what's to be said about it.
 import widgets/tabs
 import ./chart { Chart }
+import ./clock
 import ./commentary
 import ./debrief { Cause, Debrief, target }
 import ./game { Caller }
@@ -38,7 +39,7 @@ pub view Board() {
       <ReviewTabs review={review}/>
     } else {
       <Key/>
-      <Chart stop={game.shown} now={game.clock} debrief={none}/>
+      <Chart stop={game.shown} now={clock.now} debrief={none}/>
     }
   </section>
 }
@@ -87,7 +88,7 @@ view ReviewTabs(review: Review) {
   </tabs.Tabs>
   <tabs.Panel id="callers" class="review">
     <Totals debrief={review.debrief}/>
-    <Chart stop={review.stop} now={game.clock} debrief={review.debrief}/>
+    <Chart stop={review.stop} now={clock.now} debrief={review.debrief}/>
     if review.debrief.waits.any(wait => not review.debrief.branch(wait).is_empty()) {
       <p class="key">
         "A dashed branch leads from a fumble or a late shout to a wait that's put down to it."

@@ -1,6 +1,7 @@
 // The buttons under the pit box.
 import icons { Icon }
 import widgets/shortcuts
+import ./clock
 import ./game
 import ./settings { Pace }
 import ./stages { tick }
@@ -75,7 +76,7 @@ view CoachButton() {
 }
 
 view Replay(until: Int) {
-  live time = min(tick(game.clock), until)
+  live time = min(tick(clock.now), until)
 
   <div class="replay">
     <button class="side" on.click={game.replay()}><Icon name={icons.play}/>"Full speed"</button>

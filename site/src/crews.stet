@@ -3,12 +3,13 @@ import icons { Icon }
 import ./crew { Mechanic, Team }
 import ./game
 import ./logbook { Record, Star }
+import ./records
 import ./words { seconds }
 
 pub view CrewPicker() {
   <nav class="crews" aria-label="Crews">
     for team in Team.all {
-      <CrewButton team={team} record={game.logbook.record(team)}/>
+      <CrewButton team={team} record={records.logbook.record(team)}/>
     }
   </nav>
 }

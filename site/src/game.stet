@@ -1,13 +1,14 @@
 // The state of the page: which crew is in the box, and how far its stop has got.
-import storage
-import widgets/toasts
+import ./clock
 import ./coach { coach_stop }
 import ./crew { Team }
 import ./cues { cues_between }
-import ./logbook { Logbook, Outcome, outcome_of }
+import ./logbook { outcome_of }
 import ./practice { Practice }
+import ./records
 import ./review { review_of }
 import ./run { Run }
+import ./scrolling
 import ./settings
 import ./sound
 import ./stages { tick }
@@ -28,9 +29,6 @@ const driving_off_slowdown = 3.0
 // For this long after a stop starts, a press may just be the second half of a double click.
 const double_click_time = 500ms
 
-// style.css puts the board under the box in these windows, and beside it in the rest.
-const one_column = "(max-width: 900px)"
-
 pub var team = Team.metronome
 pub var phase = Phase.ready
 var run = Run(Team.metronome.crew())
@@ -46,14 +44,10 @@ var started_at = Clock.monotonic()
 // The rings are settled as a stop starts, so switching them off near the end can't win a star.
 pub var has_rings = false
 
-// Whose stop is on the screen, and which moment of it, in hundredths.
+// Whose stop is on the screen.
 pub var caller = Caller.player
-pub var clock = F64(first_moment)
 
-live saved = storage.slot("two-second-stop.logbook", Logbook {})
-pub live logbook = @saved.value
-pub live record = @logbook.record(@team)
-
+pub live record = records.logbook.record(@team)
 pub live coach = coach_stop(@team.crew())
 pub live coach_time = @coach.leaving_time() else panic("the coach always finishes")
 
@@ -78,7 +72,7 @@ pub live is_replaying = replay.running
 tested claim @phase == :ready or @own_stop.crew == @team.crew()
 tested claim @phase == :reviewing or (@caller == :player and not @is_replaying)
 tested claim if @phase == :reviewing { @is_all_called }
-tested claim if @phase == :stalled { not @is_all_called and @clock == 1000.0 }
+tested claim if @phase == :stalled { not @is_all_called and clock.now == 1000.0 }
 tested claim if @phase == :ready { @practice is none and not @is_handed_over }
 
 // Choosing another crew gives up any stop that's under way, and ends any practice.
@@ -99,61 +93,61 @@ pub fn start_again() { start(@practice) }
 pub action start(wanted: Practice?) {
   restart if running
 
+  begin(wanted)
+  await play_live()
+  if not @is_all_called { return end_in(:stalled) }
+
+  // The time is logged at once, since the player may start again while the car is still in sight.
+  if outcome_of(@run, @has_rings) is some(outcome) { records.log(@team, outcome) }
+  await play_out(driving_off_slowdown)
+  end_in(:reviewing)
+  replay()
+}
+
+fn begin(wanted: Practice?) {
   replay.stop()
-  dismiss_toasts()
+
+  // News of the stop before would cover the box, and take its presses.
+  records.dismiss_news()
   @run = Run(@team.crew(), wanted)
   @caller = :player
   @has_rings = settings.wants_rings and @record.knows_crew()
   @phase = :calling
   @started_at = Clock.monotonic()
-  @clock = F64(@run.start_time())
-  @run.catch_up(tick(@clock))
-  show_box()
-  await run_clock(settings.pace.slowdown)
-  if not @is_all_called {
-    @phase = :stalled
-    show_box()
-    return
-  }
-
-  // The time is logged at once, since the player may start again while the car is still in sight.
-  if outcome_of(@run, @has_rings) is some(outcome) { log(outcome) }
-  await run_clock(driving_off_slowdown, beyond: driving_off)
-  @phase = :reviewing
-  show_box()
-  replay()
+  clock.set(@run.start_time())
+  @run.catch_up(@run.start_time())
+  scrolling.show_box()
 }
 
-// The big button is scrolled to as it takes the focus, which can push the box out of the window.
-// Beside the board the box stays in view however far down the page is, but a result is at the top.
-action show_box() {
-  restart if running
-
-  await next_draw()
-  if @phase != :calling and not Window.matches_media(one_column) {
-    Window.scroll_into_view("masthead")
-  }
-
-  Window.scroll_into_view("controls")
-  Window.scroll_into_view("pit")
+fn end_in(phase: Phase) {
+  @phase = phase
+  scrolling.show_box(with_result: true)
 }
 
-fn log(outcome: Outcome) {
-  (before, for_team) = (@record, @team)
-  @saved.change(it => it.add(for_team, outcome))
-  :called(score) = outcome else return
-
-  // The news goes in one toast, since a stack of them would cover the replay.
-  var news = @record.stars().filter(star => not before.has(star)).map(star => "★ {star.label}.")
-  if before.best is some(best) and score.time < best { news.push("Your best yet!") }
-  if not news.is_empty() { toasts.show(news.join(" "), kind: :success) }
+// Plays the stop as it's called, until the car starts to leave or time is up.
+fn play_live() {
+  slowdown = settings.pace.slowdown
+  await clock.run_until(() => @own_stop.leaving_time() else last_moment, slowdown, step_live)
 }
 
-// News of the stop before would cover the box, and take its presses. widgets/toasts has no call for
-// this, so each toast's own × is pressed.
-fn dismiss_toasts() {
-  buttons = ".toast button"
-  for index in reverse 0..Window.find(buttons, "").size { Window.click_match(buttons, index) }
+fn step_live(from: F64, to: F64) {
+  // Catching up counts as a change to the run, so every live value that reads it would be worked
+  // out again in each frame. It's only needed while kept shouts or the coach's are still to come.
+  if @is_waiting or (@is_handed_over and not @is_all_called) { @run.catch_up(tick(to)) }
+  play_sounds(from, to)
+}
+
+// Plays a stop that has all been called, from where the clock is until the car is out of sight.
+fn play_out(slowdown: F64) {
+  await clock.run_until(() => leaving_time() + driving_off, slowdown, play_sounds)
+}
+
+fn leaving_time() -> Int {
+  @shown.leaving_time() else panic("only a finished stop is played out")
+}
+
+fn play_sounds(from: F64, to: F64) {
+  for cue in cues_between(@shown, from, to) { sound.play(cue) }
 }
 
 pub fn shout() {
@@ -165,7 +159,7 @@ pub fn hand_over() {
 }
 
 fn time_shown() -> Time {
-  Time.of(tick(@clock)) else panic("a stop is given up once its time runs out")
+  Time.of(tick(clock.now)) else panic("a stop is given up once its time runs out")
 }
 
 pub fn has_just_started() -> Bool { Clock.monotonic() - @started_at < double_click_time }
@@ -179,38 +173,18 @@ pub fn press(event: PointerEvent) {
 pub action replay() {
   restart if running
 
-  @clock = F64(first_moment)
-  await run_clock(1.0, beyond: driving_off)
+  clock.set(first_moment)
+  await play_out(1.0)
   await sleep(500ms)
-  @clock = F64(@shown.leaving_time() else panic("only a finished stop is replayed"))
+  clock.set(leaving_time())
 }
 
 pub fn seek(time: Int) {
   replay.stop()
-  @clock = F64(time)
+  clock.set(time)
 }
 
 pub fn watch(chosen: Caller) {
   @caller = chosen
   replay()
-}
-
-// Runs the clock until `beyond` hundredths after the car leaves, or else until time is up.
-fn run_clock(slowdown: F64, beyond: Int = 0) {
-  var last_frame = await Window.next_frame()
-  while @clock < end_time(beyond) {
-    frame = await Window.next_frame()
-
-    // Frame times are in milliseconds. A hidden tab gets no frames, so a long gap is cut short.
-    hundredths = min(frame - last_frame, 100.0) / 10.0
-    next = min(@clock + hundredths / slowdown, end_time(beyond))
-    if @is_waiting or (@is_handed_over and not @is_all_called) { @run.catch_up(tick(next)) }
-    for cue in cues_between(@shown, @clock, next) { sound.play(cue) }
-    @clock = next
-    last_frame = frame
-  }
-}
-
-fn end_time(beyond: Int) -> F64 {
-  F64(@shown.leaving_time().map(time => time + beyond) else last_moment)
 }

@@ -1,4 +1,5 @@
 // The pit box with its clock. During a stop, pressing anywhere on it is a shout.
+import ./clock
 import ./commentary { grade, judgment }
 import ./game
 import ./scene { Hints, Scene }
@@ -36,7 +37,7 @@ pub view Pit() {
     if game.phase == :ready {
       <Box stop={game.coach} now={poster_moment}/>
     } else {
-      <Box stop={game.shown} now={game.clock}/>
+      <Box stop={game.shown} now={clock.now}/>
     }
     if game.is_replaying { <p class="replay-flag">"Replay"</p> }
   </div>
