@@ -1,13 +1,13 @@
 import ./crew { Team }
-import ./helpers { play }
+import ./helpers { finished, play, tidy_shouts }
 import ./stop { Time }
 
 fn chain_of(team: Team, shouts: [Time]) -> List<Link> {
-  critical_chain(play(team.crew(), shouts)) else panic("the stop wasn't finished")
+  finished(critical_chain(play(team.crew(), shouts)))
 }
 
 test "an unfinished stop has no chain" {
-  expect critical_chain(play(Team.metronome.crew(), [-16, 10, 37, 99])) is none
+  expect critical_chain(play(Team.metronome.crew(), tidy_shouts[..4])) is none
 }
 
 test "the chain follows the work that ended last, back from the last jack" {

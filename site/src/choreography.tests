@@ -1,13 +1,13 @@
 import ./crew { Crew, Team }
-import ./helpers { Gap, play, play_to_end }
+import ./helpers { Gap, finished, play, play_to_end, tidy_shouts }
 import ./tasks { all_posts, all_tasks }
 
 test "the car stands on its marks from time 0 until it may leave" {
-  stop = play(Team.metronome.crew(), [-16, 10, 37, 99, 133])
+  stop = play(Team.metronome.crew(), tidy_shouts)
   expect car_offset(stop, -1.0) < 0.0 and car_offset(stop, 173.0) > 0.0
   expect car_offset(stop, 0.0) == 0.0 and car_offset(stop, 172.0) == 0.0
   expect [0.0, 90.0, 172.0].map(now => car_height(stop, now)) == [0.0, 1.0, 0.0]
-  expect car_offset(play(Team.metronome.crew(), [-16, 10, 37, 99]), 900.0) == 0.0
+  expect car_offset(play(Team.metronome.crew(), tidy_shouts[..4]), 900.0) == 0.0
 }
 
 test "the car is drawn as far up as its four jacks are, and is down before it moves" {
@@ -39,7 +39,7 @@ test "each wheel is drawn by the two jacks that hold it up" (wheel: Wheel) {
 test "nobody is left in the car's way as it drives off" (crew: Crew, gaps: List<Gap>) {
   // The nose takes 0.12 s to reach where the front jack stood, and the front wing is 88 each side.
   stop = play_to_end(crew, gaps)
-  now = F64(stop.leaving_time() else panic("the stop wasn't finished")) + 12.0
+  now = F64(finished(stop.leaving_time())) + 12.0
   expect all_posts.all(post => position(stop, post, now).y.abs() > 88.0)
 }
 
@@ -52,7 +52,7 @@ test "everyone is at the car while they work" (crew: Crew, gaps: List<Gap>) {
 }
 
 test "the car leaves on its new tires, and the old ones stay behind" (wheel: Wheel) {
-  stop = play(Team.metronome.crew(), [-16, 10, 37, 99, 133])
+  stop = play(Team.metronome.crew(), tidy_shouts)
   expect new_tire(stop, wheel, 182.0) == hub(wheel) + at(45.0, 0.0)
   expect old_tire(stop, wheel, 182.0) == old_tire(stop, wheel, 150.0)
   expect old_tire(stop, wheel, 150.0) != hub(wheel)

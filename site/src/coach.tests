@@ -1,4 +1,5 @@
 import ./crew { Team }
+import ./helpers { finished }
 import ./shouts { shouts_of }
 import ./tasks { all_tasks }
 
@@ -65,6 +66,6 @@ fn can_finish_by(crew: Crew, limit: Int) -> Bool {
 test "no shouts at all can beat the coach, with any of the five crews" {
   set_time_limit(120s)
   crew = each(Team.all).crew()
-  time = coach_stop(crew).leaving_time() else panic("the coach didn't finish")
+  time = finished(coach_stop(crew).leaving_time())
   expect can_finish_by(crew, time) and not can_finish_by(crew, time - 1)
 }

@@ -1,16 +1,10 @@
 import ./coach { coach_stop }
 import ./crew { Crew, Delay, Team }
-import ./debrief { debrief_of }
-import ./helpers { Gap, play, play_to_end, varied_stops }
+import ./helpers { Gap, debrief_for, figures, play, play_to_end, varied_stops }
 import ./shouts { shouts_of }
 import ./stop { Time }
 
-fn finished(stop: Stop) -> Debrief { debrief_of(stop) else panic("the stop wasn't finished") }
-
-fn explain(stop: Stop, link: Int) -> Text {
-  debrief = finished(stop)
-  explanation(stop, debrief.waits[link])
-}
+fn explain(stop: Stop, link: Int) -> Text { explanation(stop, debrief_for(stop).waits[link]) }
 
 test "two seconds exactly isn't under two" {
   expect [199, 200, 201].map(headline)
@@ -65,39 +59,34 @@ test "one wait can be traced to both a fumble and a late shout" {
   )
 }
 
-// The time and the totals for late shouts, hold-ups and fumbles, and then what each traced wait is
-// put down to.
-fn blame(team: Team, shouts: List<Time>) -> (List<Int>, List<Text>) {
-  stop = play(team.crew(), shouts)
-  debrief = finished(stop)
-  traced = debrief.waits.filter_map(wait => {
+// What each traced wait is put down to.
+fn traced_waits(stop: Stop) -> List<Text> {
+  debrief_for(stop).waits.filter_map(wait => {
     (_, shares) = explanation(stop, wait).cut_text(" Of this wait, ")
     "{title(stop, wait.link.task)}: {try shares}"
   })
-
-  ([debrief.time, debrief.total.late, debrief.total.held_up, debrief.total.fumble], traced)
 }
 
 test "a wait that two fumbles caused is shared between them" {
-  (figures, traced) = blame(:crosswind, [-13, 14, 40, 63, 168, 206])
-  expect figures == [249, 9, 20, 60]
-  expect traced == [
+  stop = play(Team.crosswind.crew(), [-13, 14, 40, 63, 168, 206])
+  expect figures(stop) == (249, 9, 20, 60)
+  expect traced_waits(stop) == [
     "Greta tightens the rear left: 0.30 is put down to Esme's fumble, and 0.30 is put down to Ines's fumble.",
   ]
 }
 
 test "a wait that two late shouts caused is shared between them" {
-  (figures, traced) = blame(:scratch, [-18, 4, 32, 38, 64, 137, 166, 194])
-  expect figures == [236, 36, 40, 0]
-  expect traced == [
+  stop = play(Team.scratch.crew(), [-18, 4, 32, 38, 64, 137, 166, 194])
+  expect figures(stop) == (236, 36, 40, 0)
+  expect traced_waits(stop) == [
     "Uri tightens the rear right: 0.17 is put down to shout 3 being late, 0.03 is put down to shout 5 being late, and 0.27 is held up.",
   ]
 }
 
 test "a fumble that an earlier wait has used up leaves the rest to the one before it" {
-  (figures, traced) = blame(:espresso, [1, 11, 40, 81, 179, 221])
-  expect figures == [252, 42, 5, 45]
-  expect traced == [
+  stop = play(Team.espresso.crew(), [1, 11, 40, 81, 179, 221])
+  expect figures(stop) == (252, 42, 5, 45)
+  expect traced_waits(stop) == [
     "Pia swaps the rear right: 0.12 is put down to Fia's fumble.",
     "Ilaria tightens the rear right: 0.30 is put down to Mara's fumble.",
     "Bice lowers the rear: 0.03 is put down to Fia's fumble.",
@@ -105,9 +94,9 @@ test "a fumble that an earlier wait has used up leaves the rest to the one befor
 }
 
 test "a fumble can have a share of two waits" {
-  (figures, traced) = blame(:hare, [-30, 21, 45, 57, 160, 176])
-  expect figures == [228, 7, 2, 59]
-  expect traced == [
+  stop = play(Team.hare.crew(), [-30, 21, 45, 57, 160, 176])
+  expect figures(stop) == (228, 7, 2, 59)
+  expect traced_waits(stop) == [
     "Una swaps the front left: 0.10 is put down to Ned's fumble.",
     "Quinn tightens the front left: 0.13 is put down to Ned's fumble, and 0.30 is put down to Wren's fumble.",
     "Otis lowers the left side: 0.06 is put down to Yusuf's fumble.",
@@ -148,7 +137,7 @@ test "the words blame nobody for more than they lost, and account for all that w
   seed: u32,
 ) {
   for stop in varied_stops(seed) {
-    debrief = finished(stop)
+    debrief = debrief_for(stop)
     var left = left_to_blame(stop, debrief)
     for wait in debrief.waits {
       var fumbles = 0, lateness = 0
@@ -171,14 +160,15 @@ test "a jack can fumble before the car has stopped" {
 
 test "the advice fits what went wrong" {
   late = play(Team.metronome.crew(), [-6, 20, 47, 109, 143])
-  expect advice(late, finished(late), 172).starts_with("Shout while the dials are still filling")
-  expect advice(late, finished(late), 177) == "That's only 0.05 behind the coach."
-  expect advice(late, finished(late), 182) == "That's as quick as the coach."
-  expect advice(late, finished(late), 183) == "That beats the coach, who takes 1.83."
+  expect advice(late, debrief_for(late), 172).starts_with("Shout while the dials are still filling")
+  expect advice(late, debrief_for(late), 177) == "That's only 0.05 behind the coach."
+  expect advice(late, debrief_for(late), 182) == "That's as quick as the coach."
+  expect advice(late, debrief_for(late), 183) == "That beats the coach, who takes 1.83."
 
   // These are the best five shouts for a crew that needs six.
   five = play(Team.crosswind.crew(), [-16, 15, 40, 123, 161])
-  expect five.fumbles() == 0 and advice(five, finished(five), 186).starts_with("Try an extra shout")
+  expect five.fumbles() == 0
+    and advice(five, debrief_for(five), 186).starts_with("Try an extra shout")
 }
 
 const shout_sooner =
@@ -187,29 +177,29 @@ const shout_sooner =
 test "a fumble that cost less than the late shouts doesn't get the tip" {
   // This fumble cost nothing, and the late shouts cost 0.45.
   free = play(Team.crosswind.crew(), [-8, 23, 30, 71, 166, 209])
-  expect advice(free, finished(free), 186) == "{shout_sooner} The coach takes 1.86."
+  expect advice(free, debrief_for(free), 186) == "{shout_sooner} The coach takes 1.86."
 
   // These cost 0.30, and the late shouts 0.37.
   messy = play(Team.metronome.crew(), [-16, 30, 70, 100, 200])
-  expect advice(messy, finished(messy), 172) == "{shout_sooner} The coach takes 1.72."
+  expect advice(messy, debrief_for(messy), 172) == "{shout_sooner} The coach takes 1.72."
 }
 
 test "a fumble gets the tip if it was traced, or if it cost just as much as the late shouts" {
   traced = play(Team.metronome.crew(), [-16, 9, 63, 125, 159])
-  expect advice(traced, finished(traced), 172)
+  expect advice(traced, debrief_for(traced), 172)
     == "You had 1 fumble. Let the dials fill a little more before you shout. The coach takes 1.72."
 
   tied = play(Team.metronome.crew(), [-16, 9, 63, 125, 189])
-  expect finished(tied).total.late == 30 and finished(tied).total.fumble == 30
-  expect advice(tied, finished(tied), 172).starts_with("You had 1 fumble.")
+  expect debrief_for(tied).total.late == 30 and debrief_for(tied).total.fumble == 30
+  expect advice(tied, debrief_for(tied), 172).starts_with("You had 1 fumble.")
 
   later = play(Team.metronome.crew(), [-16, 9, 63, 125, 190])
-  expect advice(later, finished(later), 172).starts_with(shout_sooner)
+  expect advice(later, debrief_for(later), 172).starts_with(shout_sooner)
 }
 
 test "the tip is about what cost the time" (seed: u32) {
   for stop in varied_stops(seed) {
-    debrief = finished(stop)
+    debrief = debrief_for(stop)
     (late, fumble) = (debrief.time_on(:late), debrief.time_on(:fumble))
     for behind in [6, max(6, 2 * late), max(6, 2 * late + 1), 500] {
       words = advice(stop, debrief, debrief.time - behind)
@@ -224,7 +214,7 @@ test "the tip is about what cost the time" (seed: u32) {
 
 test "every wait can be explained" (crew: Crew, gaps: List<Gap>) {
   stop = play_to_end(crew, gaps)
-  debrief = finished(stop)
+  debrief = debrief_for(stop)
   for wait in debrief.waits {
     expect (explanation(stop, wait) == "Not a hundredth was lost.")
       == (wait.link.attempt.lost() == 0)
@@ -264,7 +254,7 @@ test "a hold-up is blamed on just what kept the shout back" (
   }
 
   stop = play_eagerly(crew, pauses)
-  debrief = finished(stop)
+  debrief = debrief_for(stop)
   for wait in debrief.waits.filter(it => it.losses.held_up > 0) {
     (task, words) = (wait.link.task, explanation(stop, wait))
     sooner = wait.shout.time - wait.losses.late - 1

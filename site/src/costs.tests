@@ -1,11 +1,10 @@
 import ./coach { coach_stop }
 import ./crew { Crew, Team }
-import ./helpers { Gap, play, play_to_end, varied_stops }
+import ./helpers { Gap, play, play_to_end, scorecard_for, tidy_shouts, varied_stops }
 import ./stop { Time }
 import ./tasks { all_tasks }
 
-fn finished(stop: Stop) -> Scorecard { scorecard_of(stop) else panic("the stop wasn't finished") }
-fn score(team: Team, shouts: [Time]) -> Scorecard { finished(play(team.crew(), shouts)) }
+fn score(team: Team, shouts: [Time]) -> Scorecard { scorecard_for(play(team.crew(), shouts)) }
 fn pars(card: Scorecard) -> List<Int> { card.shouts.map(scored => scored.par) }
 fn costs(card: Scorecard) -> List<Int> { card.shouts.map(scored => scored.cost) }
 fn marked(card: Scorecard) -> Int? { card.costliest()?.shout.number }
@@ -32,7 +31,7 @@ test "the earliest is marked on a tie" {
 }
 
 test "every par in the coach's stop is the coach's time, and no shout is marked" {
-  card = finished(coach_stop(each(Team.all).crew()))
+  card = scorecard_for(coach_stop(each(Team.all).crew()))
   expect pars(card).all(par => par == card.time) and marked(card) is none
 }
 
@@ -49,7 +48,7 @@ test "a shout that nobody heard has no par, and doesn't hold back a takeover" {
 }
 
 test "a stop that wasn't finished has no scorecard" {
-  expect scorecard_of(play(Team.metronome.crew(), [-16, 10, 37, 99])) is none
+  expect scorecard_of(play(Team.metronome.crew(), tidy_shouts[..4])) is none
 }
 
 // The model goes through the whole stop, and finds out whether a shout is safe by making it.
@@ -73,7 +72,7 @@ fn call_times(stop: Stop) -> List<Int> {
 }
 
 fn expect_as_model(stop: Stop) {
-  (card, times) = (finished(stop), call_times(stop))
+  (card, times) = (scorecard_for(stop), call_times(stop))
   takeovers = List.filled_by(times.size, index => model_takeover(stop.crew, times[..index]))
   model_pars = List.filled_by(times.size + 1, index => {
     ends = takeovers[index..].filter_map(takeover => takeover.leaving_time()) + [card.time]

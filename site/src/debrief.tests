@@ -1,15 +1,9 @@
 import ./blame { Fault }
 import ./coach { coach_stop }
 import ./crew { Crew, Team }
-import ./helpers { Gap, play, play_to_end, varied_stops }
+import ./helpers { Gap, debrief_for, figures, play, play_to_end, varied_stops }
 import ./stop { Time, first_moment }
 import ./tasks { Jack, Task, all_tasks }
-
-// The time on the clock, and then the totals for late shouts, hold-ups and fumbles.
-fn figures(stop: Stop) -> (Int, Int, Int, Int) {
-  debrief = debrief_of(stop) else panic("the stop wasn't finished")
-  (debrief.time, debrief.total.late, debrief.total.held_up, debrief.total.fumble)
-}
 
 fn figures_for(team: Team, shouts: List<Time>) -> (Int, Int, Int, Int) {
   figures(play(team.crew(), shouts))
@@ -46,7 +40,7 @@ test "the spans cover the stop with no gap or overlap, and match the totals" (
   crew: Crew,
   gaps: List<Gap>,
 ) {
-  debrief = debrief_of(play_to_end(crew, gaps)) else panic("the stop wasn't finished")
+  debrief = debrief_for(play_to_end(crew, gaps))
   spans = debrief.waits.flat_map(wait => wait.spans())
   var reached = 0
   for span in spans {
@@ -62,7 +56,7 @@ test "the spans cover the stop with no gap or overlap, and match the totals" (
 }
 
 test "the coach's stop has no branch" {
-  debrief = debrief_of(coach_stop(each(Team.all).crew())) else panic("the coach didn't finish")
+  debrief = debrief_for(coach_stop(each(Team.all).crew()))
   expect debrief.waits.all(wait => debrief.branch(wait).is_empty())
 }
 
@@ -145,7 +139,7 @@ fn drawn_losses(wait: Wait) -> Losses {
 
 test "each wait is put down to the causes that a plain model finds" (seed: u32) {
   for stop in varied_stops(seed) {
-    debrief = debrief_of(stop) else panic("the stop wasn't finished")
+    debrief = debrief_for(stop)
     expect debrief.waits.map(wait => wait.link.task) == model_chain(stop)
     expect debrief.waits.map(drawn_losses) == model_charges(stop)
   }
@@ -197,7 +191,7 @@ fn model_fault(stop: Stop, task: Task) -> Fault {
 
 test "the blame and the branch are those that a plain model finds" (seed: u32) {
   for stop in varied_stops(seed) {
-    debrief = debrief_of(stop) else panic("the stop wasn't finished")
+    debrief = debrief_for(stop)
     for index, shares in model_shares(stop) {
       wait = debrief.waits[index]
       expect wait.trace.shares

@@ -1,6 +1,24 @@
+// Helpers for the tests of the rules.
 import random
+import ./costs { Scorecard, scorecard_of }
 import ./crew { Crew, Team }
+import ./debrief { Debrief, debrief_of }
 import ./stop { Stop, Time }
+
+// These are the coach's five shouts with Metronome, which take 1.72.
+pub const tidy_shouts: List<Time> = [-16, 10, 37, 99, 133]
+
+// Unwraps an answer that there is only for a finished stop.
+pub fn finished<T>(take answer: T?) -> T { answer else panic("the stop wasn't finished") }
+
+pub fn debrief_for(stop: Stop) -> Debrief { finished(debrief_of(stop)) }
+pub fn scorecard_for(stop: Stop) -> Scorecard { finished(scorecard_of(stop)) }
+
+// The time on the clock, and then the totals for late shouts, hold-ups and fumbles.
+pub fn figures(stop: Stop) -> (Int, Int, Int, Int) {
+  debrief = debrief_for(stop)
+  (debrief.time, debrief.total.late, debrief.total.held_up, debrief.total.fumble)
+}
 
 pub fn play(crew: Crew, shouts: [Time]) -> Stop {
   var stop = Stop(crew)

@@ -1,5 +1,4 @@
-import ./costs { scorecard_of }
-import ./helpers { play }
+import ./helpers { finished, play, scorecard_for, tidy_shouts }
 import ./practice { practice_from }
 import ./stop { Time }
 
@@ -7,12 +6,12 @@ fn outcome(shouts: [Time], had_rings: Bool) -> Outcome {
   var run = Run(Team.metronome.crew())
   for time in shouts { expect run.shout(time) }
 
-  outcome_of(run, had_rings) else panic("the stop wasn't finished")
+  finished(outcome_of(run, had_rings))
 }
 
 test "a practice has nothing to log, however quick it was" {
   crew = Team.metronome.crew()
-  card = scorecard_of(play(crew, [-16, 10, 37, 99, 200])) else panic("the stop wasn't finished")
+  card = scorecard_for(play(crew, [-16, 10, 37, 99, 200]))
   var run = Run(crew, practice_from(card, 5))
   run.catch_up(99)
   expect run.shout(133) and run.stop.leaving_time() == some(172)
@@ -21,7 +20,7 @@ test "a practice has nothing to log, however quick it was" {
 
 test "a stop that was handed over has no score, even if the coach made only its last shout" {
   var run = Run(Team.metronome.crew())
-  for time in [-16, 10, 37, 99] { expect run.shout(time) }
+  for time in tidy_shouts[..4] { expect run.shout(time) }
 
   run.hand_over(132)
   expect outcome_of(run, false) is none
@@ -42,7 +41,7 @@ test "a stop that the coach finished makes a crew known, and leaves the times an
 
 test "a quick stop with rings and a slow one without don't add up to the third star" {
   var logbook = Logbook {}
-  logbook.add(:metronome, outcome([-16, 10, 37, 99, 133], true))
+  logbook.add(:metronome, outcome(tidy_shouts, true))
   logbook.add(:metronome, outcome([-16, 10, 37, 99, 161], false))
   expect logbook.record(:metronome).stars() == [:clean, :under_two]
   logbook.add(:metronome, outcome([-16, 10, 37, 99, 160], false))

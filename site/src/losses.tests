@@ -1,11 +1,11 @@
 import ./chain { critical_chain }
 import ./crew { Crew, Team }
-import ./helpers { Gap, play, play_to_end }
+import ./helpers { Gap, finished, play, play_to_end }
 import ./shouts { shout_for, shouts_of }
 
 fn chain_losses(stop: Stop) -> List<(Int, Int, Int)> {
   shouts = shouts_of(stop)
-  chain = critical_chain(stop) else panic("the stop wasn't finished")
+  chain = finished(critical_chain(stop))
   chain.map(link => {
     losses = losses_of(stop, link, shout_for(shouts, link))
     (losses.late, losses.held_up, losses.fumble)

@@ -1,11 +1,11 @@
 import ./coach { coach_from, coach_stop }
-import ./costs { Scorecard, scorecard_of }
 import ./crew { Team }
-import ./helpers { Gap, play, play_to_end }
+import ./helpers { Gap, play, play_to_end, scorecard_for, tidy_shouts }
 import ./practice { practice_from }
 
-fn scored(stop: Stop) -> Scorecard { scorecard_of(stop) else panic("the stop wasn't finished") }
-fn run_from(stop: Stop, number: Int) -> Run { Run(stop.crew, practice_from(scored(stop), number)) }
+fn run_from(stop: Stop, number: Int) -> Run {
+  Run(stop.crew, practice_from(scorecard_for(stop), number))
+}
 
 test "the clock starts 0.30 before the last kept shout, but never before −0.60" {
   crew = Team.metronome.crew()
@@ -34,7 +34,7 @@ test "a practice from any shout can be called back into the same stop, however t
   jump: Jump,
 ) {
   stop = play_to_end(crew, gaps)
-  card = scored(stop)
+  card = scorecard_for(stop)
   times = card.shouts.map(it => Time(it.shout.time))
   for number in 2..=times.size {
     var run = Run(crew, practice_from(card, number))
@@ -71,7 +71,7 @@ test "the coach goes on from the hundredth after the handover" {
   expect coachs_ending([-16, 10], 50) == ([51, 113, 147], some(186))
   expect coachs_ending([-16, 10], 36) == ([37, 99, 133], some(172))
   expect coachs_ending([-16, 10], 37) == ([38, 100, 134], some(173))
-  expect coachs_ending([], -40) == ([-16, 10, 37, 99, 133], some(172))
+  expect coachs_ending([], -40) == (tidy_shouts, some(172))
   expect coachs_ending([-16, 9], 20) == ([36, 98, 160, 190], some(229))
 }
 
@@ -89,7 +89,7 @@ test "the coach's first shout is numbered among those that somebody heard" {
 
 test "a stop can't be handed over before its kept shouts, after its last shout, or twice" {
   crew = Team.metronome.crew()
-  expect handed_over(crew, [-16, 10, 37, 99, 133], 133).handover is none
+  expect handed_over(crew, tidy_shouts, 133).handover is none
 
   var run = run_from(coach_stop(crew), 3)
   run.catch_up(9)

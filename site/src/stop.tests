@@ -1,5 +1,5 @@
 import ./crew { Team }
-import ./helpers { Gap, play, play_to_end }
+import ./helpers { Gap, play, play_to_end, tidy_shouts }
 
 const metronome = Team.metronome.crew()
 
@@ -19,7 +19,7 @@ test "a gun is poised once both of its jacks have started" {
 test "a jack is poised to lower once both of its wheels are being tightened" {
   // Hana starts on the rear right at 112, Emil on the front left at 113, Gus on the rear left at
   // 114 and Farah on the front right at 115.
-  stop = play(metronome, [-16, 10, 37, 99])
+  stop = play(metronome, tidy_shouts[..4])
   expect stop.poised(113).is_empty()
   expect stop.poised(114) == [:lower(:rear), :lower(:left)]
   expect stop.poised(115).size == 4
@@ -48,7 +48,7 @@ test "the car stays while one wheel is loose" {
 }
 
 test "five well-timed shouts make a 1.72" {
-  stop = play(metronome, [-16, 10, 37, 99, 133])
+  stop = play(metronome, tidy_shouts)
   expect stop.leaving_time() == some(172) and stop.fumbles() == 0
 }
 
