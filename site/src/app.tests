@@ -1,7 +1,8 @@
 import test_tabs { BrowserTab, css, wait }
 import ./playing {
-  better_ending, clock, finish, numbers, open_game, open_game_after_spot_on_stop,
-  open_game_with_metronome_timed, run_stop, shout_at, tidy_stop, wait_until, who_is,
+  best_times, better_ending, clock, final_time, finish, numbers, open_game,
+  open_game_after_spot_on_stop, open_game_after_tidy_stop, open_game_with_metronome_timed, run_stop,
+  set_quick_pace, shout_at, tidy_stop, wait_until, who_is,
 }
 
 with test_tabs
@@ -12,7 +13,7 @@ test "five good shouts send the car away in 1.72" {
   tab = open_game()
   tab.click("Bring the car in")
   expect clock(tab) == "−0.60" and who_is(tab, "poised") == ["Ada", "Bruno", "Chen", "Dara"]
-  shout_at(tab, ["−0.16", "0.10", "0.37", "0.99", "1.33"])
+  shout_at(tab, tidy_stop)
   expect tab.is_visible("0 of 4 tight") and tab.count(css(".is-lit")) == 0
   wait_until(tab, "1.48")
   expect tab.is_visible("2 of 4 tight") and tab.count(css(".is-lit")) == 2
@@ -135,7 +136,7 @@ test "a car that's never called stays in the box, and the next stop starts afres
   // It's too late to shout now, and a stop that's given up isn't logged.
   tab.click(css(".scene"))
   expect who_is(tab, "poised") == ["Emil", "Farah", "Gus", "Hana"]
-  expect tab.texts(css(".best"))[0] == "new" and tab.count(css(".notebook")) == 0
+  expect best_times(tab)[0] == "new" and tab.count(css(".notebook")) == 0
   tab.click("Run it again")
   expect clock(tab) == "−0.60" and who_is(tab, "poised").size == 4
 }
@@ -146,9 +147,9 @@ test "a stop that's called in its last hundredth is played to its end, and count
   tab.click("Bring the car in")
   shout_at(tab, ["−0.16", "0.10", "0.37", "0.99", "9.99"])
   wait_until(tab, "10.37")
-  expect car_x(tab) == 0.0 and tab.texts(css(".best"))[0] == "new"
+  expect car_x(tab) == 0.0 and best_times(tab)[0] == "new"
   wait(3s)
-  expect tab.texts(css(".final-time")) == ["10.38"] and tab.texts(css(".best"))[0] == "10.38"
+  expect final_time(tab) == "10.38" and best_times(tab)[0] == "10.38"
   expect not tab.is_visible("The car is still in the box")
 }
 
@@ -244,8 +245,7 @@ test "a toast about the last stop doesn't cover the next, which gets its own as 
 test "the coach's button fits any window, and the buttons stay put whoever's turn it is" {
   set_time_limit(120s)
   tab = open_game_after_spot_on_stop()
-  tab.type("Slow motion", "3× slower")
-  tab.set_frame_rate(10)
+  set_quick_pace(tab)
   tab.press_in("Practice from shout 3", "enter")
   for (width, height) in windows {
     tab.resize(width, height)
@@ -268,8 +268,7 @@ test "the replay starts with the box in view on a phone on its side" {
   set_time_limit(120s)
   tab = open_game()
   tab.resize(667, 331)
-  tab.set_frame_rate(10)
-  tab.type("Slow motion", "3× slower")
+  set_quick_pace(tab)
   tab.click("Bring the car in")
   while tab.count(css(".go[aria-disabled=true]")) == 0 {
     wait(1500ms)
@@ -305,7 +304,7 @@ test "on a laptop, a practice from far down the page ends with its result in vie
   tab.set_frame_rate(10)
   tab.scroll_by(css("main"), 0.0, 5000.0)
   finish(tab, [])
-  expect tab.texts(css(".final-time")) == ["1.84"]
+  expect final_time(tab) == "1.84"
   expect_end_in_view(tab, height)
 }
 
@@ -315,8 +314,7 @@ test "so does a practice in the smallest windows that have the board beside the 
   (width, height) = each((901, 316), (901, 340), (901, 621), (1024, 500))
   tab = open_game_after_spot_on_stop()
   tab.resize(width, height)
-  tab.type("Slow motion", "3× slower")
-  tab.set_frame_rate(10)
+  set_quick_pace(tab)
   tab.press_in("Practice from shout 5", "enter")
   wait(1100ms)
   tab.press("c")
@@ -330,8 +328,7 @@ test "and so does a stop that's given up" {
   set_time_limit(180s)
   tab = open_game_with_metronome_timed()
   tab.resize(1280, 560)
-  tab.type("Slow motion", "3× slower")
-  tab.set_frame_rate(10)
+  set_quick_pace(tab)
   tab.click("Bring the car in")
   tab.scroll_by(css("main"), 0.0, 5000.0)
   wait(33s)
@@ -363,7 +360,6 @@ test "holding Space down is one shout" {
 
 test "nothing breaks under random use after a stop" {
   set_time_limit(120s)
-  tab = open_game()
-  run_stop(tab, tidy_stop)
+  tab = open_game_after_tidy_stop()
   tab.run_random_steps(60)
 }

@@ -1,12 +1,12 @@
 import test_tabs { css }
-import ./playing { open_game, messy_stop, run_stop, shouts_column }
+import ./playing { final_time, messy_stop, open_game, run_stop, shouts_column }
 
 with test_tabs
 
 test "the board says where a messy stop lost its time" {
   tab = open_game()
   run_stop(tab, messy_stop)
-  expect tab.texts(css(".final-time")) == ["2.39"] and tab.is_visible("0.39 over the two")
+  expect final_time(tab) == "2.39" and tab.is_visible("0.39 over the two")
   expect tab.texts(css(".advice")) == [
     "Shout while the dials are still filling, so that the crew arrive as they finish. The coach takes 1.72.",
   ]

@@ -1,6 +1,8 @@
 import test_tabs { BrowserTab, css, wait }
 import ./crew { Team }
-import ./playing { messy_stop, numbers, open_game, run_stop, shout_at, wait_until }
+import ./playing {
+  choose_crew, final_time, messy_stop, numbers, open_game, run_stop, shout_at, totals, wait_until,
+}
 
 with test_tabs
 
@@ -9,10 +11,17 @@ fn bar(tab: BrowserTab, selector: Str) -> Text {
   "{tab.attribute(css(selector), "x") else "?"}+{tab.attribute(css(selector), "width") else "?"}"
 }
 
+// Where the chart's scale puts a time.
+fn x_of(tab: BrowserTab, time: Int) -> F64 {
+  [zero, _, scale, _] =
+    numbers(tab, ".chart > g[transform*=scale]", "transform") else panic("no scale")
+  zero + F64(time) * scale
+}
+
 test "the chain on the chart is the one that was worked out by hand" {
   tab = open_game()
   run_stop(tab, messy_stop)
-  expect tab.texts(css(".totals dd")) == ["1.60", "0.37", "0.12", "0.30"]
+  expect totals(tab) == ["1.60", "0.37", "0.12", "0.30"]
   expect tab.texts(css(".totals dt")) == ["Work", "Late shouts", "Held up", "Fumbles"]
 
   // Each span has its cause, its times, and the row of Bruno, Gus or Kofi.
@@ -67,7 +76,7 @@ const branch_key =
 test "a branch runs from Hana's fumble to Kofi's wait, and the coach's stop has none" {
   tab = open_game()
   run_stop(tab, ["−0.16", "0.09", "0.63", "1.25", "1.59"])
-  expect tab.texts(css(".totals dd")) == ["1.60", "0.00", "0.08", "0.30"]
+  expect totals(tab) == ["1.60", "0.00", "0.08", "0.30"]
   expect tab.texts(css(".waits .lost")) == ["+0.03", "+0.01", "+0.31", "+0.00", "+0.03"]
   expect tab.texts(css(".waits p"))[2].contains("0.30 is put down to Hana's fumble")
   expect bar(tab, ".chain .cause-held_up[y='294']") == "54+1"
@@ -90,16 +99,16 @@ test "one fumble can have a branch to each of two waits" {
 
 test "a late shout's branch starts at the work that it called" {
   tab = open_game()
-  tab.click(css(".crews .team-scratch"))
+  choose_crew(tab, :scratch)
   run_stop(tab, ["0.07", "0.58", "0.87", "1.04", "1.86", "2.47"])
-  expect tab.texts(css(".totals dd")) == ["1.60", "1.01", "0.37", "0.00"]
+  expect totals(tab) == ["1.60", "1.01", "0.37", "0.00"]
   expect tab.count(css(".branch")) == 1 and tab.count(css(".branch.cause-late")) == 1
   expect branch(tab, 1) == ["Zoe 121+67", "Uri 188+66", "joins Omar at 254"]
 }
 
 test "a branch starts at the earliest of the fumbles that share a wait" {
   tab = open_game()
-  tab.click(css(".crews .team-crosswind"))
+  choose_crew(tab, :crosswind)
   run_stop(tab, ["−0.13", "0.14", "0.40", "0.63", "1.68", "2.06"])
   expect tab.texts(css(".waits p"))[3].ends_with(
     "Of this wait, 0.30 is put down to Esme's fumble, and 0.30 is put down to Ines's fumble."
@@ -110,7 +119,7 @@ test "a branch starts at the earliest of the fumbles that share a wait" {
 
 test "and at the earliest of the late shouts that share one" {
   tab = open_game()
-  tab.click(css(".crews .team-scratch"))
+  choose_crew(tab, :scratch)
   run_stop(tab, ["−0.18", "0.04", "0.32", "0.38", "0.64", "1.37", "1.66", "1.94"])
   expect tab.count(css(".branch")) == 1 and tab.count(css(".branch.cause-late")) == 1
   expect branch(tab, 1) == ["Sol 26+47", "Walt 73+74", "joins Uri at 149"]
@@ -118,9 +127,9 @@ test "and at the earliest of the late shouts that share one" {
 
 test "a branch starts at a late shout that came before a fumble, though the words name it second" {
   tab = open_game()
-  tab.click(css(".crews .team-scratch"))
+  choose_crew(tab, :scratch)
   run_stop(tab, ["0.43", "0.90", "1.22", "1.33", "1.79", "2.66"])
-  expect tab.texts(css(".final-time")) == ["3.17"]
+  expect final_time(tab) == "3.17"
   expect tab.texts(css(".waits button"))[4] == "Omar lowers the left side"
   expect tab.texts(css(".waits p"))[4]
     .contains("0.30 is put down to Uri's fumble, 0.06 is put down to shout 4 being late")
@@ -140,11 +149,9 @@ test "there's no branch where the fumble is on the chain already" {
 test "the axis, the shouts and the chain's connectors line up with the bars" {
   tab = open_game()
   run_stop(tab, messy_stop)
-  [zero, _, scale, _] =
-    numbers(tab, ".chart > g[transform*=scale]", "transform") else panic("no scale")
   expect tab.texts(css(".tick")) == ["0.00", "0.50", "1.00", "1.50", "2.00"]
-  expect numbers(tab, ".is-target line", "x1")[0].is_near(zero + 200.0 * scale, 0.001)
-  expect numbers(tab, ".shout.is-early", "transform")[0].is_near(zero + 100.0 * scale, 0.001)
+  expect numbers(tab, ".is-target line", "x1")[0].is_near(x_of(tab, 200), 0.001)
+  expect numbers(tab, ".shout.is-early", "transform")[0].is_near(x_of(tab, 100), 0.001)
 
   // The connectors go from Bruno's row to Gus's and Kofi's, and back.
   for index, connector in [
@@ -162,10 +169,8 @@ test "the chart has room for a very early shout and a very late finish" {
   // The jacks all fumble, and the last is down at 4.39.
   tab = open_game()
   run_stop(tab, ["−0.58", "0.40", "0.70", "1.40", "4.00"])
-  [zero, _, scale, _] =
-    numbers(tab, ".chart > g[transform*=scale]", "transform") else panic("no scale")
-  expect tab.texts(css(".final-time")) == ["4.39"]
-  expect zero - 58.0 * scale >= label_width and zero + 439.0 * scale <= width
+  expect final_time(tab) == "4.39"
+  expect x_of(tab, -58) >= label_width and x_of(tab, 439) <= width
 }
 
 const axes: List<(Text, Text, Text)> = [
@@ -180,7 +185,7 @@ test "the axis is marked less often for a longer stop" {
   (last_shout, time, marks) = each(axes)
   tab = open_game()
   run_stop(tab, ["−0.16", "0.10", "0.37", "0.99", last_shout])
-  expect tab.texts(css(".final-time")) == [time] and tab.texts(css(".tick")).join(" ") == marks
+  expect final_time(tab) == time and tab.texts(css(".tick")).join(" ") == marks
 }
 
 test "the coach's chart and chain are of the coach's stop, and the advice is still the player's" {
@@ -211,10 +216,10 @@ test "the chart gives nothing away while the stop goes on" {
 test "shouts that are a hundredth apart both have their numbers showing" {
   set_time_limit(120s)
   tab = open_game()
-  tab.click(css(".crews .team-scratch"))
+  choose_crew(tab, :scratch)
   run_stop(tab, ["−0.20", "0.10", "0.11", "0.60", "1.30", "2.00", "2.70"])
-  expect tab.texts(css(".final-time")) == ["3.21"]
-  expect tab.texts(css(".totals dd")) == ["1.60", "0.61", "0.70", "0.30"]
+  expect final_time(tab) == "3.21"
+  expect totals(tab) == ["1.60", "0.61", "0.70", "0.30"]
   expect tab.texts(css(".shout")) == ["1", "2", "3", "4", "5", "6", "7"]
   for window_width in [1280, 360] {
     tab.resize(window_width, 800)
@@ -232,14 +237,12 @@ test "shouts that are a hundredth apart both have their numbers showing" {
 // Each line is at its shout's time. Each number is whole, clear of the others, and either over its
 // own line or tied to the top of it. The numbers are in the lines' order, so no two ties cross.
 fn expect_readable_shouts(tab: BrowserTab, times: [Int]) {
-  [zero, _, scale, _] =
-    numbers(tab, ".chart > g[transform*=scale]", "transform") else panic("no scale")
   expect tab.texts(css(".shout")) == List.filled_by(times.size, index => "{index + 1}")
   var taken = 0.0
   for index, time in times {
     shout = ".tick{" + .shout".repeat(index + 1)}"
     x = numbers(tab, shout, "transform")[0]
-    expect x.is_near(zero + F64(time) * scale, 0.001)
+    expect x.is_near(x_of(tab, time), 0.001)
 
     shift = numbers(tab, "{shout} circle", "cx").first() else 0.0
     radius = numbers(tab, "{shout} circle", "r")[0]
@@ -267,7 +270,7 @@ test "every shout's number can be read, during a crowded stop and after it" {
   set_time_limit(120s)
   (team, times) = each(crowded_stops)
   tab = open_game()
-  tab.click(css(".crews .team-{team.name}"))
+  choose_crew(tab, team)
   tab.click("Bring the car in")
   for index, time in times {
     shout_at(tab, [seconds(time)])

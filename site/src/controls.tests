@@ -1,5 +1,8 @@
 import test_tabs { BrowserTab, css, wait }
-import ./playing { open_game, clock, messy_stop, run_stop, shout_at, tidy_stop, wait_until, who_is }
+import ./playing {
+  choose_crew, clock, final_time, messy_stop, open_game, open_game_after_tidy_stop, run_stop,
+  shout_at, tidy_stop, totals, wait_until, who_is,
+}
 
 with test_tabs
 
@@ -32,10 +35,10 @@ test "the coach's stop can be watched, and the player's is still there afterward
   run_stop(tab, messy_stop)
   tab.click("The coach's stop")
   wait(5s)
-  expect clock(tab) == "1.72" and tab.texts(css(".totals dd")) == ["1.60", "0.00", "0.12", "0.00"]
-  expect tab.texts(css(".final-time")) == ["2.39"]
+  expect clock(tab) == "1.72" and totals(tab) == ["1.60", "0.00", "0.12", "0.00"]
+  expect final_time(tab) == "2.39"
   tab.click("Your stop")
-  expect tab.texts(css(".totals dd")) == ["1.60", "0.37", "0.12", "0.30"]
+  expect totals(tab) == ["1.60", "0.37", "0.12", "0.30"]
 }
 
 test "a new stop in the middle of the coach's replay is the player's own, in slow motion" {
@@ -70,7 +73,7 @@ test "a double click on the big button starts a stop, and doesn't shout" {
     expect tab.count(css(".shout")) == 0 and who_is(tab, "poised").size == 4
     shout_at(tab, tidy_stop)
     wait(5s)
-    expect tab.texts(css(".final-time")) == ["1.72"] and tab.count(css(".shouts tbody tr")) == 5
+    expect final_time(tab) == "1.72" and tab.count(css(".shouts tbody tr")) == 5
   }
 }
 
@@ -79,8 +82,8 @@ type Start = big_button | restart_button | key
 fn start_by(tab: BrowserTab, start: Start) {
   match start {
     :big_button => {
-      tab.click(css(".crews .team-hare"))
-      tab.click(css(".crews .team-metronome"))
+      choose_crew(tab, :hare)
+      choose_crew(tab, :metronome)
       tab.click("Bring the car in")
     }
     :restart_button => tab.click("Restart")
@@ -124,8 +127,7 @@ test "the keyboard shouts at once, after any start" {
 }
 
 test "after “Run it again”, Space shouts at 0.15 s, and a click at 0.6 s" {
-  tab = open_game()
-  run_stop(tab, tidy_stop)
+  tab = open_game_after_tidy_stop()
   tab.click("Run it again")
   wait(150ms)
   if each(true, false) {
@@ -142,7 +144,7 @@ test "a click on the box during a replay isn't a shout" {
   tab = open_game()
   run_stop(tab, messy_stop)
   tab.click(css(".scene"))
-  expect tab.count(css(".shouts tbody tr")) == 5 and tab.texts(css(".final-time")) == ["2.39"]
+  expect tab.count(css(".shouts tbody tr")) == 5 and final_time(tab) == "2.39"
 }
 
 test "the coach's button ignores a click for half a second, but not the keyboard" {

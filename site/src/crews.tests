@@ -1,6 +1,8 @@
 import test_tabs { becomes_true, css, wait }
 import ./playing {
-  clock, finish, messy_stop, open_game, run_stop, shout_at, tidy_stop, wait_until, who_is,
+  best_times, choose_crew, clock, final_time, finish, messy_stop, open_game,
+  open_game_after_tidy_stop, run_stop, set_quick_pace, shout_at, tidy_stop, totals, wait_until,
+  who_is,
 }
 
 with test_tabs
@@ -15,7 +17,7 @@ test "a crew's delays are secret until one stop with them is finished" {
     "Ivo 0.21", "Jun 0.19", "Kofi 0.22", "Lena 0.20",
   ]
 
-  tab.click(css(".crews .team-espresso"))
+  choose_crew(tab, :espresso)
   expect tab.count(css(".notebook")) == 0
     and tab.is_visible("Eleven of them have had their coffee.")
 }
@@ -24,7 +26,7 @@ test "the best time and the stars outlast a worse stop and a reload" {
   set_time_limit(120s)
   tab = open_game()
   run_stop(tab, messy_stop)
-  expect tab.texts(css(".best")) == ["2.39", "new", "new", "new", "new"]
+  expect best_times(tab) == ["2.39", "new", "new", "new", "new"]
   expect tab.count(css(".goals li.is-won")) == 0
   tab.click("Timing rings")
   run_stop(tab, tidy_stop)
@@ -34,7 +36,7 @@ test "the best time and the stars outlast a worse stop and a reload" {
   run_stop(tab, messy_stop)
   expect tab.count(css(".toast")) == 0
   tab.reload()
-  expect tab.texts(css(".best")) == ["1.72", "new", "new", "new", "new"]
+  expect best_times(tab) == ["1.72", "new", "new", "new", "new"]
   expect tab.attribute(css(".crews .team-metronome .stars"), "aria-label") == some("3 of 3 stars")
 }
 
@@ -43,8 +45,7 @@ type NextStop = key_as_car_leaves | big_button | practice | another_crew
 test "no toast outlasts the start of the next stop, however that starts or the toast is held" {
   (next, is_pointed_at) = (each(NextStop.all), each(false, true))
   tab = open_game()
-  tab.type("Slow motion", "3× slower")
-  tab.set_frame_rate(10)
+  set_quick_pace(tab)
   tab.click("Bring the car in")
   while tab.is_visible("Go!") {
     wait(2s)
@@ -53,7 +54,7 @@ test "no toast outlasts the start of the next stop, however that starts or the t
 
   expect becomes_true(3s, () => tab.is_visible(css(".toast")))
   if next != :key_as_car_leaves { finish(tab, []) }
-  if next == :another_crew { tab.click(css(".crews .team-hare")) }
+  if next == :another_crew { choose_crew(tab, :hare) }
   if is_pointed_at { tab.hover(css(".toast button")) }
   match next {
     :key_as_car_leaves => tab.press("r")
@@ -85,18 +86,18 @@ test "a fumble that isn't on the chain still costs the star for no fumbles" {
   // her.
   tab = open_game()
   run_stop(tab, ["−0.16", "0.09", "0.75", "1.40", "1.80"])
-  expect tab.texts(css(".final-time")) == ["2.19"] and tab.texts(css(".totals dd"))[3] == "0.30"
+  expect final_time(tab) == "2.19" and totals(tab)[3] == "0.30"
   expect tab.count(css(".attempt .fumble")) == 1
-  expect tab.texts(css(".best"))[0] == "2.19" and tab.count(css(".goals li.is-won")) == 0
+  expect best_times(tab)[0] == "2.19" and tab.count(css(".goals li.is-won")) == 0
 }
 
 test "so does a fumble that cost no time" {
   tab = open_game()
-  tab.click(css(".crews .team-crosswind"))
+  choose_crew(tab, :crosswind)
   run_stop(tab, ["−0.08", "0.23", "0.30", "0.71", "1.66", "2.09"])
-  expect tab.texts(css(".final-time")) == ["2.52"] and tab.texts(css(".totals dd"))[3] == "0.00"
+  expect final_time(tab) == "2.52" and totals(tab)[3] == "0.00"
   expect tab.count(css(".attempt .fumble")) == 1
-  expect tab.texts(css(".best"))[3] == "2.52" and tab.count(css(".goals li.is-won")) == 0
+  expect best_times(tab)[3] == "2.52" and tab.count(css(".goals li.is-won")) == 0
 }
 
 test "a first stop has no rings even with their switch on, so it can win all three stars" {
@@ -116,28 +117,27 @@ test "changing crews in the middle of a stop gives it up, and logs it for neithe
   tab = open_game()
   tab.click("Bring the car in")
   shout_at(tab, tidy_stop[..4])
-  tab.click(css(".crews .team-metronome"))
+  choose_crew(tab, :metronome)
   expect tab.is_visible("Go!")
-  tab.click(css(".crews .team-hare"))
+  choose_crew(tab, :hare)
   wait(80s)
   expect tab.is_visible("Bring the car in")
-  expect tab.texts(css(".best")) == ["new", "new", "new", "new", "new"]
+  expect best_times(tab) == ["new", "new", "new", "new", "new"]
   tab.press("space")
   expect clock(tab) == "−0.60" and who_is(tab, "poised") == ["Mabel", "Ned", "Otis", "Pearl"]
 }
 
 test "changing crews in the middle of the coach's replay leaves nothing of it behind" {
-  tab = open_game()
-  run_stop(tab, tidy_stop)
+  tab = open_game_after_tidy_stop()
   tab.click("The coach's stop")
   expect tab.is_visible("Replay") and tab.count(css(".replay")) == 1
-  tab.click(css(".crews .team-hare"))
+  choose_crew(tab, :hare)
   expect not tab.is_visible("Replay") and tab.count(css(".replay")) == 0
 }
 
 test "Space brings the car in straight after a crew is chosen" {
   tab = open_game()
-  tab.click(css(".crews .team-scratch"))
+  choose_crew(tab, :scratch)
   tab.press("space")
   expect who_is(tab, "poised") == ["Moss", "Nia", "Omar", "Pip"]
 }
@@ -150,13 +150,13 @@ test "a time counts even if the player restarts as the car pulls away" {
   wait_until(tab, "1.72")
   wait(200ms)
   tab.press("r")
-  expect clock(tab) == "−0.60" and tab.texts(css(".best"))[0] == "1.72"
+  expect clock(tab) == "−0.60" and best_times(tab)[0] == "1.72"
 }
 
 test "two tabs that finish together both keep their times" {
   set_time_limit(120s)
   (first, second) = (open_game(), open_game())
-  second.click(css(".crews .team-crosswind"))
+  choose_crew(second, :crosswind)
   for tab in [first, second] { tab.press("space") }
   for _ in 0..150 {
     for tab in [first, second] {
@@ -166,16 +166,16 @@ test "two tabs that finish together both keep their times" {
     wait(200ms)
   }
 
-  expect first.texts(css(".best")).map(best => best == "new") == [false, true, true, false, true]
-  expect first.texts(css(".best")) == second.texts(css(".best"))
+  expect best_times(first).map(best => best == "new") == [false, true, true, false, true]
+  expect best_times(first) == best_times(second)
 }
 
 test "each crew keeps its own time" {
   tab = open_game()
-  tab.click(css(".crews .team-crosswind"))
+  choose_crew(tab, :crosswind)
   expect tab.texts(css(".crews [aria-pressed=true] .crew-name")) == ["Crosswind"]
   run_stop(tab, ["−0.16", "0.15", "0.22", "0.40", "1.05", "1.43"])
-  expect tab.texts(css(".best")) == ["new", "new", "new", "1.86", "new"]
+  expect best_times(tab) == ["new", "new", "new", "1.86", "new"]
   expect tab.is_visible("That's as quick as the coach.") and tab.count(css(".is-under")) == 1
 }
 
@@ -183,5 +183,5 @@ test "a damaged logbook is treated as an empty one" {
   tab = open_game()
   tab.store(:local, "two-second-stop.logbook", "\{\"records\": 7")
   tab.reload()
-  expect tab.texts(css(".best")) == ["new", "new", "new", "new", "new"]
+  expect best_times(tab) == ["new", "new", "new", "new", "new"]
 }

@@ -1,14 +1,14 @@
 // Practices and handovers, played on the page.
 import test_tabs { BrowserTab, css, wait }
 import ./playing {
-  better_ending, clock, finish, marked, open_game, open_game_after_spot_on_stop, run_stop, shout_at,
-  shouts_column, tidy_stop, wait_until, who_is,
+  best_times, better_ending, choose_crew, clock, final_time, finish, marked, open_game,
+  open_game_after_spot_on_stop, open_game_after_tidy_stop, run_stop, set_quick_pace, shout_at,
+  shouts_column, tidy_stop, totals, wait_until, who_is,
 }
 
 with test_tabs
 
 fn flag(tab: BrowserTab) -> List<Text> { tab.texts(css(".practice-flag span")) }
-fn totals(tab: BrowserTab) -> List<Text> { tab.texts(css(".totals dd"))[1..] }
 fn comparison(tab: BrowserTab) -> List<Text> { tab.texts(css(".comparison dd")) }
 fn shouts_on_chart(tab: BrowserTab) -> Int { tab.count(css(".shout")) }
 
@@ -50,7 +50,7 @@ test "a practice starts as things stood, and makes its kept shouts before the pl
   expect shouts_on_chart(tab) == 2 and tab.is_visible("Shout 2: spot on")
 
   finish(tab, better_ending)
-  expect tab.texts(css(".final-time")) == ["1.90"] and totals(tab) == ["0.01", "0.29", "0.00"]
+  expect final_time(tab) == "1.90" and totals(tab) == ["1.60", "0.01", "0.29", "0.00"]
   expect flag(tab) == ["Practice from shout 3", "Par 1.84"] and tab.is_visible("Replay")
 }
 
@@ -69,7 +69,7 @@ test "a practice's review compares its time, marks its kept shouts and leaves th
   expect clock(tab) == "−0.60" and flag(tab) == ["Practice from shout 3", "Par 1.84"]
   wait(5s)
   expect clock(tab) == "1.84" and shout_times(tab) == [-22, 0, 11, 24, 40, 96, 125, 142]
-  expect marked(tab, "kept").is_empty() and tab.texts(css(".final-time")) == ["1.90"]
+  expect marked(tab, "kept").is_empty() and final_time(tab) == "1.90"
   tab.click("Your stop")
   expect marked(tab, "kept") == ["1", "2"]
 }
@@ -133,7 +133,7 @@ test "a whole stop with a practice's shouts turns out the same, and counts" {
   expect clock(tab) == "−0.60" and flag(tab).is_empty() and shouts_on_chart(tab) == 0
   shout_at(tab, ["−0.22", "0.11"])
   finish(tab, better_ending)
-  expect tab.texts(css(".final-time")) == ["1.90"] and totals(tab) == ["0.01", "0.29", "0.00"]
+  expect final_time(tab) == "1.90" and totals(tab) == ["1.60", "0.01", "0.29", "0.00"]
   expect tab.texts(css(".waits li")) == waits and shouts_column(tab, :par) == pars
   expect tab.is_visible("★ Under two seconds. Your best yet!")
   expect tab.is_visible("Run it again") and not tab.is_visible("Whole stop")
@@ -141,9 +141,8 @@ test "a whole stop with a practice's shouts turns out the same, and counts" {
 
 test "the coach's shouts are kept at their exact times, at ten frames a second" {
   tab = open_game_after_spot_on_stop()
-  tab.type("Slow motion", "3× slower")
+  set_quick_pace(tab)
   tab.click("The coach's stop")
-  tab.set_frame_rate(10)
   tab.click("Practice from shout 5")
   expect clock(tab) == "−0.06" and flag(tab) == ["Practice from shout 5", "Par 1.84"]
   wait(1200ms)
@@ -152,7 +151,7 @@ test "the coach's shouts are kept at their exact times, at ten frames a second" 
   // The player needs to see every hundredth.
   tab.set_frame_rate(40)
   finish(tab, ["0.42", "0.98", "1.27", "1.45"], frame: 25ms)
-  expect tab.texts(css(".final-time")) == ["1.87"] and totals(tab) == ["0.03", "0.24", "0.00"]
+  expect final_time(tab) == "1.87" and totals(tab) == ["1.60", "0.03", "0.24", "0.00"]
   expect comparison(tab) == ["1.84 missed by 0.03", "1.84 missed by 0.03"]
 }
 
@@ -164,9 +163,9 @@ test "a kept fumble happens again, and par can be beaten from there" {
   wait_until(tab, "0.10")
   expect who_is(tab, "fumbling") == ["Chen"]
   finish(tab, ["0.24", "0.36", "0.59", "1.21", "1.55"])
-  expect tab.texts(css(".final-time")) == ["1.94"]
+  expect final_time(tab) == "1.94"
   expect comparison(tab) == ["2.01 beaten by 0.07", "2.01 beaten by 0.07"]
-  expect tab.texts(css(".best"))[0] == "2.01" and tab.count(css(".star.is-won")) == 0
+  expect best_times(tab)[0] == "2.01" and tab.count(css(".star.is-won")) == 0
 }
 
 test "a practice that isn't called is given up at 10.00, and both ways on are offered" {
@@ -191,12 +190,12 @@ test "choosing another crew ends a practice, whether or not it has finished" {
   tab = open_game_after_spot_on_stop()
   tab.click("Practice from shout 3")
   if each(true, false) { finish(tab, better_ending) }
-  tab.click(css(".crews .team-metronome"))
+  choose_crew(tab, :metronome)
   expect flag(tab).is_empty() and not tab.is_visible("Whole stop")
   tab.click("Bring the car in")
   expect clock(tab) == "−0.60"
   finish(tab, tidy_stop)
-  expect tab.texts(css(".best"))[0] == "1.72"
+  expect best_times(tab)[0] == "1.72"
 }
 
 test "a practice starts from the keyboard, and the key that starts it isn't a shout" {
@@ -206,14 +205,6 @@ test "a practice starts from the keyboard, and the key that starts it isn't a sh
   run_stop(tab, ["−0.60", "0.50", "0.90", "1.60", "2.00"])
   tab.press_in("Practice from shout 2", each("space", "enter"))
   expect clock(tab) == "−0.60" and shouts_on_chart(tab) == 1 and tab.is_focused("Go!")
-}
-
-fn final_time(tab: BrowserTab) -> Text { tab.texts(css(".final-time")).join("") }
-
-fn open_game_after_tidy_stop() -> BrowserTab {
-  tab = open_game()
-  run_stop(tab, tidy_stop)
-  tab
 }
 
 fn hand_over_at(tab: BrowserTab, time: Str, frame: Duration = 50ms) {
@@ -246,14 +237,13 @@ test "the coach's shouts make themselves as the clock reaches them, and the play
   wait_until(tab, "1.60")
   expect tab.is_visible("The coach has it") and shout_times(tab) == [-16, 10, 51, 113, 147]
   finish(tab, [])
-  expect final_time(tab) == "1.86" and totals(tab) == ["0.14", "0.12", "0.00"]
+  expect final_time(tab) == "1.86" and totals(tab) == ["1.60", "0.14", "0.12", "0.00"]
   expect tab.is_visible("Replay")
 }
 
 test "the coach's shouts come at their exact times, at ten frames a second" {
   tab = open_game_after_tidy_stop()
-  tab.type("Slow motion", "3× slower")
-  tab.set_frame_rate(40)
+  set_quick_pace(tab, frame_rate: 40)
   tab.click("Run it again")
   shout_at(tab, ["−0.16", "0.10"], frame: 25ms)
   hand_over_at(tab, "0.50", frame: 25ms)
@@ -261,7 +251,7 @@ test "the coach's shouts come at their exact times, at ten frames a second" {
   wait(3300ms)
   expect "1.55" < clock(tab) < "1.65" and shout_times(tab) == [-16, 10, 51, 113, 147]
   finish(tab, [])
-  expect final_time(tab) == "1.86" and totals(tab) == ["0.14", "0.12", "0.00"]
+  expect final_time(tab) == "1.86" and totals(tab) == ["1.60", "0.14", "0.12", "0.00"]
 }
 
 test "the coach goes on from the hundredth after the one that the clock shows" {
@@ -284,7 +274,7 @@ test "a stop that's handed over reveals a new crew for good, and wins nothing" {
   expect marked(tab, "coached") == ["1", "2", "3", "4", "5"]
   expect tab.texts(css(".advice")) == ["Shout 1 was the coach's first."]
   expect tab.is_visible("Best times and stars come only from stops that you call to the end.")
-  expect tab.texts(css(".best"))[0] == "new" and tab.count(css(".toast, .is-won")) == 0
+  expect best_times(tab)[0] == "new" and tab.count(css(".toast, .is-won")) == 0
 
   tab.reload()
   tab.click("Bring the car in")
@@ -295,17 +285,17 @@ test "a stop that's handed over reveals a new crew for good, and wins nothing" {
 
 test "a stop that's handed over reveals its own crew and no other, after a reload too" {
   tab = open_game()
-  tab.click(css(".crews .team-espresso"))
+  choose_crew(tab, :espresso)
   start_and_hand_over(tab, [], "−0.40")
   finish(tab, [])
   expect final_time(tab) == "1.83"
   if each(false, true) { tab.reload() }
-  for team in ["metronome", "hare", "crosswind", "scratch"] {
-    tab.click(css(".crews .team-{team}"))
+  for team in Team.all.filter(it => it != :espresso) {
+    choose_crew(tab, team)
     expect tab.count(css(".notebook li, .delay")) == 0
   }
 
-  tab.click(css(".crews .team-espresso"))
+  choose_crew(tab, :espresso)
   expect tab.texts(css(".notebook li")) == [
     "Aldo 0.09", "Bice 0.11", "Ciro 0.08", "Dina 0.10",
     "Enzo 0.07", "Fia 0.09", "Gino 0.06", "Ilaria 0.08",
@@ -313,7 +303,7 @@ test "a stop that's handed over reveals its own crew and no other, after a reloa
   ]
 
   expect tab.count(css(".delay")) == 12
-  expect tab.texts(css(".best")) == ["new", "new", "new", "new", "new"]
+  expect best_times(tab) == ["new", "new", "new", "new", "new"]
 }
 
 test "it doesn't better the player's own best time, either" {
@@ -369,7 +359,7 @@ test "C does nothing between stops, and Ctrl+C is the browser's" {
   tab.press("ctrl+c")
   expect tab.is_visible("Go!")
   tab.press("c")
-  tab.click(css(".crews .team-hare"))
+  choose_crew(tab, :hare)
   tab.click("Bring the car in")
   expect tab.is_visible("Go!")
 }
@@ -432,7 +422,7 @@ test "a fumble stands when the coach takes over, and the coach's shouts can be k
   wait_until(tab, "2.28")
   expect shout_times(tab) == [-16, 9, 36, 98, 160, 190] and tab.count(css(".attempt .fumble")) == 1
   finish(tab, [])
-  expect final_time(tab) == "2.29" and totals(tab) == ["0.00", "0.39", "0.30"]
+  expect final_time(tab) == "2.29" and totals(tab) == ["1.60", "0.00", "0.39", "0.30"]
   expect shouts_column(tab, :cost)[1] == "0.57"
 
   tab.click("Practice from shout 4")

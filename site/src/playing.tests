@@ -1,7 +1,15 @@
 // Helpers that play the page as a person would, by watching its clock.
 import test_tabs { BrowserTab, css, open_tab, wait }
+import ./crew { Team }
 
 pub fn clock(tab: BrowserTab) -> Text { tab.texts(css(".clock")).join("") }
+pub fn final_time(tab: BrowserTab) -> Text { tab.texts(css(".final-time")).join("") }
+
+// The totals for work, late shouts, hold-ups and fumbles.
+pub fn totals(tab: BrowserTab) -> List<Text> { tab.texts(css(".totals dd")) }
+
+// What the list of crews gives as each one's best time.
+pub fn best_times(tab: BrowserTab) -> List<Text> { tab.texts(css(".best")) }
 
 // A hundredth lasts 60 ms in slow motion, so this many frames still show every one. The sound is
 // off, since only Chromium can make it, and a test takes far longer there.
@@ -17,6 +25,14 @@ pub fn open_game_with_metronome_timed() -> BrowserTab {
   tab = open_game()
   tab.store(:local, "two-second-stop.logbook", `{"records": {"metronome": {"best": 300}}}`)
   tab
+}
+
+pub fn choose_crew(tab: BrowserTab, team: Team) { tab.click(css(".crews .team-{team.name}")) }
+
+// At the quickest pace a hundredth lasts 30 ms, so it takes 40 frames a second to show every one.
+pub fn set_quick_pace(tab: BrowserTab, frame_rate: Int = 10) {
+  tab.type("Slow motion", "3× slower")
+  tab.set_frame_rate(frame_rate)
 }
 
 fn hundredths(time: Str) -> Int {
@@ -91,10 +107,16 @@ const spot_on_stop: List<Text> = ["−0.22", "0.11", "0.45", "1.17", "1.63"]
 // From shout 3 of the spot-on stop, these take 1.90.
 pub const better_ending: List<Text> = ["0.25", "0.46", "1.02", "1.31", "1.48"]
 
+pub fn open_game_after_tidy_stop() -> BrowserTab {
+  tab = open_game()
+  run_stop(tab, tidy_stop)
+  tab
+}
+
 // A game in which the spot-on stop has just been called.
 pub fn open_game_after_spot_on_stop() -> BrowserTab {
   tab = open_game()
-  tab.click(css(".crews .team-scratch"))
+  choose_crew(tab, :scratch)
   run_stop(tab, spot_on_stop)
   tab
 }

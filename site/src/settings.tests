@@ -1,7 +1,7 @@
 import test_tabs { css, open_tab, wait }
 import ./playing {
-  clock, finish, messy_stop, open_game, open_game_with_metronome_timed, run_stop, shout_at,
-  tidy_stop, wait_until,
+  choose_crew, clock, final_time, finish, messy_stop, open_game, open_game_with_metronome_timed,
+  run_stop, shout_at, tidy_stop, wait_until,
 }
 
 with test_tabs
@@ -38,10 +38,10 @@ test "the guns' rings turn green as each wheel's jacks allow, and the replay has
 
 test "timing one crew shows its delays with the rings off, and gives nothing away about another" {
   tab = open_game_with_metronome_timed()
-  tab.click(css(".crews .team-hare"))
+  choose_crew(tab, :hare)
   tab.click("Bring the car in")
   expect tab.count(css(".timing-ring")) == 0 and tab.count(css(".delay")) == 0
-  tab.click(css(".crews .team-metronome"))
+  choose_crew(tab, :metronome)
   tab.click("Timing rings")
   tab.click("Bring the car in")
   expect tab.count(css(".timing-ring")) == 0 and tab.count(css(".delay")) == 12
@@ -68,7 +68,7 @@ test "the slowest pace can win every star" {
   tab.set_frame_rate(12)
   tab.type("Slow motion", "10× slower")
   run_stop(tab, tidy_stop)
-  expect tab.texts(css(".final-time")) == ["1.72"] and tab.count(css(".goals li.is-won")) == 3
+  expect final_time(tab) == "1.72" and tab.count(css(".goals li.is-won")) == 3
 }
 
 test "a stop with rings doesn't win the last star, even if another tab switches them off" {

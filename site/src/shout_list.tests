@@ -1,11 +1,14 @@
 import test_tabs { BrowserTab, css, wait }
-import ./playing { marked, open_game, open_game_after_spot_on_stop, run_stop, shouts_column }
+import ./playing {
+  choose_crew, final_time, marked, open_game, open_game_after_spot_on_stop, run_stop,
+  set_quick_pace, shouts_column,
+}
 
 with test_tabs
 
 test "the list says which of five spot-on shouts cost the time, and what the coach would have done" {
   tab = open_game_after_spot_on_stop()
-  expect tab.texts(css(".final-time")) == ["2.14"]
+  expect final_time(tab) == "2.14"
   expect tab.texts(css(".shouts th"))[..4] == ["Shout", "Verdict", "Par", "Cost"]
   expect shouts_column(tab, :verdict)
     == ["spot on", "spot on", "spot on Costliest", "spot on", "spot on"]
@@ -49,9 +52,8 @@ test "a phone shows every column of a long list, and the Go button stays put in 
   set_time_limit(120s)
   tab = open_game()
   tab.resize(340, 740)
-  tab.set_frame_rate(10)
-  tab.type("Slow motion", "3× slower")
-  tab.click(css(".crews .team-crosswind"))
+  set_quick_pace(tab)
+  choose_crew(tab, :crosswind)
   tab.click("Bring the car in")
   wait(1700ms)
   shout_to_the_end(tab)
