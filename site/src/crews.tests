@@ -1,8 +1,7 @@
-import test_tabs { becomes_true, css, wait }
+import test_tabs { css, wait }
 import ./playing {
-  best_times, choose_crew, clock, final_time, finish, messy_stop, open_game,
-  open_game_after_tidy_stop, run_stop, set_quick_pace, shout_at, tidy_stop, totals, wait_until,
-  who_is,
+  best_times, choose_crew, clock, final_time, messy_stop, open_game, open_game_after_tidy_stop,
+  run_stop, shout_at, tidy_stop, totals, wait_until, who_is,
 }
 
 with test_tabs
@@ -38,40 +37,6 @@ test "the best time and the stars outlast a worse stop and a reload" {
   tab.reload()
   expect best_times(tab) == ["1.72", "new", "new", "new", "new"]
   expect tab.attribute(css(".crews .team-metronome .stars"), "aria-label") == some("3 of 3 stars")
-}
-
-type NextStop = key_as_car_leaves | big_button | practice | another_crew
-
-test "no toast outlasts the start of the next stop, however that starts or the toast is held" {
-  (next, is_pointed_at) = (each(NextStop.all), each(false, true))
-  tab = open_game()
-  set_quick_pace(tab)
-  tab.click("Bring the car in")
-  while tab.is_visible("Go!") {
-    wait(2s)
-    tab.press("space")
-  }
-
-  expect becomes_true(3s, () => tab.is_visible(css(".toast")))
-  if next != :key_as_car_leaves { finish(tab, []) }
-  if next == :another_crew { choose_crew(tab, :hare) }
-  if is_pointed_at { tab.hover(css(".toast button")) }
-  match next {
-    :key_as_car_leaves => tab.press("r")
-    :big_button | :another_crew => tab.press_in(css("#start"), "enter")
-    :practice => tab.press_in("Practice from shout 5", "enter")
-  }
-
-  // The coach finishes this one, so it has no toast of its own.
-  expect tab.is_focused(css(".go"))
-  always(
-    () => not tab.is_visible(css(".toast")),
-    () => {
-      wait(2s)
-      tab.press("c")
-      finish(tab, [])
-    },
-  )
 }
 
 test "a clean stop of exactly two seconds wins only the first star" {

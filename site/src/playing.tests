@@ -120,3 +120,23 @@ pub fn open_game_after_spot_on_stop() -> BrowserTab {
   run_stop(tab, spot_on_stop)
   tab
 }
+
+// Shouting all the time makes for many shouts, and the longest verdicts.
+pub fn shout_to_the_end(tab: BrowserTab) {
+  for _ in 0..100 {
+    if tab.is_visible("Full speed") { return }
+    tab.press("space")
+    wait(200ms)
+  }
+}
+
+pub fn open_game_on_phone_after_many_shouts() -> BrowserTab {
+  tab = open_game()
+  tab.resize(340, 740)
+  set_quick_pace(tab)
+  choose_crew(tab, :crosswind)
+  tab.click("Bring the car in")
+  wait(1700ms)
+  shout_to_the_end(tab)
+  tab
+}

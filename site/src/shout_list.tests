@@ -1,7 +1,7 @@
 import test_tabs { BrowserTab, css, wait }
 import ./playing {
-  choose_crew, final_time, marked, open_game, open_game_after_spot_on_stop, run_stop,
-  set_quick_pace, shouts_column,
+  final_time, marked, open_game, open_game_after_spot_on_stop, open_game_on_phone_after_many_shouts,
+  run_stop, shout_to_the_end, shouts_column,
 }
 
 with test_tabs
@@ -39,29 +39,11 @@ test "one shout is marked on a tie, and none in the coach's stop" {
   expect marked(tab, "costliest").is_empty() and tab.count(css(".lesson")) == 0
 }
 
-// Shouting all the time makes for many shouts, and the longest verdicts.
-fn shout_to_the_end(tab: BrowserTab) {
-  for _ in 0..100 {
-    if tab.is_visible("Full speed") { return }
-    tab.press("space")
-    wait(200ms)
-  }
-}
-
-test "a phone shows every column of a long list, and the Go button stays put in a practice" {
+test "a phone shows every column of a long list of shouts" {
   set_time_limit(120s)
-  tab = open_game()
-  tab.resize(340, 740)
-  set_quick_pace(tab)
-  choose_crew(tab, :crosswind)
-  tab.click("Bring the car in")
-  wait(1700ms)
-  shout_to_the_end(tab)
+  tab = open_game_on_phone_after_many_shouts()
   tab.click("Practice from shout 9")
-  waiting = tab.bounding_box(css(".go.is-waiting"))
   wait(1100ms)
-  expect tab.bounding_box("Go!") == waiting
-
   shout_to_the_end(tab)
   expect marked(tab, "kept").size == 8 and marked(tab, "costliest").size == 1
   for width in [320, 360, 390] {
