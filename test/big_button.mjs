@@ -47,7 +47,7 @@ for (const [width, height, textSize] of [[375, 700, 24], [346, 700, 20]]) {
   });
 }
 
-test("at 320 wide, it stays put after an early shout, the last shout or a handover", async () => {
+test("at 320 wide, “Go!” stays put after an early or last shout, or a handover", async () => {
   await game.open({ width: 320, height: 568, touch: true });
   await game.press("#start");
   await expectOnePlace(() => game.finish(tidyStop));
@@ -68,7 +68,7 @@ async function crewsWidth() {
 }
 
 for (const window of windows) {
-  test(`it keeps its place and size until the review, at ${describe(window)}`, async () => {
+  test(`“Go!” keeps its place and size until the review, at ${describe(window)}`, async () => {
     await game.open(window);
     const handOver = async (time) => {
       await game.waitUntil(time);

@@ -87,12 +87,12 @@ for (const theme of ["light", "dark"]) {
     assert.ok(contrast(chain, other) >= forShapes);
   });
 
-  test(`in a ${theme} theme, so is the chosen crew's name`, async () => {
+  test(`in a ${theme} theme, the chosen crew's name is plain to see`, async () => {
     await openReview(theme);
     await expectPlain("[aria-pressed=true] .crew-name", 1, forText);
   });
 
-  test(`in a ${theme} theme, so are the wheel lights, and which are lit`, async () => {
+  test(`in a ${theme} theme, the wheel lights, and which are lit, are plain to see`, async () => {
     await openReview(theme);
     await expectPlain(".wheel-lights i", 4, forShapes);
     const [, unlit] = await colorsOf(".wheel-lights i");

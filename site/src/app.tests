@@ -104,7 +104,7 @@ test "Enter on the button shouts, and so does a click on the box" {
   expect who_is(tab, "reacting") == ["Emil", "Farah", "Gus", "Hana"]
 }
 
-test "the right button isn't a shout" {
+test "a click of the mouse's right button isn't a shout" {
   tab = open_game()
   tab.click("Bring the car in")
   wait(1s)

@@ -117,7 +117,7 @@ test "a branch starts at the earliest of the fumbles that share a wait" {
   expect branch(tab, 1) == ["Esme 30+60", "Ines 90+85", "joins Greta at 175"]
 }
 
-test "and at the earliest of the late shouts that share one" {
+test "a branch starts at the earliest of the late shouts that share a wait" {
   tab = open_game()
   choose_crew(tab, :scratch)
   run_stop(tab, ["−0.18", "0.04", "0.32", "0.38", "0.64", "1.37", "1.66", "1.94"])

@@ -25,7 +25,7 @@ test "a par is no slower than the stop itself, though a takeover may be" {
   expect card.shouts[1].coachs_shout().time == 10
 }
 
-test "the earliest is marked on a tie" {
+test "of shouts that cost the same, the earliest is marked as the costliest" {
   card = score(:metronome, [-16, 12, 41, 105, 141])
   expect card.time == 180 and costs(card) == [0, 2, 2, 2, 2] and marked(card) == some(2)
 }
@@ -99,6 +99,6 @@ test "pars, costs and the coach's shout agree with a plain model" (crew: Crew, g
   expect_as_model(play_to_end(crew, gaps))
 }
 
-test "they agree with it at many tempos too" {
+test "pars, costs and the coach's shout agree with a plain model at many tempos" {
   for stop in varied_stops(u32(each(1..=5))) { expect_as_model(stop) }
 }

@@ -56,7 +56,7 @@ test "a fumble that isn't on the chain still costs the star for no fumbles" {
   expect best_times(tab)[0] == "2.19" and tab.count(css(".goals li.is-won")) == 0
 }
 
-test "so does a fumble that cost no time" {
+test "a fumble that cost no time still costs the star for no fumbles" {
   tab = open_game()
   choose_crew(tab, :crosswind)
   run_stop(tab, ["−0.08", "0.23", "0.30", "0.71", "1.66", "2.09"])

@@ -306,7 +306,7 @@ test "a stop that's handed over reveals its own crew and no other, after a reloa
   expect best_times(tab) == ["new", "new", "new", "new", "new"]
 }
 
-test "it doesn't better the player's own best time, either" {
+test "a stop that's handed over doesn't better the player's own best time" {
   tab = open_game_after_spot_on_stop()
   start_and_hand_over(tab, [], "−0.40")
   finish(tab, [])
@@ -324,7 +324,7 @@ test "the coach can finish with a shout at 10.00" {
   expect final_time(tab) == "10.39"
 }
 
-test "a stop that's handed over a hundredth later is given up, and reveals nothing" {
+test "a stop that's handed over a hundredth too late is given up, and reveals nothing" {
   set_time_limit(120s)
   tab = if each(true, false) { open_game_after_tidy_stop() } else { open_game() }
   before = tab.stored(:local, "two-second-stop.logbook")

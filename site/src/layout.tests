@@ -143,7 +143,7 @@ test "on a laptop, a practice from far down the page ends with its result in vie
 }
 
 // A practice's review has the most controls, and the tallest result if it was handed over.
-test "so does a practice in the smallest windows that have the board beside the box" {
+test "a practice ends with its result in view, in the smallest windows with the board beside it" {
   set_time_limit(180s)
   (width, height) = each((901, 316), (901, 340), (901, 621), (1024, 500))
   tab = open_game_after_spot_on_stop()
@@ -158,7 +158,7 @@ test "so does a practice in the smallest windows that have the board beside the 
   expect tab.bounding_box("Moment of the stop").width >= 60.0
 }
 
-test "and so does a stop that's given up" {
+test "a stop that's given up ends with its result, the box and the big button in view" {
   set_time_limit(180s)
   tab = open_game_with_metronome_timed()
   tab.resize(1280, 560)

@@ -7,7 +7,7 @@ fn run_from(stop: Stop, number: Int) -> Run {
   Run(stop.crew, practice_from(scorecard_for(stop), number))
 }
 
-test "the clock starts 0.30 before the last kept shout, but never before −0.60" {
+test "a practice's clock starts 0.30 before the last kept shout, but never before −0.60" {
   crew = Team.metronome.crew()
   expect run_from(coach_stop(Team.scratch.crew()), 5).start_time() == -6
   expect [-60, -55, -30, -29].map(

@@ -18,7 +18,7 @@ test "the list says which of five spot-on shouts cost the time, and what the coa
     == ["Shout 3, at 0.45, cost the most. The coach would have shouted at 0.24, for Walt."]
 }
 
-test "the sentence names everyone who would have heard the coach" {
+test "the sentence about the costliest shout names everyone who would have heard the coach" {
   tab = open_game()
   run_stop(tab, ["−0.16", "0.09", "0.63", "1.25", "1.59"])
   expect shouts_column(tab, :par) == ["1.72", "1.72", "1.98", "1.98", "1.98"]
@@ -28,7 +28,7 @@ test "the sentence names everyone who would have heard the coach" {
   ]
 }
 
-test "one shout is marked on a tie, and none in the coach's stop" {
+test "one shout is marked as the costliest on a tie, and none in the coach's stop" {
   tab = open_game()
   run_stop(tab, ["−0.16", "0.12", "0.41", "1.05", "1.41"])
   expect shouts_column(tab, :cost) == ["0.00", "0.02", "0.02", "0.02", "0.02"]
