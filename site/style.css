@@ -13,6 +13,8 @@
   --clear: #3ddc84;
   --late: #ffa62b;
   --fumble: #ff5468;
+  --reacting: #9fb0c8;
+  --working: #7d8ba1;
   --practice: #8fd3ff;
   --racing: "Helvetica Neue", "Liberation Sans", Arial, sans-serif;
   background: var(--night);
@@ -38,7 +40,23 @@ body { background: var(--night) }
 .grade-sharp { color: var(--clear) }
 .grade-late { color: var(--late) }
 
-/* The page narrows in a short window, so that the box and its button are both in view. */
+/* A high-contrast theme has too few colors to tell the causes apart, so the chart and its keys keep
+   their own, and the ground that those were chosen for. The outline widens that ground without
+   moving anything. */
+@media (forced-colors: active) {
+  .own-colors {
+    forced-color-adjust: none;
+    background: var(--panel);
+    outline: 7px solid var(--panel);
+  }
+}
+
+/* The page narrows in a short window, so that the box and its button are both in view. Its width is
+   worked out from the height that's left for the picture in the box:
+   - 265px is for the masthead and the clock above the picture (135px), the controls and settings
+     under it (117px), and a little to spare.
+   - 2.66 is 900 / 580, the picture's shape, times 12 / 7, since it has 7 of the floor's 12 parts.
+   - 68px is the padding at each side (24px) and the floor's gap (20px). */
 main {
   max-width: clamp(1040px, (100dvh - 265px) * 2.66 + 68px, 1720px);
   margin-inline: auto;
@@ -107,7 +125,9 @@ h1 em { color: var(--signal) }
 .toasts { --toasts-inset: 4px auto auto 16px }
 
 /* Near the foot of the page, the end of the board would push the box up, and let it down again as
-   the board grew. */
+   the board grew. That's because a sticky element has to stay within its row of the grid. But only
+   the edge of its margin has to, so during a stop that edge is drawn up by a whole window, where
+   the row's end can't reach it. In return, the settings can be out of reach in a short window. */
 @media (min-width: 901px) {
   .trackside:has(.is-live) { margin-bottom: -100dvh }
 }

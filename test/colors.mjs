@@ -13,7 +13,7 @@ const colorOf = (selector, property = "color") =>
 
 const colorOfTotal = (cause) => colorOf(`.totals .cause-${cause} dd`);
 
-test("a verdict has the color of Fumbles, then is green, then has that of Late shouts", async () => {
+test("a verdict has the color of Fumbles if early, green if sharp, or of Late shouts", async () => {
   await game.open(laptop);
   await game.runStop(tidyStop);
   const [fumble, late] = [await colorOfTotal("fumble"), await colorOfTotal("late")];
@@ -26,7 +26,7 @@ test("a verdict has the color of Fumbles, then is green, then has that of Late s
   }
 });
 
-test("a branch from a late shout has the color of Late shouts, with a fumble on it too", async () => {
+test("a branch from a late shout has that color, even with a fumble further along it", async () => {
   await game.open(laptop);
   await game.press(".crews .team-scratch");
   await game.runStop([43, 90, 122, 133, 179, 266]);

@@ -34,8 +34,8 @@
 
 .key li { display: flex; gap: 7px; align-items: center; margin: 0 }
 .key i { width: 22px }
-.key .reacting { height: 3px; background: #9fb0c8 }
-.key .working { height: 14px; background: #7d8ba1 }
+.key .reacting { height: 3px; background: var(--reacting) }
+.key .working { height: 14px; background: var(--working) }
 .key .fumbling { height: 8px; background: var(--fumble) }
 
 .verdict { display: flex; gap: 16px; align-items: center }
@@ -62,12 +62,3 @@
 }
 
 .lost { font-weight: 700; font-variant-numeric: tabular-nums }
-
-/* The chart keeps its own colors in a high-contrast theme, so its keys do too. */
-@media (forced-colors: active) {
-  .totals, ul.key {
-    forced-color-adjust: none;
-    background: var(--panel);
-    outline: 7px solid var(--panel);
-  }
-}

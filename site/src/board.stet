@@ -69,7 +69,7 @@ view Briefing() {
 }
 
 view Key() {
-  <ul class="key" aria-label="Key to the chart">
+  <ul class="key own-colors" aria-label="Key to the chart">
     <li><i class="reacting"></i>"Reacting"</li>
     <li><i class="working"></i>"Working"</li>
     <li><i class="fumbling"></i>"Fumbling"</li>
@@ -137,7 +137,7 @@ view Yardstick(label: Str, mark: Int, time: Int) {
 
 // These figures are also the key to the chart's colors.
 view Totals(debrief: Debrief) {
-  <dl class="totals">
+  <dl class="totals own-colors">
     for cause in Cause.all {
       <div class="cause-{cause.name}">
         <dt>{cause.label}</dt>

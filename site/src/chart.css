@@ -17,9 +17,9 @@ line { vector-effect: non-scaling-stroke }
 .shout text { fill: var(--ink); font-size: 11px; font-weight: 700 }
 .shout.is-early circle { fill: #c22a3d }
 
-.reacting { fill: #9fb0c8 }
+.reacting { fill: var(--reacting) }
 .fumble { fill: var(--fumble) }
-.work { fill: #7d8ba1 }
+.work { fill: var(--working) }
 .has-chain .attempt { opacity: 0.42 }
 
 .chain rect { fill: var(--cause) }
@@ -37,10 +37,4 @@ line { vector-effect: non-scaling-stroke }
   .group { font-size: 13px }
   .shout circle { r: 10px }
   .shout text { font-size: 14px }
-}
-
-/* A high-contrast theme has too few colors to tell the causes apart, so the chart keeps its own,
-   and the ground that they were chosen for. */
-@media (forced-colors: active) {
-  .chart { forced-color-adjust: none; background: var(--panel); outline: 7px solid var(--panel) }
 }

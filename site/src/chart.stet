@@ -47,7 +47,7 @@ pub view Chart(stop: Stop, now: F64, debrief: read Debrief?) {
   live scale = scale_for(stop, @shown_until)
 
   <svg
-    class="chart"
+    class="chart own-colors"
     class.has-chain={debrief is not none}
     viewBox="0 {chart_top} {width} {rows_bottom + 24.0 - chart_top}"
     role="img"

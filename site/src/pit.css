@@ -66,10 +66,19 @@
   white-space: nowrap;
 }
 
-.tight-count { margin-right: 4px }
 .wheel-lights i { width: 18px; height: 18px; border-radius: 50%; background: #3b171d }
 .wheel-lights i.is-lit { background: var(--signal); box-shadow: 0 0 10px var(--signal) }
 .wheel-lights.is-clear i { background: var(--clear); box-shadow: 0 0 14px var(--clear) }
+
+/* The count in words is only for a screen reader, unless there's room for it beside the verdict.
+   That takes a window that's no phone's, and a box that's wide for the size of the text. */
+.tight-count { position: absolute; margin-right: 4px; clip-path: inset(50%) }
+
+@media (width > 600px) and (height > 480px) {
+  @container (width > 28rem) {
+    .tight-count { position: static; clip-path: none }
+  }
+}
 
 .replay-flag {
   position: absolute;
@@ -83,16 +92,10 @@
   text-transform: uppercase;
 }
 
-/* Larger text needs the room for the verdict. */
-@container (max-width: 28rem) {
-  .tight-count { position: absolute; clip-path: inset(50%) }
-}
-
 @media (max-width: 600px), (max-height: 480px) {
   .gantry, .practice-flag { padding-inline: 10px }
   .clock { font-size: min(1.6rem, 10cqw) }
   .latest-shout { font-size: min(0.85rem, 5cqw) }
-  .tight-count { position: absolute; clip-path: inset(50%) }
   .wheel-lights { gap: 4px }
   .wheel-lights i { width: 13px; height: 13px }
 }

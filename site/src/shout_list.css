@@ -1,14 +1,14 @@
 .lesson { font-size: 0.9rem; line-height: 1.35 }
 .muted { font-size: 0.85rem; line-height: 1.35 }
 
-/* The columns are no wider than they need to be, so that a phone shows them all at once. */
-.shouts :global(table) { width: 100%; min-width: 0 !important; table-layout: auto }
-.shouts :global(col) { width: auto !important }
+/* extra/data_table sets a width for its table and each column, which is more than a phone has.
+   These rules make them no wider than they need to be, so that all the columns show at once. */
+.shouts :global(table) { width: 100%; min-width: 0; table-layout: auto }
 .shouts :global(tr) { --row-background: var(--panel) }
 .shouts :global(tr:has(.costliest)) { --row-background: #33290f }
 
 .shouts :global(:is(th, td)) {
-  width: auto !important;
+  width: auto;
   max-width: none;
   height: auto;
   padding: 5px 4px;
