@@ -1,7 +1,18 @@
 import test_tabs { css }
-import ./playing { final_time, messy_stop, open_game, run_stop, shouts_column }
+import ./playing {
+  final_time, finish, messy_stop, open_game, run_stop, shouts_column, tidy_stop, totals,
+}
 
 with test_tabs
+
+test "the README's first stop turns out as it says" {
+  tab = open_game()
+  tab.click("Bring the car in")
+  finish(tab, tidy_stop)
+  expect final_time(tab) == "1.72" and totals(tab) == ["1.60", "0.00", "0.12", "0.00"]
+  expect tab.texts(css(".verdict h2, .advice"))
+    == ["Under two seconds!", "That's as quick as the coach."]
+}
 
 test "the board says where a messy stop lost its time" {
   tab = open_game()
