@@ -46,6 +46,9 @@ pub fn share_out(held_up: Int, kind: Kind, lost: [Share], blamed: [Share]) -> Li
   claim never panics
   claim total(result) == min(held_up, max(0, kind_total(lost, kind) - kind_total(blamed, kind)))
   claim kind_total(result, kind) == total(result) and fits_within(result, kind, lost, blamed)
+  claim every share in result {
+    any loss in lost { loss.fault == share.fault }
+  }
 
   traced = (blamed_on(lost, kind) - blamed_on(blamed, kind)).clamp(0, held_up)
   proof overlap_is_within_kind(lost, blamed, kind)
